@@ -1,0 +1,22 @@
+# Notes
+
+## Open questions
+SPEC.md is a brief, so these were decided here. The owner may want them otherwise.
+
+- **What is a shape's drawn edge?** It's the edge of its flat face: a lug's top, or a groove's floor.
+  The walls spread outward from there, so a narrow shape still gets its full depth.
+- **What is a depth measured from?** The plain sole, unless the shape names an earlier one. Shapes
+  that overlap don't add up, because two walls added together would be steeper than either.
+- **What is "too small"?** Less flat top than an area that the job gives. Width isn't judged.
+- **Does the sole's own side slope?** Only above the plain sole's thickness, where it cuts through
+  lugs. Below that it's straight, so that the outline is exact and the rim isn't a thin spot.
+- **Which picture is the "fine relief picture"?** Both the sixteen-bit height image and a shaded view
+  of it are written.
+
+## Rules that must always hold
+1. No groove, however deep and however many cross, leaves less rubber than the minimum thickness.
+2. No wall is steeper than the job allows, even where shapes cross or the outline cuts a lug.
+3. No lug that the outline trims too small stays on the sole, and none is removed without being listed.
+4. The left sole is the exact mirror of the right, apart from its lettering.
+5. Lettering reads correctly on both soles.
+6. The volume and the thin spots are those of the height image that was written.
