@@ -1,0 +1,72 @@
+// Sets of pixels, kept as horizontal runs, so that their cost follows their edges and not their
+// area.
+
+// The most pixels along either side of an image: 400 mm, at a hundredth of a millimeter each.
+pub const max_side = 40_000
+
+pub type Position = Int where 0 <= it <= max_side
+
+// The size of an image, in pixels. Row 0 is at the top.
+pub data Grid { width: Position, height: Position }
+
+// The pixels of row y from `start` up to, but not including, `end`.
+pub data Span { y: Position, start: Position, end: Position } where start < end
+
+// The spans are in reading order, and no two of them touch within a row.
+pub type Region { pub readonly spans: List<Span> = [] }
+
+pub fn Region.empty() -> Region { Region {} }
+
+// Returns the pixels that any of the spans covers. They may overlap, and come in any order.
+pub fn Region.of(take spans: List<Span>) -> Region {
+  spans.sort_by_int(span => span.y * (max_side + 1) + span.start)
+  var region = Region {}
+  for span in spans { region.extend_with(span) }
+  region
+}
+
+// Adds a span that doesn't start before the last one, in reading order.
+fn Region.extend_with(edit self, span: Span) {
+  if @spans.last() is some(last) and last.y == span.y and span.start <= last.end {
+    @spans[@spans.size - 1] = Span { ..last, end: max(last.end, span.end) }
+  } else {
+    @spans.push(span)
+  }
+}
+
+// Counts the pixels.
+pub fn Region.area(self) -> Int { @spans.sum(span => span.end - span.start) }
+
+// Returns the pixels that are in both. It's quickest if `self` is the smaller.
+pub fn Region.intersection(self, other: Region) -> Region {
+  first = @spans.first() else return Region {}
+  var both = Region {}
+  var mine = 0, theirs = other.spans.partition_point(span => span.y < first.y)
+  while mine < @spans.size and theirs < other.spans.size {
+    a = @spans[mine]
+    b = other.spans[theirs]
+    start = max(a.start, b.start)
+    end = min(a.end, b.end)
+    if a.y == b.y and start < end { both.spans.push(Span { y: a.y, start, end }) }
+    if (a.y, a.end) < (b.y, b.end) { mine += 1 } else { theirs += 1 }
+  }
+
+  both
+}
+
+// Returns the grid's other pixels. The region has to lie within the grid.
+pub fn Region.complement(self, grid: Grid) -> Region {
+  var rest = Region {}, next = 0
+  for y in 0..grid.height {
+    var start = 0
+    while @spans.get(next) is some(span) and span.y == y {
+      if start < span.start { rest.spans.push(Span { y, start, end: span.start }) }
+      start = span.end
+      next += 1
+    }
+
+    if start < grid.width { rest.spans.push(Span { y, start, end: grid.width }) }
+  }
+
+  rest
+}
