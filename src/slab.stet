@@ -1,0 +1,56 @@
+// A rectangular block of rubber that shapes are drawn into, before the sole is cut out of it.
+//
+// Each shape is a flat face with walls that slope away from it, and each pixel takes the higher or
+// the lower of that and what was there. Slopes never add up, so no wall gets steeper.
+import ./region { Grid, Region }
+import ./walls { Gap, Steps }
+
+// Each pixel is a thickness in micrometers.
+pub type Slab {
+  pub readonly grid: Grid,
+  pub readonly minimum: u16,
+  pub readonly rows: List<List<u16>>,
+  top: u16,  // No pixel is thicker, so a groove's walls can stop here.
+}
+
+pub fn Slab.new(grid: Grid, thickness: u16, minimum: u16) -> Slab {
+  require minimum <= thickness
+
+  rows = List.filled(grid.height, List.filled(grid.width, thickness))
+  Slab { grid, minimum, rows, top: thickness }
+}
+
+// Adds rubber, so that the face is at least `level` thick.
+pub fn Slab.raise(edit self, face: Region, level: u16, steps: Steps) {
+  if level <= @minimum { return }
+  @top = max(@top, level)
+  walls.spread(face, @grid, steps, level - @minimum, (y, x, gaps) => {
+    raise_run(edit @rows[y][x..x + gaps.size], gaps, level)
+  })
+}
+
+// Removes rubber, so that the face is at most `level` thick.
+pub fn Slab.sink(edit self, face: Region, level: u16, steps: Steps) {
+  require level >= @minimum
+
+  if level >= @top { return }
+  walls.spread(face, @grid, steps, @top - level, (y, x, gaps) => {
+    sink_run(edit @rows[y][x..x + gaps.size], gaps, level)
+  })
+}
+
+simd fn raise_run(edit pixels: [u16], gaps: [Gap], level: u16) {
+  require pixels.size == gaps.size
+
+  for x in 0..pixels.size {
+    pixels[x] = u16(max(i32(pixels[x]), i32(level) - walls.micrometers(gaps[x])))
+  }
+}
+
+simd fn sink_run(edit pixels: [u16], gaps: [Gap], level: u16) {
+  require pixels.size == gaps.size
+
+  for x in 0..pixels.size {
+    pixels[x] = u16(min(i32(pixels[x]), i32(level) + walls.micrometers(gaps[x])))
+  }
+}

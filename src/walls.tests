@@ -1,0 +1,61 @@
+import ./sketches { Patch, region_of, sketch, small_grid }
+
+fn gaps_around(face: Region, grid: Grid, steps: Steps, height: u16) -> List<List<Int>> {
+  var rows = List.filled(grid.height, List.filled(grid.width, Int(height) * 16384))
+  spread(face, grid, steps, height, (y, start, gaps) => {
+    for i, gap in gaps { rows[y][start + i] = min(rows[y][start + i], Int(gap)) }
+  })
+
+  rows
+}
+
+// The cheapest path uses only the two kinds of step whose directions are either side of the line.
+fn plain_gap(dx: Int, dy: Int, steps: Steps) -> Int {
+  long = max(dx.abs(), dy.abs())
+  short = min(dx.abs(), dy.abs())
+  if long >= 2 * short {
+    short * steps.knight + (long - 2 * short) * steps.straight
+  } else {
+    (long - short) * steps.knight + (2 * short - long) * steps.diagonal
+  }
+}
+
+test "the gaps around one pixel" {
+  steps = Steps { straight: 5 * 16384, diagonal: 7 * 16384, knight: 11 * 16384 }
+  gaps = gaps_around(sketch("..... .#... ....."), Grid { width: 5, height: 4 }, steps, 15)
+  expect gaps.map(row => row.map(gap => gap / 16384))
+    == [[7, 5, 7, 11, 15], [5, 0, 5, 10, 15], [7, 5, 7, 11, 15], [11, 10, 11, 14, 15]]
+}
+
+type Degrees = Int where 1 <= it <= 89
+
+test "each gap is that of the nearest pixel of the face" (
+  patches: List<Patch>,
+  degrees: Degrees,
+  height: u16,
+) {
+  face = region_of(patches.first_items(4))
+  steps = Steps(F64(degrees), 100)
+  for y, row in gaps_around(face, small_grid, steps, height) {
+    for x, gap in row {
+      var nearest = Int(height) * 16384
+      for span in face.spans {
+        nearest = min(nearest, plain_gap(x - x.clamp(span.start, span.end - 1), y - span.y, steps))
+      }
+
+      expect gap == nearest
+    }
+  }
+}
+
+test "in every direction, a wall is at most 3% gentler than its slope, and never steeper" {
+  slope = each(0.1, 3.0, 10.0, 45.0, 89.0)
+  pixel = each(u16(1), u16(50))
+  steps = Steps(slope, pixel)
+  for dx in 1..=40 {
+    for dy in 0..=dx {
+      exact = F64(dx * dx + dy * dy).sqrt() * F64(pixel) * 16384.0 / slope.to_radians().tan()
+      expect 0.97 * exact <= F64(plain_gap(dx, dy, steps)) <= exact
+    }
+  }
+}
