@@ -1,0 +1,41 @@
+// What a job asks for: one design of a right sole, seen from below, and the sizes to make it in.
+import ./figures { Bounds, Figure, Point }
+import ./region { Grid }
+import ./walls { Slope }
+
+// A thickness, or the side of a pixel. 0 is kept for where there's no rubber.
+pub type Micrometers = u16 where it >= 1
+
+pub data Job {
+  pixel: Micrometers,
+  base: Micrometers,     // the plain sole's thickness
+  minimum: Micrometers,  // what grooves must leave
+  thin: Micrometers,     // anything thinner is a thin spot
+  smallest_lug: Int,     // in square micrometers
+  outline: Outline,
+  sizes: List<ShoeSize>,
+  shapes: List<Shape>,
+} where minimum <= base
+
+pub data Outline { points: List<Point>, bounds: Bounds, slope: Slope }
+
+// The length and width are the outline's, in millimeters.
+pub data ShoeSize { name: Text, length: F64, width: F64, grid: Grid }
+
+pub type Direction = raised | sunken
+
+pub data Shape {
+  name: Text,
+  direction: Direction,
+  level: u16,     // the sole's thickness at the shape's face
+  is_held: Bool,  // whether the minimum thickness keeps it from its full depth
+  slope: Slope,
+  figure: Figure,
+}
+
+// Returns the thickness that's left under a groove which is cut from a surface at `from`.
+pub fn groove_floor(from: u16, depth: Int, minimum: u16) -> u16 {
+  require depth >= 0
+
+  if Int(from) - depth < minimum { minimum } else { u16(Int(from) - depth) }
+}

@@ -1,0 +1,134 @@
+// Reads a job file. README.md describes the format.
+import ./figures { Bounds, Course, Figure }
+import ./jobs { Direction, Job, Micrometers, Outline, Shape, ShoeSize }
+import ./region { Grid, Position, max_side }
+import ./walls { Slope }
+import ./words { Words }
+
+pub fn parse(source: Str) -> Job {
+  var words = Words.of(source)
+  pixel = setting(edit words, "pixel")
+  base = setting(edit words, "base")
+  minimum = setting(edit words, "minimum")
+  if minimum > base { fail words.mistake("the minimum is more than the base") }
+  thin = setting(edit words, "thin")
+  words.keyword("smallest-lug")
+  area = words.thousandths("an area, to at most three places", 0, Int.max_value() / 1000)
+  outline = parse_outline(edit words)
+
+  var job = Job {
+    pixel,
+    base,
+    minimum,
+    thin,
+    smallest_lug: area * 1000,
+    outline,
+    sizes: [],
+    shapes: [],
+  }
+
+  words.keyword("size")
+  job.sizes.push(parse_size(edit words, job))
+  while words.accept("size") { job.sizes.push(parse_size(edit words, job)) }
+  while not words.is_finished() { job.shapes.push(parse_shape(edit words, job)) }
+  job
+}
+
+fn setting(edit words: Words, name: Str) -> Micrometers {
+  words.keyword(name)
+  u16(words.thousandths("millimeters from 0.001 to 65.535", 1, 65_535))
+}
+
+fn parse_slope(edit words: Words) -> Slope {
+  words.keyword("slope")
+  words.value("a slope from 0.1 to 89 degrees", text => Slope.of(try text.to_float()))
+}
+
+fn parse_course(edit words: Words, at_least: Int) -> Course {
+  is_smooth = words.accept("smooth")
+  Course { points: words.points(at_least), is_smooth }
+}
+
+fn parse_outline(edit words: Words) -> Outline {
+  words.keyword("outline")
+  slope = parse_slope(edit words)
+  course = parse_course(edit words, 3)
+
+  // This is within a tenth of a pixel in the largest image.
+  rough = Bounds.of(course.points)
+  points = course.flattened(true, max(rough.length(), rough.width()) / F64(10 * max_side))
+  bounds = Bounds.of(points)
+  if not (bounds.length() > 0.0 and bounds.width() > 0.0) {
+    fail words.mistake("the outline needs both a length and a width")
+  }
+
+  Outline { points, bounds, slope }
+}
+
+// A size's name goes into file names, where some disks ignore case.
+const size_name_characters = ascii_set_where(c => c is 'A'..='Z' | '0'..='9' | '.' | '-')
+
+fn parse_size(edit words: Words, job: Job) -> ShoeSize {
+  name = words.value("a size's name, of capitals, digits, . and -", text => {
+    if text.skip(0, size_name_characters) == text.size { Text(text) } else { none }
+  })
+
+  if job.sizes.any(size => size.name == name) { fail words.mistake("size {name} is listed twice") }
+  words.keyword("length")
+  length = words.length()
+  drawn = job.outline.bounds
+  width = if words.accept("width") {
+    words.length()
+  } else {
+    drawn.width() * length / drawn.length()
+  }
+
+  (some(columns), some(rows)) = (image_side(width, job.pixel), image_side(length, job.pixel))
+    else fail words.mistake("size {name} needs an image of over {max_side} pixels a side")
+
+  ShoeSize { name, length, width, grid: Grid { width: columns, height: rows } }
+}
+
+// An image has a blank pixel on each side of the sole, from which the outline's slope is measured.
+fn image_side(millimeters: F64, pixel: Micrometers) -> Position? {
+  micrometers = try (millimeters * 1000.0).round().to_int(0, max_side * Int(pixel))
+  Position.of(micrometers.ceil_div(pixel) + 2)
+}
+
+fn parse_shape(edit words: Words, job: Job) -> Shape {
+  direction = words.value("`raised` or `sunken`", text => Direction.from_name(text))
+  name = words.value("a name that begins with a letter", text => {
+    is_name = text[0].is_letter() and not text.chars.any(c => c.is_unsafe_to_print())
+    if is_name { Text(text) } else { none }
+  })
+
+  if job.shapes.any(shape => shape.name == name) {
+    fail words.mistake("there's already a shape named {name}")
+  }
+
+  words.keyword("depth")
+  depth = words.thousandths("a depth above 0, to at most three places", 1, Int.max_value() / 2)
+  from = job.base
+  level = match direction {
+    :raised => u16.of(Int(from) + depth)
+      else fail words.mistake("{name} makes the sole over 65.535 mm thick")
+    :sunken => jobs.groove_floor(from, depth, job.minimum)
+  }
+
+  is_held = (Int(from) - level).abs() < depth
+  slope = parse_slope(edit words)
+  Shape { name, direction, level, is_held, slope, figure: parse_figure(edit words) }
+}
+
+fn parse_figure(edit words: Words) -> Figure {
+  if words.accept("polygon") { return :polygon(parse_course(edit words, 3)) }
+  if words.accept("line") {
+    width = words.length()
+    return :line(width, parse_course(edit words, 2))
+  }
+
+  if not words.accept("circle") { fail words.expected("`polygon`, `line` or `circle`") }
+  diameter = words.length()
+  words.keyword("at")
+  :circle(diameter, words.point())
+}

@@ -1,0 +1,65 @@
+import ./figures { Point }
+
+const sample = """
+  pixel 0.1  base 5  minimum 2.25  thin 3  smallest-lug 12.5
+  outline slope 5  0,0 10,0 10,30 0,30  # A comment runs to the end of its line.
+  size 9.5 length 60
+  size XL length 90.01 width 25
+  raised pad depth 4 slope 10 polygon 1,1 4,1
+    -2.5,6
+  sunken flex depth 9 slope 20 line 2 smooth 0,15 10,15
+  sunken dimple depth 2.75 slope 45 circle 3 at 5,20
+  """
+
+// Returns the mistake in the sample, once part of it has been replaced.
+fn mistake_with(part: Str, replacement: Str) -> Text {
+  _ = parse(sample.replace(part, replacement)) catch e { return "{e.line}: {e.message}" }
+  "no mistake"
+}
+
+test "a job is read as it's written" {
+  job = parse(sample)
+  expect (job.pixel, job.base, job.minimum, job.thin) == (100, 5000, 2250, 3000)
+  expect job.smallest_lug == 12_500_000
+  expect job.sizes == [
+    ShoeSize { name: "9.5", length: 60.0, width: 20.0, grid: Grid { width: 202, height: 602 } },
+    ShoeSize { name: "XL", length: 90.01, width: 25.0, grid: Grid { width: 252, height: 903 } },
+  ]
+
+  expect job.shapes.map(shape => shape.name) == ["pad", "flex", "dimple"]
+  expect job.shapes[0].figure is :polygon(course) and course.points[2] == Point { x: -2.5, y: 6.0 }
+  expect parse("\u{feff}" + sample.replace("\n", "\r\n")) == job
+}
+
+test "a groove that's too deep is held at the minimum, and one that just reaches it isn't" {
+  expect parse(sample).shapes.map(shape => (shape.level, shape.is_held))
+    == [(9000, false), (2250, true), (2250, false)]
+}
+
+test "a mistake says where and what it is" {
+  expect mistake_with(sample, "") == "1: expected `pixel`, but the file ends"
+  expect mistake_with("pixel 0.1", "pixel 0")
+    == "1: expected millimeters from 0.001 to 65.535, but found `0`"
+  expect mistake_with("2.25", "2.2501")
+    == "1: expected millimeters from 0.001 to 65.535, but found `2.2501`"
+  expect mistake_with("2.25", "5.001") == "1: the minimum is more than the base"
+  expect mistake_with("10,0 10,30", "0,1") == "2: the outline needs both a length and a width"
+  expect mistake_with("XL", "9.5") == "4: size 9.5 is listed twice"
+  expect mistake_with("XL", "../A")
+    == "4: expected a size's name, of capitals, digits, . and -, but found `../A`"
+  expect mistake_with("90.01", "3999.8") == "no mistake"
+  expect mistake_with("90.01", "3999.81") == "4: size XL needs an image of over 40000 pixels a side"
+  expect mistake_with("depth 4", "depth 60.535") == "no mistake"
+  expect mistake_with("depth 4", "depth 60.536") == "5: pad makes the sole over 65.535 mm thick"
+  expect mistake_with("slope 10", "slope 0")
+    == "5: expected a slope from 0.1 to 89 degrees, but found `0`"
+  expect mistake_with("-2.5,6", "") == "7: expected a point such as 12.5,40, but found `sunken`"
+  expect mistake_with("-2.5,6", "nan,6") == "6: expected a point such as 12.5,40, but found `nan,6`"
+  expect mistake_with("line 2", "line -2") == "7: expected a length above 0, but found `-2`"
+  expect mistake_with("dimple", "pad") == "8: there's already a shape named pad"
+}
+
+test "a damaged job is read or refused, without a panic" (position: u16, new_text: Text) {
+  at = Int(position) % sample.size
+  _ = mistake_with(sample, sample[..at] + new_text + sample[at + 1..])
+}
