@@ -39,6 +39,14 @@ pub fn Slab.sink(edit self, face: Region, level: u16, steps: Steps) {
   })
 }
 
+// Returns the rows, with no rubber left in the waste.
+pub fn Slab.cut_away(take self, waste: Region) -> List<List<u16>> {
+  Slab { rows: all_rows, .. } = take self
+  var rows = all_rows
+  for span in waste.spans { rows[span.y][span.start..span.end].fill(0) }
+  rows
+}
+
 simd fn raise_run(edit pixels: [u16], gaps: [Gap], level: u16) {
   require pixels.size == gaps.size
 

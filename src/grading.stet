@@ -1,0 +1,44 @@
+// Stretches the design to one shoe size, and places it on that size's grid of pixels.
+import ./figures { Point }
+import ./jobs { Job, ShoeSize }
+import ./raster { Vertex, max_coordinate, subpixels }
+import ./region { Grid, Region }
+
+// A point is millions of pixels from the sole.
+pub data TooFar {}
+
+pub type Grading {
+  pub readonly grid: Grid,
+  center: Point,  // the point of the design that goes in the middle of the grid
+  across: F64,    // pixels for each millimeter of the design's width
+  along: F64,     // and of its length
+}
+
+pub fn Grading.new(job: Job, size: ShoeSize) -> Grading {
+  drawn = job.outline.bounds
+  pixels_per_millimeter = 1000.0 / F64(job.pixel)
+  Grading {
+    grid: size.grid,
+    center: drawn.center(),
+    across: size.width / drawn.width() * pixels_per_millimeter,
+    along: size.length / drawn.length() * pixels_per_millimeter,
+  }
+}
+
+// Returns a tenth of a pixel in the design's millimeters, which is how closely curves are followed.
+pub fn Grading.tolerance(self) -> F64 { 0.1 / max(@across, @along) }
+
+// Returns the pixels that the design's loops cover.
+pub fn Grading.fill(self, loops: [List<Point>]) -> Region {
+  raster.fill(loops.map(points => points.map(point => @vertex(point))), @grid)
+}
+
+fn Grading.vertex(self, point: Point) -> Vertex {
+  x = F64(@grid.width) / 2.0 + (point.x - @center.x) * @across
+  y = F64(@grid.height) / 2.0 - (point.y - @center.y) * @along
+  Vertex { x: coordinate(x), y: coordinate(y) }
+}
+
+fn coordinate(pixels: F64) -> raster.Coordinate {
+  (pixels * F64(subpixels)).round().to_int(-max_coordinate, max_coordinate) else fail TooFar {}
+}

@@ -1,0 +1,70 @@
+import math { pi }
+import ./parser
+
+// Draws the job's first size.
+fn pair_for(source: Str) -> Pair {
+  job = parser.parse(source)
+  draw_pair(job, Plan(job, job.sizes[0]))
+}
+
+const settings = "base 5 minimum 2 thin 3 smallest-lug 0"
+
+// With walls this steep and pixels this large, each wall is over within one pixel.
+const coarse = "pixel 1 {settings} outline slope 1 0,0 6,0 6,4 0,4"
+
+// Shows each pixel's thickness in whole millimeters, without the blank border.
+fn Sole.shown(self) -> Text {
+  @rows[1..@rows.size - 1]
+    .map(row => row[1..row.size - 1].map(thickness => "{thickness / 1000}").join(""))
+    .join(" ")
+}
+
+test "shapes are drawn in order with the toe at the top, and the left is the mirror" {
+  pair = pair_for("""
+    {coarse} size 4 length 4
+    raised pad depth 3 slope 1 polygon 0,2 4,2 4,4 0,4
+    sunken slot depth 9 slope 1 line 1 1.5,-9 1.5,9
+    raised stud depth 1 slope 1 circle 1 at 1.5,0.5
+    """)
+
+  expect pair.right.shown() == "828855 828855 525555 565555"
+  expect pair.left.shown() == "558828 558828 555525 555565"
+  expect pair.right.rows[0].all(thickness => thickness == 0)
+  expect pair.right.volume(1000) == 130_000_000_000
+}
+
+test "a size stretches the pattern, and keeps its depths" {
+  pair = pair_for("""
+    {coarse} size 8 length 2 width 12
+    raised pad depth 3 slope 1 polygon 1,2 3,2 3,4 1,4
+    """)
+
+  expect pair.right.shown() == "558888555555 555555555555"
+}
+
+test "where the outline cuts a lug, it leaves a wall at the outline's slope" {
+  pair = pair_for("""
+    pixel 1 {settings} outline slope 44 0,0 9,0 9,9 0,9 size 9 length 9
+    raised pad depth 4 slope 1 polygon -5,-5 6,-5 6,20 -5,20
+    """)
+
+  expect pair.right.shown().words().get(4) == "678999555"
+}
+
+test "a round lug's volume is that of a cone's frustum" {
+  pair = pair_for("""
+    pixel 0.1 {settings} outline slope 5 0,0 30,0 30,30 0,30 size 30 length 30
+    raised stud depth 4 slope 45 circle 16 at 15,15
+    """)
+
+  exact = pi * 4.0 * (8.0 * 8.0 + 8.0 * 12.0 + 12.0 * 12.0) / 3.0
+  drawn = F64(pair.right.volume(100)) / 1e9 - 30.0 * 30.0 * 5.0
+  expect (drawn / exact - 1.0).abs() < 0.01
+}
+
+test "a job that can't be drawn says why" {
+  expect pair_for(
+    "{coarse} size 4 length 4 raised far depth 1 slope 1 circle 1e300 at 0,0"
+  ) fails plans.Undrawable.too_far("far")
+  expect pair_for("{coarse} size 0 length 0.0001") fails plans.Undrawable.no_sole
+}
