@@ -1,0 +1,38 @@
+// Words what was found about one size.
+import ./jobs { Job, ShoeSize }
+import ./soles { Pair, Sole }
+
+pub data Report {
+  summary: Text,  // one line, for the terminal
+  details: Text,  // the whole report, for a file
+}
+
+pub fn Report.new(job: Job, size: ShoeSize, pair: Pair) -> Report {
+  right = volume_text(pair.right, job)
+  left = volume_text(pair.left, job)
+  var details = """
+    size {size.name}: {size.length.to_fixed(1)} x {size.width.to_fixed(1)} mm
+    images: {size.grid.width} x {size.grid.height} pixels of {millimeters(job.pixel)} mm
+    right volume: {right}
+    left volume: {left}
+
+    """
+
+  held = job.shapes.filter(shape => shape.is_held).map(shape => shape.name)
+  add_section(edit details, "held at the minimum thickness", held)
+  Report { summary: "size {size.name}: right {right}, left {left}", details }
+}
+
+fn add_section(edit details: Text, title: Str, lines: [Text]) {
+  details.add("\n{title}: {lines.size}\n")
+  for line in lines { details.add("  {line}\n") }
+}
+
+fn volume_text(sole: Sole, job: Job) -> Text {
+  cubic_millimeters = Int((sole.volume(job.pixel) + 500_000_000) / 1_000_000_000)
+  "{thousandths(cubic_millimeters)} cm3"
+}
+
+fn millimeters(micrometers: u16) -> Text { thousandths(micrometers) }
+
+fn thousandths(count: Int) -> Text { "{count / 1000}.{(count % 1000).zero_pad(3)}" }
