@@ -28,9 +28,13 @@ pub fn Grading.new(job: Job, size: ShoeSize) -> Grading {
 // Returns a tenth of a pixel in the design's millimeters, which is how closely curves are followed.
 pub fn Grading.tolerance(self) -> F64 { 0.1 / max(@across, @along) }
 
-// Returns the pixels that the design's loops cover.
-pub fn Grading.fill(self, loops: [List<Point>]) -> Region {
-  raster.fill(loops.map(points => points.map(point => @vertex(point))), @grid)
+// Returns the pixels that the design's loops cover, once they're moved by `offset`.
+pub fn Grading.fill(
+  self,
+  loops: [List<Point>],
+  offset: Point = Point { x: 0.0, y: 0.0 },
+) -> Region {
+  raster.fill(loops.map(points => points.map(point => @vertex(point.plus(offset)))), @grid)
 }
 
 fn Grading.vertex(self, point: Point) -> Vertex {

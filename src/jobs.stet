@@ -31,6 +31,25 @@ pub data Shape {
   is_held: Bool,  // whether the minimum thickness keeps it from its full depth
   slope: Slope,
   figure: Figure,
+  places: List<Place>,
+}
+
+// Where one copy of a shape goes. `numbers` counts from 1 along each of the shape's repeats.
+pub data Place { offset: Point = Point { x: 0.0, y: 0.0 }, numbers: List<Int> = [] }
+
+// Returns `count` copies of each place, `step` apart.
+pub fn repeated(places: [Place], count: Int, step: Point) -> List<Place> {
+  places.flat_map(place => {
+    List.filled_by(count, i => {
+      Place { offset: place.offset.plus(step.times(F64(i))), numbers: place.numbers + [i + 1] }
+    })
+  })
+}
+
+// Names one copy, as in stud[2,5].
+pub fn Shape.name_at(self, place: Place) -> Text {
+  if place.numbers.is_empty() { return @name }
+  "{@name}[{place.numbers.map(number => "{number}").join(",")}]"
 }
 
 // Returns the thickness that's left under a groove which is cut from a surface at `from`.

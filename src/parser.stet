@@ -1,6 +1,6 @@
 // Reads a job file. README.md describes the format.
 import ./figures { Bounds, Course, Figure }
-import ./jobs { Direction, Job, Micrometers, Outline, Shape, ShoeSize }
+import ./jobs { Direction, Job, Micrometers, Outline, Place, Shape, ShoeSize }
 import ./region { Grid, Position, max_side }
 import ./walls { Slope }
 import ./words { Words }
@@ -117,7 +117,27 @@ fn parse_shape(edit words: Words, job: Job) -> Shape {
 
   is_held = (Int(from) - level).abs() < depth
   slope = parse_slope(edit words)
-  Shape { name, direction, level, is_held, slope, figure: parse_figure(edit words) }
+  figure = parse_figure(edit words)
+  Shape { name, direction, level, is_held, slope, figure, places: parse_repeats(edit words) }
+}
+
+// This stops a slip in a count from filling the memory. It's several for each square millimeter.
+const max_copies = 100_000
+
+fn parse_repeats(edit words: Words) -> List<Place> {
+  var places: List<Place> = [Place {}]
+  while words.accept("repeat") {
+    most = max_copies / places.size
+    count = words.value("a count from 1 to {most}", text => {
+      number = try text.to_int()
+      if 1 <= number <= most { number } else { none }
+    })
+
+    words.keyword("by")
+    places = jobs.repeated(places, count, words.point())
+  }
+
+  places
 }
 
 fn parse_figure(edit words: Words) -> Figure {

@@ -36,6 +36,14 @@ test "a groove that's too deep is held at the minimum, and one that just reaches
     == [(9000, false), (2250, true), (2250, false)]
 }
 
+test "repeats multiply" {
+  dimple = parse(sample + " repeat 2 by 3,0 repeat 2 by 1,-4").shapes[2]
+  expect dimple.places.map(place => "{dimple.name_at(place)} {place.offset.x},{place.offset.y}")
+    == ["dimple[1,1] 0,0", "dimple[1,2] 1,-4", "dimple[2,1] 3,0", "dimple[2,2] 4,-4"]
+  expect mistake_with("5,20", "5,20 repeat 10 by 1,0 repeat 10001 by 0,1")
+    == "8: expected a count from 1 to 10000, but found `10001`"
+}
+
 test "a mistake says where and what it is" {
   expect mistake_with(sample, "") == "1: expected `pixel`, but the file ends"
   expect mistake_with("pixel 0.1", "pixel 0")

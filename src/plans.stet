@@ -1,4 +1,5 @@
 // Works out which pixels each shape of a job covers in one size.
+import parallel
 import ./grading { Grading }
 import ./jobs { Direction, Job, Shape, ShoeSize }
 import ./region { Grid, Region }
@@ -40,7 +41,7 @@ pub fn Plan.new(job: Job, size: ShoeSize) -> Plan {
   }
 
   layers = job.shapes.map(shape => {
-    face = face_of(shape, grading).intersection(inside)
+    face = Region.union(faces_of(shape, grading)).intersection(inside)
     Layer {
       direction: shape.direction,
       level: shape.level,
@@ -52,8 +53,10 @@ pub fn Plan.new(job: Job, size: ShoeSize) -> Plan {
   Plan { grid: size.grid, layers, edge }
 }
 
-fn face_of(shape: Shape, grading: Grading) -> Region {
-  grading.fill(shape.figure.loops(grading.tolerance())) catch _ {
-    fail Undrawable.too_far(shape.name)
-  }
+// Returns the face of each copy of the shape.
+fn faces_of(shape: Shape, grading: Grading) -> List<Region> {
+  loops = shape.figure.loops(grading.tolerance())
+  parallel.map(shape.places, place => {
+    grading.fill(loops, place.offset) catch _ { fail Undrawable.too_far(shape.name_at(place)) }
+  })
 }

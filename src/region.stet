@@ -25,6 +25,10 @@ pub fn Region.of(take spans: List<Span>) -> Region {
   region
 }
 
+pub fn Region.union(regions: [Region]) -> Region {
+  Region.of(regions.flat_map(region => copy region.spans))
+}
+
 // Adds a span that doesn't start before the last one, in reading order.
 fn Region.extend_with(edit self, span: Span) {
   if @spans.last() is some(last) and last.y == span.y and span.start <= last.end {

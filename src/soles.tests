@@ -42,6 +42,15 @@ test "a size stretches the pattern, and keeps its depths" {
   expect pair.right.shown() == "558888555555 555555555555"
 }
 
+test "a repeated shape is drawn at each place, and copies that overlap don't add up" {
+  pair = pair_for("""
+    {coarse} size 4 length 4
+    raised bar depth 3 slope 1 polygon 0,0 2,0 2,1 0,1 repeat 2 by 1,0 repeat 2 by 2,2
+    """)
+
+  expect pair.right.shown() == "555555 558885 555555 888555"
+}
+
 test "where the outline cuts a lug, it leaves a wall at the outline's slope" {
   pair = pair_for("""
     pixel 1 {settings} outline slope 44 0,0 9,0 9,9 0,9 size 9 length 9
