@@ -20,3 +20,9 @@ SPEC.md is a brief, so these were decided here. The owner may want them otherwis
 4. The left sole is the exact mirror of the right, apart from its lettering.
 5. Lettering reads correctly on both soles.
 6. The volume and the thin spots are those of the height image that was written.
+
+## Other rules
+- A lug's top is trimmed to where the outline's slope leaves room for its full height, and is measured
+  after that. Its cut side has the steeper of its own slope and the outline's.
+- A lug that the outline cuts into pieces has each piece judged by itself. One that the outline doesn't
+  touch is kept however small it is, unless it covers no pixel at all.

@@ -17,6 +17,9 @@ pub data Job {
   shapes: List<Shape>,
 } where minimum <= base
 
+// Returns the fewest pixels that a trimmed lug's top may have.
+pub fn Job.smallest_lug_pixels(self) -> Int { @smallest_lug.ceil_div(Int(@pixel) * @pixel) }
+
 pub data Outline { points: List<Point>, bounds: Bounds, slope: Slope }
 
 // The length and width are the outline's, in millimeters.

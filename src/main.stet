@@ -46,7 +46,7 @@ fn output_for(job: Job, size: ShoeSize) -> Output {
     })
   }
 
-  report = Report(job, size, pair)
+  report = Report(job, size, plan, pair)
   files.push(OutputFile { name: report_name(size), contents: copy report.details.bytes })
   Output { files, summary: report.summary }
 }

@@ -9,6 +9,7 @@ const small_job = """
   size 6 length 6
   raised pad depth 3 slope 1 polygon 0,2 2,2 2,3 0,3
   sunken slot depth 9 slope 1 polygon 3,0 4,0 4,2 3,2
+  raised stud depth 1 slope 1 polygon -1,0 1,0 1,1 -1,1 repeat 2 by -9,0
   """
 
 fn with_tool(scene: fn()) {
@@ -27,8 +28,8 @@ test "each size gets its height images and a report" with scenarios {
   with_tool(() => {
     expect run_command("job out") == CommandResult {
       stdout: """
-        size 3: right 0.060 cm3, left 0.060 cm3
-        size 6: right 0.240 cm3, left 0.240 cm3
+        size 3: right 0.060 cm3, left 0.060 cm3, lugs removed 2
+        size 6: right 0.244 cm3, left 0.244 cm3, lugs removed 1
 
         """,
     }
@@ -51,6 +52,10 @@ test "each size gets its height images and a report" with scenarios {
 
       held at the minimum thickness: 1
         slot
+
+      lugs removed: 2
+        stud[1]: 1.000 mm2 at pixel 1,3
+        stud[2]: nothing left
 
       """
   })

@@ -29,6 +29,31 @@ pub fn Region.union(regions: [Region]) -> Region {
   Region.of(regions.flat_map(region => copy region.spans))
 }
 
+// Returns the pixels of an image whose values are from `low` to `high`.
+pub fn Region.with_values(rows: [List<u16>], low: u16, high: u16) -> Region {
+  var region = Region {}
+  for y, row in rows {
+    var end = 0
+    loop {
+      start = run_end(row, end, low, high, false)
+      if start == row.size { break }
+      end = run_end(row, start, low, high, true)
+      region.spans.push(Span { y, start, end })
+    }
+  }
+
+  region
+}
+
+// Returns where the run of values that are all in the range, or all out of it, ends.
+simd fn run_end(row: [u16], from: Size, low: u16, high: u16, is_in: Bool) -> Size {
+  for i, value in row[from..] {
+    if ((low <= value) & (value <= high)) != is_in { return from + i }
+  }
+
+  row.size
+}
+
 // Adds a span that doesn't start before the last one, in reading order.
 fn Region.extend_with(edit self, span: Span) {
   if @spans.last() is some(last) and last.y == span.y and span.start <= last.end {
@@ -73,4 +98,43 @@ pub fn Region.complement(self, grid: Grid) -> Region {
   }
 
   rest
+}
+
+// Splits it into connected pieces, in reading order. Pixels that share a corner are connected.
+pub fn Region.pieces(self) -> List<Region> {
+  // Each span leads to an earlier one of its piece, and the piece's first leads to itself.
+  var leaders = List.filled_by(@spans.size, i => i), above = 0
+  for i, span in @spans {
+    while (@spans[above].y + 1, @spans[above].end) < (span.y, span.start) { above += 1 }
+    var other = above
+    while @spans[other].y < span.y and @spans[other].start <= span.end {
+      mine = first_of_piece(edit leaders, i)
+      theirs = first_of_piece(edit leaders, other)
+      leaders[max(mine, theirs)] = min(mine, theirs)
+      other += 1
+    }
+  }
+
+  var pieces = Map<Int, Region>()
+  for i, span in @spans {
+    pieces.get_or_insert(first_of_piece(edit leaders, i), Region {}).spans.push(span)
+  }
+
+  pieces.values()
+}
+
+fn first_of_piece(edit leaders: [Int], span: Int) -> Int {
+  var at = span
+  while leaders[at] != at {
+    leaders[at] = leaders[leaders[at]]
+    at = leaders[at]
+  }
+
+  at
+}
+
+// Returns the column and row of one of its pixels, about halfway down it.
+pub fn Region.landmark(self) -> (Int, Int)? {
+  span = try @spans.get(@spans.size / 2)
+  ((span.start + span.end - 1) / 2, span.y)
 }

@@ -38,3 +38,37 @@ test "a complement has all the other pixels" (patches: List<Patch>) {
   expect region.complement(small_grid)
     == region_where(small_grid, (x, y) => not covers(region, x, y))
 }
+
+test "an image's pixels are picked by their values" {
+  rows: List<List<u16>> = [[1, 2, 3, 4], [3, 0, 65_535, 2]]
+  expect Region.with_values(rows, 2, 3) == sketch(".##. #..#")
+  expect Region.with_values(rows, 3, 2) == Region.empty()
+}
+
+// Grows the seed by a pixel in every direction, for as long as it gains any of the region.
+fn flood(seed: Span, region: Region) -> Region {
+  var reached = Region.of([seed])
+  loop {
+    grown = region_where(small_grid, (x, y) => {
+      reached.spans.any(span => (span.y - y).abs() <= 1 and span.start - 1 <= x <= span.end)
+    }).intersection(region)
+
+    if grown == reached { return reached }
+    reached = grown
+  }
+}
+
+test "the pieces are what floods reach, and make up the whole" (rows: [u16; 6]) {
+  region = region_where(small_grid, (x, y) => y < 6 and ((rows[y] *% 40_503) >> x) & 1 == 1)
+  pieces = region.pieces()
+  expect Region.union(pieces) == region
+  expect pieces.sum(piece => piece.area()) == region.area()
+  for piece in pieces {
+    expect flood(piece.spans[0], region) == piece
+    expect piece.landmark() is some((x, y)) and covers(piece, x, y)
+  }
+}
+
+test "arms that only meet lower down are one piece, and a blank row parts two" {
+  expect sketch("#.#.# #.#.# .#.#. ..... ..#..").pieces().map(piece => piece.area()) == [8, 1]
+}

@@ -1,5 +1,7 @@
 // Words what was found about one size.
 import ./jobs { Job, ShoeSize }
+import ./plans { Plan }
+import ./region { Region }
 import ./soles { Pair, Sole }
 
 pub data Report {
@@ -7,7 +9,7 @@ pub data Report {
   details: Text,  // the whole report, for a file
 }
 
-pub fn Report.new(job: Job, size: ShoeSize, pair: Pair) -> Report {
+pub fn Report.new(job: Job, size: ShoeSize, plan: Plan, pair: Pair) -> Report {
   right = volume_text(pair.right, job)
   left = volume_text(pair.left, job)
   var details = """
@@ -20,7 +22,16 @@ pub fn Report.new(job: Job, size: ShoeSize, pair: Pair) -> Report {
 
   held = job.shapes.filter(shape => shape.is_held).map(shape => shape.name)
   add_section(edit details, "held at the minimum thickness", held)
-  Report { summary: "size {size.name}: right {right}, left {left}", details }
+  removed = plan.removed.map(lug => "{lug.name}: {region_text(lug.remains, job)}")
+  add_section(edit details, "lugs removed", removed)
+  summary = "size {size.name}: right {right}, left {left}, lugs removed {removed.size}"
+  Report { summary, details }
+}
+
+// The area is rounded down, so that a removed lug never looks large enough.
+fn region_text(region: Region, job: Job) -> Text {
+  some((x, y)) = region.landmark() else return "nothing left"
+  "{thousandths(region.area() * job.pixel * job.pixel / 1000)} mm2 at pixel {x},{y}"
 }
 
 fn add_section(edit details: Text, title: Str, lines: [Text]) {

@@ -51,13 +51,26 @@ test "a repeated shape is drawn at each place, and copies that overlap don't add
   expect pair.right.shown() == "555555 558885 555555 888555"
 }
 
-test "where the outline cuts a lug, it leaves a wall at the outline's slope" {
-  pair = pair_for("""
+test "a lug that the outline cuts is set back by its slope, and has the steeper of the two walls" {
+  job = """
     pixel 1 {settings} outline slope 44 0,0 9,0 9,9 0,9 size 9 length 9
-    raised pad depth 4 slope 1 polygon -5,-5 6,-5 6,20 -5,20
-    """)
+    raised pad depth 4 slope LEAN polygon -5,-5 6,-5 6,20 -5,20
+    """
 
-  expect pair.right.shown().words().get(4) == "678999555"
+  expect pair_for(job.replace("LEAN", "60")).right.shown().words().get(4) == "678999876"
+  expect pair_for(job.replace("LEAN", "1")).right.shown().words().get(4) == "555999555"
+}
+
+test "a lug is judged by the top that the outline's wall leaves, and goes with its own walls" {
+  // Five columns of the lug are inside the outline, but its wall leaves only two at full height.
+  job = """
+    pixel 1 base 5 minimum 2 thin 3 smallest-lug AREA
+    outline slope 44 0,0 9,0 9,9 0,9 size 9 length 9
+    raised pad depth 4 slope 20 polygon -5,3 5,3 5,6 -5,6
+    """
+
+  expect pair_for(job.replace("AREA", "6")).right.shown().words().get(4) == "556996555"
+  expect pair_for(job.replace("AREA", "6.001")).right.shown().words().all(row => row == "555555555")
 }
 
 test "a round lug's volume is that of a cone's frustum" {
