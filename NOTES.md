@@ -26,3 +26,6 @@ SPEC.md is a brief, so these were decided here. The owner may want them otherwis
   after that. Its cut side has the steeper of its own slope and the outline's.
 - A lug that the outline cuts into pieces has each piece judged by itself. One that the outline doesn't
   touch is kept however small it is, unless it covers no pixel at all.
+- Lettering sits in the mirror of its box on the left, so text that's turned one way on the right is
+  turned the other way on the left. It's never removed as a lug is. If any of it doesn't come out at its
+  own level, it's listed as spoiled.

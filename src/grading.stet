@@ -37,6 +37,14 @@ pub fn Grading.fill(
   raster.fill(loops.map(points => points.map(point => @vertex(point.plus(offset)))), @grid)
 }
 
+// Returns whether all of the loops are on the grid, once they're moved by `offset`.
+pub fn Grading.holds(self, loops: [List<Point>], offset: Point) -> Bool {
+  loops.all(points => points.all(point => {
+    vertex = @vertex(point.plus(offset))
+    0 <= vertex.x <= @grid.width * subpixels and 0 <= vertex.y <= @grid.height * subpixels
+  }))
+}
+
 fn Grading.vertex(self, point: Point) -> Vertex {
   x = F64(@grid.width) / 2.0 + (point.x - @center.x) * @across
   y = F64(@grid.height) / 2.0 - (point.y - @center.y) * @along

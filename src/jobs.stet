@@ -25,6 +25,8 @@ pub data Outline { points: List<Point>, bounds: Bounds, slope: Slope }
 // The length and width are the outline's, in millimeters.
 pub data ShoeSize { name: Text, length: F64, width: F64, grid: Grid }
 
+pub type Foot = right | left
+
 pub type Direction = raised | sunken
 
 pub data Shape {
@@ -33,9 +35,16 @@ pub data Shape {
   level: u16,     // the sole's thickness at the shape's face
   is_held: Bool,  // whether the minimum thickness keeps it from its full depth
   slope: Slope,
-  figure: Figure,
+  content: Content,
   places: List<Place>,
 }
+
+pub type Content = figure(Figure) | lettering(Lettering)
+
+// {size} in the text stands for the size's name. `turn` is in degrees, counterclockwise.
+pub data Lettering { text: Text, height: F64, center: Point, turn: F64 }
+
+pub fn Lettering.text_for(self, size: ShoeSize) -> Text { @text.replace(`{size}`, size.name) }
 
 // Where one copy of a shape goes. `numbers` counts from 1 along each of the shape's repeats.
 pub data Place { offset: Point = Point { x: 0.0, y: 0.0 }, numbers: List<Int> = [] }

@@ -4,7 +4,7 @@
 import cli
 import io
 import system
-import ./jobs { Job, ShoeSize }
+import ./jobs { Foot, Job, ShoeSize }
 import ./parser
 import ./pictures { Picture }
 import ./plans { Plan }
@@ -34,16 +34,13 @@ fn output_for(job: Job, size: ShoeSize) -> Output {
   plan = Plan(job, size) catch e { fail Failure.bad_job("size {size.name}: {e}") }
   pair = soles.draw_pair(job, plan)
   var files = List<OutputFile>()
-  for picture in Picture.all {
-    files.push(OutputFile {
-      name: "size-{size.name}-right-{picture.name}.png",
-      contents: picture.png(pair.right, job),
-    })
-
-    files.push(OutputFile {
-      name: "size-{size.name}-left-{picture.name}.png",
-      contents: picture.png(pair.left, job),
-    })
+  for foot in Foot.all {
+    for picture in Picture.all {
+      files.push(OutputFile {
+        name: "size-{size.name}-{foot.name}-{picture.name}.png",
+        contents: picture.png(pair.sole(foot), job),
+      })
+    }
   }
 
   report = Report(job, size, plan, pair)

@@ -57,7 +57,18 @@ test "each size gets its height images and a report" with scenarios {
         stud[1]: 1.000 mm2 at pixel 1,3
         stud[2]: nothing left
 
+      lettering spoiled: 0
+
       """
+  })
+}
+
+test "spoiled lettering is reported" with scenarios {
+  with_tool(() => {
+    write_file("marked", small_job + ` sunken mark depth 1 slope 1 text "A" height 9 at 2,2`)
+    expect run_command("marked out --size 3").stdout.ends_with(", lettering spoiled 2\n")
+    expect read_file("out/size-3-report.txt") is some(report)
+      and report.contains("  mark (right)\n  mark (left)\n")
   })
 }
 

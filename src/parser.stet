@@ -1,6 +1,7 @@
 // Reads a job file. README.md describes the format.
 import ./figures { Bounds, Course, Figure }
-import ./jobs { Direction, Job, Micrometers, Outline, Place, Shape, ShoeSize }
+import ./font
+import ./jobs { Content, Direction, Job, Lettering, Micrometers, Outline, Place, Shape, ShoeSize }
 import ./region { Grid, Position, max_side }
 import ./walls { Slope }
 import ./words { Words }
@@ -65,7 +66,7 @@ fn parse_outline(edit words: Words) -> Outline {
   Outline { points, bounds, slope }
 }
 
-// A size's name goes into file names, where some disks ignore case.
+// A size's name goes into file names, where some disks ignore case, and into lettering.
 const size_name_characters = ascii_set_where(c => c is 'A'..='Z' | '0'..='9' | '.' | '-')
 
 fn parse_size(edit words: Words, job: Job) -> ShoeSize {
@@ -117,8 +118,13 @@ fn parse_shape(edit words: Words, job: Job) -> Shape {
 
   is_held = (Int(from) - level).abs() < depth
   slope = parse_slope(edit words)
-  figure = parse_figure(edit words)
-  Shape { name, direction, level, is_held, slope, figure, places: parse_repeats(edit words) }
+  content: Content = if words.accept("text") {
+    :lettering(parse_lettering(edit words))
+  } else {
+    :figure(parse_figure(edit words))
+  }
+
+  Shape { name, direction, level, is_held, slope, content, places: parse_repeats(edit words) }
 }
 
 // This stops a slip in a count from filling the memory. It's several for each square millimeter.
@@ -147,8 +153,28 @@ fn parse_figure(edit words: Words) -> Figure {
     return :line(width, parse_course(edit words, 2))
   }
 
-  if not words.accept("circle") { fail words.expected("`polygon`, `line` or `circle`") }
+  if not words.accept("circle") { fail words.expected("`polygon`, `line`, `circle` or `text`") }
   diameter = words.length()
   words.keyword("at")
   :circle(diameter, words.point())
+}
+
+fn parse_lettering(edit words: Words) -> Lettering {
+  text = words.value("some text in quotes", word => {
+    quoted = try (try word.strip_prefix("\"")).strip_suffix("\"")
+    if quoted.is_blank() { none } else { Text(quoted) }
+  })
+
+  if text.replace(`{size}`, "").chars.first_where(c => not font.can_draw(c)) is some(missing) {
+    fail words.mistake(
+      "lettering has only capitals, digits, spaces and . - + /, and not `{missing}`"
+    )
+  }
+
+  words.keyword("height")
+  height = words.length()
+  words.keyword("at")
+  center = words.point()
+  turn = if words.accept("turn") { words.value("an angle", word => word.to_float()) } else { 0.0 }
+  Lettering { text, height, center, turn }
 }

@@ -27,7 +27,8 @@ test "a job is read as it's written" {
   ]
 
   expect job.shapes.map(shape => shape.name) == ["pad", "flex", "dimple"]
-  expect job.shapes[0].figure is :polygon(course) and course.points[2] == Point { x: -2.5, y: 6.0 }
+  expect job.shapes[0].content is :figure(:polygon(course))
+    and course.points[2] == Point { x: -2.5, y: 6.0 }
   expect parse("\u{feff}" + sample.replace("\n", "\r\n")) == job
 }
 
@@ -42,6 +43,16 @@ test "repeats multiply" {
     == ["dimple[1,1] 0,0", "dimple[1,2] 1,-4", "dimple[2,1] 3,0", "dimple[2,2] 4,-4"]
   expect mistake_with("5,20", "5,20 repeat 10 by 1,0 repeat 10001 by 0,1")
     == "8: expected a count from 1 to 10000, but found `10001`"
+}
+
+test "lettering may have spaces and the size's name, but only what the font has" {
+  job = parse(sample + ` raised mark depth 1 slope 9 text "EU {size}" height 4 at 1,2 turn -90`)
+  :lettering(mark) = job.shapes[3].content else panic("it isn't lettering")
+  expect (mark.text_for(job.sizes[0]), mark.height, mark.turn) == ("EU 9.5", 4.0, -90.0)
+  expect mistake_with("circle 3", `text "NO #1"`)
+    == "8: lettering has only capitals, digits, spaces and . - + /, and not `#`"
+  expect mistake_with("circle 3", `text "OPEN`) == "8: a quote isn't closed"
+  expect mistake_with("circle 3", `text ""`) == "8: expected some text in quotes, but found `\"\"`"
 }
 
 test "a mistake says where and what it is" {

@@ -1,27 +1,40 @@
 // Works out which pixels each shape of a job covers in one size.
 import parallel
+import ./figures { Point }
 import ./grading { Grading }
-import ./jobs { Direction, Job, Shape, ShoeSize }
+import ./jobs { Direction, Foot, Job, Lettering, Shape, ShoeSize }
+import ./lettering
 import ./lugs
 import ./region { Grid, Region }
 import ./slab { Slab }
 import ./walls { Steps }
 
 // A flat face to raise or sink to a level, and the slope of the walls around it.
-pub data Layer { direction: Direction, level: u16, steps: Steps, face: Region }
+pub data Layer {
+  direction: Direction,
+  level: u16,
+  steps: Steps,
+  face: Region,
+  left_face: Region? = none,  // Only lettering has one. It's drawn before the left is mirrored.
+}
 
 pub data Plan {
   grid: Grid,
-  layers: List<Layer>,  // one for each shape, in order
+  layers: List<Layer> = [],  // one for each shape, in order
 
   // Its face is everything outside the outline. Sinking that to the plain sole's thickness gives a
   // sloping wall to whatever the outline cuts through.
   edge: Layer,
-  removed: List<RemovedLug>,
+  removed: List<RemovedLug> = [],
+  inscriptions: List<Inscription> = [],
 }
 
 // `remains` is the piece of the lug's top that was too small, which may be nothing at all.
 pub data RemovedLug { name: Text, remains: Region }
+
+// Where one copy of some lettering belongs in a finished sole's image. It has no face if it runs
+// off the image, or is too fine to cover a pixel.
+pub data Inscription { name: Text, foot: Foot, level: u16, face: Region? }
 
 // A job that reads correctly, but can't be drawn in some size.
 pub type Undrawable = too_far(Text) | no_sole
@@ -46,18 +59,33 @@ pub fn Plan.new(job: Job, size: ShoeSize) -> Plan {
     face: inside.complement(size.grid),
   }
 
-  var plan = Plan { grid: size.grid, layers: [], edge, removed: [] }
+  var plan = Plan { grid: size.grid, edge }
   rooms = rooms_by_level(job, plan.edge, inside, size.grid)
   for shape in job.shapes {
     room = rooms.get(shape.level) else panic("every shape's level has a room")
-    faces = faces_of(shape, grading)
-    face = match shape.direction {
-      :raised => plan.trim_lugs(shape, faces, room, job.smallest_lug_pixels())
-      :sunken => Region.union(faces).intersection(room)
+    steps = Steps(shape.slope, job.pixel)
+    var layer = Layer {
+      direction: shape.direction,
+      level: shape.level,
+      steps,
+      face: Region.empty(),
     }
 
-    steps = Steps(shape.slope, job.pixel)
-    plan.layers.push(Layer { direction: shape.direction, level: shape.level, steps, face })
+    match shape.content {
+      :figure(figure) => {
+        faces = faces_of(shape, figure.loops(grading.tolerance()), grading)
+        layer.face = match shape.direction {
+          :raised => plan.trim_lugs(shape, faces, room, job.smallest_lug_pixels())
+          :sunken => Region.union(faces).intersection(room)
+        }
+      }
+      :lettering(text) => {
+        layer.face = plan.inscribe(shape, text, size, :right, grading).intersection(room)
+        layer.left_face = plan.inscribe(shape, text, size, :left, grading).intersection(room)
+      }
+    }
+
+    plan.layers.push(layer)
   }
 
   plan
@@ -87,9 +115,36 @@ fn Plan.trim_lugs(edit self, shape: Shape, tops: [Region], room: Region, smalles
   Region.union(kept)
 }
 
+// Returns the face of some lettering on one foot, and lists each copy of it.
+fn Plan.inscribe(
+  edit self,
+  shape: Shape,
+  text: Lettering,
+  size: ShoeSize,
+  foot: Foot,
+  grading: Grading,
+) -> Region {
+  loops = lettering.loops(text, size, foot, grading.tolerance())
+  faces = faces_of(shape, loops, grading)
+  for i, place in shape.places {
+    fits = grading.holds(loops, place.offset) catch _ {
+      fail Undrawable.too_far(shape.name_at(place))
+    }
+
+    face = if foot is :left { faces[i].mirrored(@grid) } else { copy faces[i] }
+    @inscriptions.push(Inscription {
+      name: shape.name_at(place),
+      foot,
+      level: shape.level,
+      face: if fits and face.area() > 0 { face } else { none },
+    })
+  }
+
+  Region.union(faces)
+}
+
 // Returns the face of each copy of the shape.
-fn faces_of(shape: Shape, grading: Grading) -> List<Region> {
-  loops = shape.figure.loops(grading.tolerance())
+fn faces_of(shape: Shape, loops: [List<Point>], grading: Grading) -> List<Region> {
   parallel.map(shape.places, place => {
     grading.fill(loops, place.offset) catch _ { fail Undrawable.too_far(shape.name_at(place)) }
   })

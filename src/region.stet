@@ -83,6 +83,15 @@ pub fn Region.intersection(self, other: Region) -> Region {
   both
 }
 
+// Swaps the grid's left and right.
+pub fn Region.mirrored(self, grid: Grid) -> Region {
+  Region.of(@spans.map(span => Span {
+    y: span.y,
+    start: grid.width - span.end,
+    end: grid.width - span.start,
+  }))
+}
+
 // Returns the grid's other pixels. The region has to lie within the grid.
 pub fn Region.complement(self, grid: Grid) -> Region {
   var rest = Region {}, next = 0

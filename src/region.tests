@@ -72,3 +72,9 @@ test "the pieces are what floods reach, and make up the whole" (rows: [u16; 6]) 
 test "arms that only meet lower down are one piece, and a blank row parts two" {
   expect sketch("#.#.# #.#.# .#.#. ..... ..#..").pieces().map(piece => piece.area()) == [8, 1]
 }
+
+test "a mirrored region has each pixel on the other side" (patches: List<Patch>) {
+  region = region_of(patches)
+  expect region.mirrored(small_grid)
+    == region_where(small_grid, (x, y) => covers(region, 11 - x, y))
+}

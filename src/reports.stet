@@ -24,7 +24,12 @@ pub fn Report.new(job: Job, size: ShoeSize, plan: Plan, pair: Pair) -> Report {
   add_section(edit details, "held at the minimum thickness", held)
   removed = plan.removed.map(lug => "{lug.name}: {region_text(lug.remains, job)}")
   add_section(edit details, "lugs removed", removed)
-  summary = "size {size.name}: right {right}, left {left}, lugs removed {removed.size}"
+  spoiled = plan.inscriptions
+    .filter(text => not pair.shows(text))
+    .map(text => "{text.name} ({text.foot.name})")
+  add_section(edit details, "lettering spoiled", spoiled)
+  var summary = "size {size.name}: right {right}, left {left}, lugs removed {removed.size}"
+  if not spoiled.is_empty() { summary.add(", lettering spoiled {spoiled.size}") }
   Report { summary, details }
 }
 

@@ -1,6 +1,7 @@
 // Draws a plan as the height images of a right and a left sole.
-import ./jobs { Job }
-import ./plans { Layer, Plan }
+import parallel
+import ./jobs { Foot, Job }
+import ./plans { Inscription, Layer, Plan }
 import ./region { Grid }
 import ./slab { Slab }
 
@@ -10,18 +11,38 @@ pub data Sole { grid: Grid, rows: List<List<u16>> }
 
 pub data Pair { right: Sole, left: Sole }
 
-pub fn draw_pair(job: Job, plan: Plan) -> Pair {
-  var slab = Slab(plan.grid, job.base, job.minimum)
-  for layer in plan.layers { draw(edit slab, layer) }
-  draw(edit slab, plan.edge)
-  right = Sole { grid: plan.grid, rows: slab.cut_away(plan.edge.face) }
-  Pair { left: right.mirrored(), right }
+pub fn Pair.sole(self, foot: Foot) -> read Sole {
+  match foot {
+    :right => @right
+    :left => @left
+  }
 }
 
-fn draw(edit slab: Slab, layer: Layer) {
+pub fn draw_pair(job: Job, plan: Plan) -> Pair {
+  // The two soles are the same until the first lettering, so that part is drawn once.
+  fork = plan.layers.find_where(layer => layer.left_face is not none) else plan.layers.size
+  var shared = Slab(plan.grid, job.base, job.minimum)
+  for layer in plan.layers[..fork] { draw(edit shared, layer, :right) }
+  (right, left) = parallel.both_complete(
+    () => finish(copy shared, plan.layers[fork..], plan.edge, :right),
+    () => finish(copy shared, plan.layers[fork..], plan.edge, :left).mirrored(),
+  )
+
+  Pair { right, left }
+}
+
+fn finish(take slab: Slab, layers: [Layer], edge: Layer, foot: Foot) -> Sole {
+  for layer in layers { draw(edit slab, layer, foot) }
+  draw(edit slab, edge, foot)
+  grid = slab.grid
+  Sole { grid, rows: slab.cut_away(edge.face) }
+}
+
+fn draw(edit slab: Slab, layer: Layer, foot: Foot) {
+  face = if foot is :left and layer.left_face is some(backward) { backward } else { layer.face }
   match layer.direction {
-    :raised => slab.raise(layer.face, layer.level, layer.steps)
-    :sunken => slab.sink(layer.face, layer.level, layer.steps)
+    :raised => slab.raise(face, layer.level, layer.steps)
+    :sunken => slab.sink(face, layer.level, layer.steps)
   }
 }
 
@@ -35,4 +56,14 @@ pub fn Sole.volume(self, pixel: u16) -> i128 {
   var total = 0
   for row in @rows { total += row.sum(thickness => Int(thickness)) }
   i128(total) * pixel * pixel
+}
+
+// Returns whether all of the lettering came out at its level. The outline may have cut it off, or
+// another shape may have covered it or cut into it.
+pub fn Pair.shows(self, inscription: Inscription) -> Bool {
+  face = inscription.face else return false
+  sole = @sole(inscription.foot)
+  face.spans.all(span => {
+    sole.rows[span.y][span.start..span.end].all(thickness => thickness == inscription.level)
+  })
 }

@@ -73,6 +73,48 @@ test "a lug is judged by the top that the outline's wall leaves, and goes with i
   expect pair_for(job.replace("AREA", "6.001")).right.shown().words().all(row => row == "555555555")
 }
 
+// At this height, the font's grid is the pixels'.
+const lettered = """
+  pixel 1 {settings} outline slope 1 0,0 9,0 9,7 0,7 size F length 7
+  raised mark depth 3 slope 1 text "\{size}" height 7 at 3.5,3.5
+  """
+
+test "lettering is in the mirrored place on the left, and reads correctly on both" {
+  pair = pair_for("{lettered} raised stud depth 1 slope 1 circle 1 at 8.5,0.5")
+  expect pair.right.shown()
+    == "588888555 585555555 585555555 588885555 585555555 585555555 585555556"
+  expect pair.left.shown()
+    == "555888885 555855555 555855555 555888855 555855555 555855555 655855555"
+}
+
+test "turned lettering turns the other way on the left, and still reads correctly" {
+  pair = pair_for("{lettered} turn 90")
+  expect pair.right.shown()
+    == "555555555 855555555 855855555 855855555 855855555 888888855 555555555"
+  expect pair.left.shown()
+    == "555555555 558888888 555558558 555558558 555558558 555555558 555555555"
+}
+
+fn spoiled_feet(source: Str) -> List<Foot> {
+  job = parser.parse(source)
+  plan = Plan(job, job.sizes[0])
+  pair = draw_pair(job, plan)
+  plan.inscriptions.filter(text => not pair.shows(text)).map(text => text.foot)
+}
+
+test "lettering that's cut into, off the sole or too fine is noticed, on each foot" {
+  expect spoiled_feet(lettered) == []
+  expect spoiled_feet("{lettered} sunken nick depth 1 slope 1 circle 1 at 1.5,0.5") == [:right]
+  expect spoiled_feet("{lettered} sunken nick depth 1 slope 1 circle 1 at 5.5,0.5") == [:left]
+  expect spoiled_feet(lettered.replace("at 3.5", "at 1.5")) == [:right, :left]
+  expect spoiled_feet(lettered.replace("height 7 at 3.5,3.5", "height 0.1 at 3,3"))
+    == [:right, :left]
+
+  // One letter is whole, and the other misses the image altogether.
+  expect spoiled_feet(lettered.replace(`{size}`, "F F").replace("at 3.5", "at 10"))
+    == [:right, :left]
+}
+
 test "a round lug's volume is that of a cone's frustum" {
   pair = pair_for("""
     pixel 0.1 {settings} outline slope 5 0,0 30,0 30,30 0,30 size 30 length 30

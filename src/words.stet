@@ -11,19 +11,29 @@ pub type Words { words: List<Word>, position: Size = 0 }
 const space = ascii_set(" \t\r")
 const word_end = ascii_set(" \t\r#")
 
-// A # begins a comment, and line breaks count as spaces.
+// A # begins a comment, and line breaks count as spaces. Text in quotes is one word, with its
+// quotes.
 pub fn Words.of(source: Str) -> Words {
   var words = List<Word>()
   for index, line in source.trim_prefix("\u{feff}").lines() {
     var at = line.skip(0, space)
     while at < line.size and line[at] != '#' {
-      end = at + (line[at..].find_in(word_end) else line.size - at)
+      end = at + (word_size(line[at..])
+        else fail Mistake { line: index + 1, message: "a quote isn't closed" })
       words.push(Word { text: line[at..end], line: index + 1 })
       at = line.skip(end, space)
     }
   }
 
   Words { words }
+}
+
+fn word_size(rest: Str) -> Int? {
+  if rest.starts_with("\"") {
+    (try rest[1..].find('"')) + 2
+  } else {
+    rest.find_in(word_end) else rest.size
+  }
 }
 
 pub fn Words.is_finished(self) -> Bool { @position >= @words.size }
