@@ -34,6 +34,7 @@ pub data Shape {
   direction: Direction,
   level: u16,     // the sole's thickness at the shape's face
   is_held: Bool,  // whether the minimum thickness keeps it from its full depth
+  parent: Size?,  // the earlier shape that its depth is measured from, which isn't lettering
   slope: Slope,
   content: Content,
   places: List<Place>,

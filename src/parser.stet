@@ -109,7 +109,8 @@ fn parse_shape(edit words: Words, job: Job) -> Shape {
 
   words.keyword("depth")
   depth = words.thousandths("a depth above 0, to at most three places", 1, Int.max_value() / 2)
-  from = job.base
+  parent = parse_parent(edit words, job)
+  from = if parent is some(index) { job.shapes[index].level } else { job.base }
   level = match direction {
     :raised => u16.of(Int(from) + depth)
       else fail words.mistake("{name} makes the sole over 65.535 mm thick")
@@ -124,7 +125,24 @@ fn parse_shape(edit words: Words, job: Job) -> Shape {
     :figure(parse_figure(edit words))
   }
 
-  Shape { name, direction, level, is_held, slope, content, places: parse_repeats(edit words) }
+  Shape {
+    name,
+    direction,
+    level,
+    is_held,
+    parent,
+    slope,
+    content,
+    places: parse_repeats(edit words),
+  }
+}
+
+// Lettering differs between the feet, so a shape that stood on it would break the mirror.
+fn parse_parent(edit words: Words, job: Job) -> Size? {
+  if not words.accept("on") { return none }
+  words.value("the name of an earlier shape that isn't lettering", text => {
+    job.shapes.find_where(shape => shape.name == text and shape.content is :figure(_))
+  })
 }
 
 // This stops a slip in a count from filling the memory. It's several for each square millimeter.

@@ -62,7 +62,15 @@ pub fn Plan.new(job: Job, size: ShoeSize) -> Plan {
   var plan = Plan { grid: size.grid, edge }
   rooms = rooms_by_level(job, plan.edge, inside, size.grid)
   for shape in job.shapes {
-    room = rooms.get(shape.level) else panic("every shape's level has a room")
+    inset = rooms.get(shape.level) else panic("every shape's level has a room")
+
+    // What stands on another shape can't overhang it, or stay as a spike once it has been removed.
+    room = if shape.direction is :raised and shape.parent is some(parent) {
+      plan.layers[parent].face.intersection(inset)
+    } else {
+      copy inset
+    }
+
     steps = Steps(shape.slope, job.pixel)
     var layer = Layer {
       direction: shape.direction,

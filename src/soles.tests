@@ -73,6 +73,20 @@ test "a lug is judged by the top that the outline's wall leaves, and goes with i
   expect pair_for(job.replace("AREA", "6.001")).right.shown().words().all(row => row == "555555555")
 }
 
+test "a shape that stands on a lug is trimmed to it and goes with it, and a sipe cuts only the lug" {
+  job = """
+    pixel 1 base 5 minimum 2 thin 3 smallest-lug AREA outline slope 1 0,0 6,0 6,3 0,3 size 3 length 3
+    raised pad depth 3 slope 1 polygon -1,0 4,0 4,3 -1,3
+    raised dot depth 1 on pad slope 1 circle 1 at 0.5,2.5
+    raised bar depth 1 on pad slope 1 polygon 2,0 6,0 6,1 2,1
+    sunken sipe depth 2 on pad slope 1 line 1 -1,1.5 7,1.5
+    """
+
+  expect pair_for(job.replace("AREA", "2")).right.shown() == "988855 666655 889955"
+  expect pair_for(job.replace("AREA", "3")).right.shown() == "988855 666655 888855"
+  expect pair_for(job.replace("AREA", "13")).right.shown() == "555555 555555 555555"
+}
+
 // At this height, the font's grid is the pixels'.
 const lettered = """
   pixel 1 {settings} outline slope 1 0,0 9,0 9,7 0,7 size F length 7
