@@ -24,12 +24,12 @@ fn failure(exit_code: u8, message: Str) -> CommandResult {
   CommandResult { exit_code, stderr: "tread: {message}\n" }
 }
 
-test "each size gets its height images and a report" with scenarios {
+test "each size gets its pictures and a report" with scenarios {
   with_tool(() => {
     expect run_command("job out") == CommandResult {
       stdout: """
-        size 3: right 0.060 cm3, left 0.060 cm3, lugs removed 2
-        size 6: right 0.244 cm3, left 0.244 cm3, lugs removed 1
+        size 3: right 0.060 cm3, left 0.060 cm3, lugs removed 2, thin spots 1 and 1
+        size 6: right 0.244 cm3, left 0.244 cm3, lugs removed 1, thin spots 1 and 1
 
         """,
     }
@@ -44,11 +44,18 @@ test "each size gets its height images and a report" with scenarios {
     ]
 
     expect pixels_in("out/size-3-left-height.png") == right.map(row => row.reversed())
+    expect pixels_in("out/size-3-left-thin.png")[1..3] == [[0, 4, 4, 5, 5, 0], [0, 1, 4, 4, 4, 0]]
     expect read_file("out/size-3-report.txt") == """
       size 3: 3.0 x 4.0 mm
       images: 6 x 5 pixels of 1.000 mm
       right volume: 0.060 cm3
       left volume: 0.060 cm3
+
+      right thin spots: 1
+        2.000 mm2 at pixel 4,3, down to 2.000 mm
+
+      left thin spots: 1
+        2.000 mm2 at pixel 1,3, down to 2.000 mm
 
       held at the minimum thickness: 1
         slot

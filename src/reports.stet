@@ -1,5 +1,5 @@
 // Words what was found about one size.
-import ./jobs { Job, ShoeSize }
+import ./jobs { Foot, Job, ShoeSize }
 import ./plans { Plan }
 import ./region { Region }
 import ./soles { Pair, Sole }
@@ -20,6 +20,15 @@ pub fn Report.new(job: Job, size: ShoeSize, plan: Plan, pair: Pair) -> Report {
 
     """
 
+  thin_counts = Foot.all.map(foot => {
+    spots = pair.sole(foot).thin_spots(job.thin).map(spot => {
+      "{region_text(spot.region, job)}, down to {millimeters(spot.thinnest)} mm"
+    })
+
+    add_section(edit details, "{foot.name} thin spots", spots)
+    spots.size
+  })
+
   held = job.shapes.filter(shape => shape.is_held).map(shape => shape.name)
   add_section(edit details, "held at the minimum thickness", held)
   removed = plan.removed.map(lug => "{lug.name}: {region_text(lug.remains, job)}")
@@ -29,6 +38,7 @@ pub fn Report.new(job: Job, size: ShoeSize, plan: Plan, pair: Pair) -> Report {
     .map(text => "{text.name} ({text.foot.name})")
   add_section(edit details, "lettering spoiled", spoiled)
   var summary = "size {size.name}: right {right}, left {left}, lugs removed {removed.size}"
+  summary.add(", thin spots {thin_counts[0]} and {thin_counts[1]}")
   if not spoiled.is_empty() { summary.add(", lettering spoiled {spoiled.size}") }
   Report { summary, details }
 }

@@ -1,8 +1,8 @@
 // Draws a plan as the height images of a right and a left sole.
 import parallel
-import ./jobs { Foot, Job }
+import ./jobs { Foot, Job, Micrometers }
 import ./plans { Inscription, Layer, Plan }
-import ./region { Grid }
+import ./region { Grid, Region }
 import ./slab { Slab }
 
 // A height image, seen from below with the toe at the top. Each pixel is the rubber's thickness in
@@ -65,5 +65,19 @@ pub fn Pair.shows(self, inscription: Inscription) -> Bool {
   sole = @sole(inscription.foot)
   face.spans.all(span => {
     sole.rows[span.y][span.start..span.end].all(thickness => thickness == inscription.level)
+  })
+}
+
+// A connected area where the rubber is thinner than the job's warning level.
+pub data ThinSpot { region: Region, thinnest: u16 }
+
+pub fn Sole.thin_spots(self, thin: Micrometers) -> List<ThinSpot> {
+  Region.with_values(@rows, 1, thin - 1).pieces().map(region => {
+    var thinnest: u16 = thin
+    for span in region.spans {
+      for thickness in @rows[span.y][span.start..span.end] { thinnest = min(thinnest, thickness) }
+    }
+
+    ThinSpot { region, thinnest }
   })
 }

@@ -129,6 +129,16 @@ test "lettering that's cut into, off the sole or too fine is noticed, on each fo
     == [:right, :left]
 }
 
+test "thin spots are the connected areas under the warning level, and not the outside" {
+  sole = Sole {
+    grid: Grid { width: 5, height: 2 },
+    rows: [[0, 29, 30, 30, 20], [0, 30, 25, 30, 0]],
+  }
+
+  expect sole.thin_spots(30).map(spot => (spot.region.area(), spot.thinnest)) == [(2, 25), (1, 20)]
+  expect sole.thin_spots(20) == [] and sole.thin_spots(1) == []
+}
+
 test "a round lug's volume is that of a cone's frustum" {
   pair = pair_for("""
     pixel 0.1 {settings} outline slope 5 0,0 30,0 30,30 0,30 size 30 length 30
