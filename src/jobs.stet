@@ -20,6 +20,11 @@ pub data Job {
 // Returns the fewest pixels that a trimmed lug's top may have.
 pub fn Job.smallest_lug_pixels(self) -> Int { @smallest_lug.ceil_div(Int(@pixel) * @pixel) }
 
+// No part of a sole can be thicker than this.
+pub fn Job.thickest(self) -> u16 {
+  max(@shapes.map(shape => shape.level).max() else @base, @base)
+}
+
 pub data Outline { points: List<Point>, bounds: Bounds, slope: Slope }
 
 // The length and width are the outline's, in millimeters.

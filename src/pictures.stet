@@ -4,13 +4,34 @@ import ./png { Color }
 import ./soles { Sole }
 
 // Each case's name ends its file's name.
-pub type Picture = height | thin
+pub type Picture = height | relief | thin
 
 pub fn Picture.png(self, sole: Sole, job: Job) -> List<u8> {
   match self {
     :height => png.encode(sole.grid, job.pixel, :gray16, (y, edit row) => {
       paint_heights(sole.rows[y], edit row)
     })
+    :relief => {
+      scale = Shading {
+        run: 2.0 * F32(job.pixel),
+        low: F32(job.minimum),
+        range: F32(job.thickest() - job.minimum) + 1.0,
+      }
+
+      png.encode(sole.grid, job.pixel, :gray8, (y, edit row) => {
+        // The image's border is always outside the sole.
+        row.fill(background)
+        if 0 < y < sole.grid.height - 1 {
+          paint_relief(
+            sole.rows[y - 1],
+            sole.rows[y],
+            sole.rows[y + 1],
+            scale,
+            edit row[1..row.size - 1],
+          )
+        }
+      })
+    }
     :thin => png.encode(
       sole.grid,
       job.pixel,
@@ -26,6 +47,26 @@ simd fn paint_heights(thicknesses: [u16], edit row: [u8]) {
   require row.size == 2 * thicknesses.size
 
   for x, thickness in thicknesses { row.store_be16(2 * x, thickness) }
+}
+
+const background: u8 = 255
+
+// In micrometers: the distance between a pixel's two neighbors, and the thicknesses to be shown.
+data Shading { run: F32, low: F32, range: F32 }
+
+// Lights the sole from the upper left. Thicker rubber is lighter too, which tells flat faces apart.
+simd fn paint_relief(above: [u16], level: [u16], below: [u16], scale: Shading, edit row: [u8]) {
+  require above.size == row.size + 2, level.size == above.size, below.size == above.size
+
+  for x in 0..row.size {
+    rightward = F32(level[x + 2]) - F32(level[x])
+    downward = F32(below[x + 1]) - F32(above[x + 1])
+    length = (rightward * rightward + downward * downward + scale.run * scale.run).sqrt()
+    light = (0.45 * rightward + 0.6 * downward + 0.66 * scale.run) / length
+    tone = (F32(level[x + 1]) - scale.low) / scale.range
+    gray = u8((45.0 + 105.0 * light + 95.0 * tone).to_int_clamped(0, 245))
+    row[x] = if level[x + 1] == 0 { background } else { gray }
+  }
 }
 
 // The colors of the map of thin spots. The grays are there to show where in the pattern a spot is.

@@ -103,7 +103,7 @@ pub fn Plan.new(job: Job, size: ShoeSize) -> Plan {
 // wall.
 fn rooms_by_level(job: Job, edge: Layer, inside: Region, grid: Grid) -> Map<u16, Region> {
   levels = Set.of(job.shapes.map(shape => shape.level)).keys()
-  var thickest = Slab(grid, max(levels.max() else job.base, job.base), job.base)
+  var thickest = Slab(grid, job.thickest(), job.base)
   thickest.sink(edge.face, edge.level, edge.steps)
   Map.of_pairs(parallel.map(levels, level => {
     (level, Region.with_values(thickest.rows, level, 65_535).intersection(inside))
