@@ -1,0 +1,75 @@
+#!/usr/bin/env python3
+"""Runs the example, and checks the rules on the files that it writes, decoded by Python's zlib."""
+import array, math, os, pathlib, re, struct, subprocess, sys, zlib
+
+EXAMPLE = (pathlib.Path(__file__).resolve().parent.parent / "examples/trail.tread").read_text()
+
+
+def run(job, out, size):
+    pathlib.Path("job.tread").write_text(job)
+    subprocess.run([os.environ["PROGRAM"], "job.tread", out, "--size", size], check=True)
+    return pathlib.Path(f"{out}/size-{size}-report.txt").read_text()
+
+
+def read_png(path):
+    file, at, stream = pathlib.Path(path).read_bytes(), 8, b""
+    assert file[:8] == b"\x89PNG\r\n\x1a\n"
+    while at < len(file):
+        end = at + 8 + int.from_bytes(file[at:at + 4], "big")
+        assert zlib.crc32(file[at + 4:end]) == int.from_bytes(file[end:end + 4], "big")
+        if file[at + 4:at + 8] == b"IDAT":
+            stream += file[at + 8:end]
+        at = end + 4
+    width, height, depth = struct.unpack(">IIB", file[16:25])
+    data, size = zlib.decompress(stream), width * depth // 8
+    assert len(data) == height * (size + 1)
+    rows, row = [], bytes(size)
+    for start in range(0, len(data), size + 1):
+        assert data[start] == 2
+        row = bytes((a + b) & 255 for a, b in zip(row, data[start + 1:start + 1 + size]))
+        pixels = array.array("H" if depth == 16 else "B", row)
+        if sys.byteorder == "little":
+            pixels.byteswap()
+        rows.append(pixels)
+    return rows
+
+
+def check_walls(rows, most):
+    for above, row in zip(rows, rows[1:]):
+        for here, beside, over in zip(row, row[1:], above):
+            assert not (here and beside) or abs(here - beside) <= most
+            assert not (here and over) or abs(here - over) <= most
+
+
+report = run(EXAMPLE, "out", "42")
+soles = {foot: read_png(f"out/size-42-{foot}-height.png") for foot in ("right", "left")}
+for foot, rows in soles.items():
+    assert min(p for row in rows for p in row if p) == 2000
+    check_walls(rows, math.ceil(100 / math.tan(math.radians(6))))
+    volume = sum(map(sum, rows)) * 100 * 100 / 1e12
+    assert f"{foot} volume: {volume:.3f} cm3" in report
+
+    for row, zones in zip(rows, read_png(f"out/size-42-{foot}-thin.png"), strict=True):
+        assert [0 < p < 3000 for p in row] == [zone in (1, 2) for zone in zones]
+    thin_area = sum(0 < p < 3000 for row in rows for p in row) / 100
+    assert f"{foot} thin spots: 1\n  {thin_area:.3f} mm2" in report
+
+    for row, grays in zip(rows, read_png(f"out/size-42-{foot}-relief.png"), strict=True):
+        assert [p == 0 for p in row] == [gray == 255 for gray in grays]
+
+# The soles differ only in the two lines of lettering, from 90 to 121 mm ahead of the heel.
+pairs = zip(soles["right"], soles["left"], strict=True)
+differing = [280.1 - y / 10 for y, (right, left) in enumerate(pairs) if right[::-1] != left]
+assert differing and all(90 < ahead < 121.5 for ahead in differing)
+
+# There's only plain sole where a removed lug would have been.
+removed = re.findall(r"climber\S+ [\d.]+ mm2 at pixel (\d+),(\d+)", report)
+assert removed and all(soles["right"][int(y)][int(x)] == 5000 for x, y in removed)
+
+# The tallest image that's allowed, at 60 megapixels, comes out with nearly the volume of a coarser one.
+finest = EXAMPLE.replace("pixel 0.1", "pixel 0.01").replace("length 280", "length 399.98 width 15")
+fine_report = run(finest, "finest", "42")
+assert "1502 x 40000 pixels" in fine_report
+coarse_report = run(finest.replace("pixel 0.01", "pixel 0.02"), "coarser", "42")
+fine, coarse = (float(re.search(r"right volume: (\S+)", r)[1]) for r in (fine_report, coarse_report))
+assert abs(fine / coarse - 1) < 0.005, (fine, coarse)
