@@ -8,39 +8,14 @@ pub type Picture = height | relief | thin
 
 pub fn Picture.png(self, sole: Sole, job: Job) -> List<u8> {
   match self {
-    :height => png.encode(sole.grid, job.pixel, :gray16, (y, edit row) => {
-      paint_heights(sole.rows[y], edit row)
-    })
-    :relief => {
-      scale = Shading {
-        run: 2.0 * F32(job.pixel),
-        low: F32(job.minimum),
-        range: F32(job.thickest() - job.minimum) + 1.0,
-      }
-
-      png.encode(sole.grid, job.pixel, :gray8, (y, edit row) => {
-        // The image's border is always outside the sole.
-        row.fill(background)
-        if 0 < y < sole.grid.height - 1 {
-          paint_relief(
-            sole.rows[y - 1],
-            sole.rows[y],
-            sole.rows[y + 1],
-            scale,
-            edit row[1..row.size - 1],
-          )
-        }
-      })
-    }
-    :thin => png.encode(
-      sole.grid,
-      job.pixel,
-      :indexed(Zone.all.map(zone => zone.color)),
-      (y, edit row) => {
-        paint_zones(sole.rows[y], job.minimum, job.thin, job.base, edit row)
-      },
-    )
+    :height => height_image(sole, job)
+    :relief => relief_picture(sole, job)
+    :thin => thin_map(sole, job)
   }
+}
+
+fn height_image(sole: Sole, job: Job) -> List<u8> {
+  png.encode(sole.grid, job.pixel, :gray16, (y, edit row) => paint_heights(sole.rows[y], edit row))
 }
 
 simd fn paint_heights(thicknesses: [u16], edit row: [u8]) {
@@ -53,6 +28,24 @@ const background: u8 = 255
 
 // In micrometers: the distance between a pixel's two neighbors, and the thicknesses to be shown.
 data Shading { run: F32, low: F32, range: F32 }
+
+fn relief_picture(sole: Sole, job: Job) -> List<u8> {
+  range = F32(job.thickest() - job.minimum) + 1.0
+  scale = Shading { run: 2.0 * F32(job.pixel), low: F32(job.minimum), range }
+  png.encode(sole.grid, job.pixel, :gray8, (y, edit row) => {
+    // The image's border is always outside the sole.
+    row.fill(background)
+    if 0 < y < sole.grid.height - 1 {
+      paint_relief(
+        sole.rows[y - 1],
+        sole.rows[y],
+        sole.rows[y + 1],
+        scale,
+        edit row[1..row.size - 1],
+      )
+    }
+  })
+}
 
 // Lights the sole from the upper left. Thicker rubber is lighter too, which tells flat faces apart.
 simd fn paint_relief(above: [u16], level: [u16], below: [u16], scale: Shading, edit row: [u8]) {
@@ -79,7 +72,7 @@ table Zone   | color: Color {
   raised     | Color { red: 228, green: 230, blue: 233 }
 }
 
-inline fn zone_of(thickness: u16, minimum: u16, thin: u16, base: u16) -> Zone {
+fn zone_of(thickness: u16, minimum: u16, thin: u16, base: u16) -> Zone {
   if thickness == 0 {
     :outside
   } else if thickness < thin {
@@ -93,8 +86,13 @@ inline fn zone_of(thickness: u16, minimum: u16, thin: u16, base: u16) -> Zone {
   }
 }
 
-simd fn paint_zones(thicknesses: [u16], minimum: u16, thin: u16, base: u16, edit row: [u8]) {
-  require row.size == thicknesses.size
+fn thin_map(sole: Sole, job: Job) -> List<u8> {
+  zones = List.filled_by(Int(job.thickest()) + 1, thickness => {
+    u8(Int(zone_of(u16(thickness), job.minimum, job.thin, job.base)))
+  })
 
-  for x, thickness in thicknesses { row[x] = u8(Int(zone_of(thickness, minimum, thin, base))) }
+  palette = Zone.all.map(zone => zone.color)
+  png.encode(sole.grid, job.pixel, :indexed(palette), (y, edit row) => {
+    for x, thickness in sole.rows[y] { row[x] = zones[thickness] }
+  })
 }

@@ -21,21 +21,23 @@ pub fn Pair.sole(self, foot: Foot) -> read Sole {
 pub fn draw_pair(job: Job, plan: Plan) -> Pair {
   // The two soles are the same until the first lettering, so that part is drawn once.
   fork = plan.layers.find_where(layer => layer.left_face is not none) else plan.layers.size
-  var shared = Slab(plan.grid, job.base, job.minimum)
-  for layer in plan.layers[..fork] { draw(edit shared, layer, :right) }
-  (right, left) = parallel.both_complete(
-    () => finish(copy shared, plan.layers[fork..], plan.edge, :right),
-    () => finish(copy shared, plan.layers[fork..], plan.edge, :left).mirrored(),
+  var right = Slab(plan.grid, job.base, job.minimum)
+  for layer in plan.layers[..fork] { draw(edit right, layer, :right) }
+  var left = copy right
+  _ = parallel.both_complete(
+    () => finish(edit right, plan.layers[fork..], plan.edge, :right),
+    () => finish(edit left, plan.layers[fork..], plan.edge, :left),
   )
 
-  Pair { right, left }
+  Pair {
+    right: Sole { grid: plan.grid, rows: right.cut_away(plan.edge.face) },
+    left: Sole { grid: plan.grid, rows: left.cut_away(plan.edge.face) }.mirrored(),
+  }
 }
 
-fn finish(take slab: Slab, layers: [Layer], edge: Layer, foot: Foot) -> Sole {
+fn finish(edit slab: Slab, layers: [Layer], edge: Layer, foot: Foot) {
   for layer in layers { draw(edit slab, layer, foot) }
   draw(edit slab, edge, foot)
-  grid = slab.grid
-  Sole { grid, rows: slab.cut_away(edge.face) }
 }
 
 fn draw(edit slab: Slab, layer: Layer, foot: Foot) {
@@ -53,8 +55,7 @@ fn Sole.mirrored(take self) -> Sole {
 
 // Returns the rubber's volume, in cubic micrometers.
 pub fn Sole.volume(self, pixel: u16) -> i128 {
-  var total = 0
-  for row in @rows { total += row.sum(thickness => Int(thickness)) }
+  total = parallel.map(@rows, row => row.sum(thickness => Int(thickness))).sum()
   i128(total) * pixel * pixel
 }
 
