@@ -73,6 +73,8 @@ pub fn Shape.name_at(self, place: Place) -> Text {
 // Returns the thickness that's left under a groove which is cut from a surface at `from`.
 pub fn groove_floor(from: u16, depth: Int, minimum: u16) -> u16 {
   require depth >= 0
+  claim result >= minimum
+  claim result == max(Int(from) - depth, Int(minimum))
 
   if Int(from) - depth < minimum { minimum } else { u16(Int(from) - depth) }
 }

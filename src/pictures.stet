@@ -73,6 +73,8 @@ table Zone   | color: Color {
 }
 
 fn zone_of(thickness: u16, minimum: u16, thin: u16, base: u16) -> Zone {
+  claim (result is :thin | :at_minimum) == (0 < thickness < thin)
+
   if thickness == 0 {
     :outside
   } else if thickness < thin {

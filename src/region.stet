@@ -15,6 +15,10 @@ pub data Span { y: Position, start: Position, end: Position } where start < end
 // The spans are in reading order, and no two of them touch within a row.
 pub type Region { pub readonly spans: List<Span> = [] }
 
+pub spec fn is_covered(spans: [Span], x: Int, y: Int) -> Bool {
+  any span in spans { span.y == y and span.start <= x < span.end }
+}
+
 pub fn Region.empty() -> Region { Region {} }
 
 // Returns the pixels that any of the spans covers. They may overlap, and come in any order.

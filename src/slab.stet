@@ -12,6 +12,12 @@ pub type Slab {
   pub readonly rows: List<List<u16>>,
   top: u16,  // No pixel is thicker, so a groove's walls can stop here.
 }
+  // Whatever is drawn, in whatever order, no pixel is thinner than the minimum.
+  claim every row in @rows { is_at_least(row, @minimum) }
+
+pub spec fn is_at_least(pixels: [u16], minimum: u16) -> Bool {
+  every pixel in pixels { pixel >= minimum }
+}
 
 pub fn Slab.new(grid: Grid, thickness: u16, minimum: u16) -> Slab {
   require minimum <= thickness
@@ -41,6 +47,13 @@ pub fn Slab.sink(edit self, face: Region, level: u16, steps: Steps) {
 
 // Returns the rows, with no rubber left in the waste.
 pub fn Slab.cut_away(take self, waste: Region) -> List<List<u16>> {
+  claim result.size == (old @rows).size
+  claim every y, row in result {
+    row.size == (old @rows)[y].size and every x, pixel in row {
+      pixel == if region.is_covered(waste.spans, x, y) { 0 } else { (old @rows)[y][x] }
+    }
+  }
+
   Slab { rows: all_rows, .. } = take self
   var rows = all_rows
   for span in waste.spans { rows[span.y][span.start..span.end].fill(0) }
@@ -49,6 +62,7 @@ pub fn Slab.cut_away(take self, waste: Region) -> List<List<u16>> {
 
 simd fn raise_run(edit pixels: [u16], gaps: [Gap], level: u16) {
   require pixels.size == gaps.size
+  claim every x in 0..pixels.size { pixels[x] >= (old pixels)[x] }
 
   for x in 0..pixels.size {
     pixels[x] = u16(max(i32(pixels[x]), i32(level) - walls.micrometers(gaps[x])))
@@ -57,6 +71,7 @@ simd fn raise_run(edit pixels: [u16], gaps: [Gap], level: u16) {
 
 simd fn sink_run(edit pixels: [u16], gaps: [Gap], level: u16) {
   require pixels.size == gaps.size
+  claim every x in 0..pixels.size { pixels[x] >= min((old pixels)[x], level) }
 
   for x in 0..pixels.size {
     pixels[x] = u16(min(i32(pixels[x]), i32(level) + walls.micrometers(gaps[x])))

@@ -2,7 +2,7 @@
 import parallel
 import ./jobs { Foot, Job, Micrometers }
 import ./plans { Inscription, Layer, Plan }
-import ./region { Grid, Region }
+import ./region { Grid, Region, Span }
 import ./slab { Slab }
 
 // A height image, seen from below with the toe at the top. Each pixel is the rubber's thickness in
@@ -19,10 +19,25 @@ pub fn Pair.sole(self, foot: Foot) -> read Sole {
 }
 
 pub fn draw_pair(job: Job, plan: Plan) -> Pair {
+  claim keeps_minimum(result.right.rows, plan.edge.face.spans, job.minimum)
+  claim every row in result.left.rows {
+    every pixel in row { pixel == 0 or pixel >= job.minimum }
+  }
+
+  claim if plan.layers.all(layer => layer.left_face is none) {
+    is_mirror(result.left.rows, result.right.rows)
+  }
+
   // The two soles are the same until the first lettering, so that part is drawn once.
   fork = plan.layers.find_where(layer => layer.left_face is not none) else plan.layers.size
   var right = Slab(plan.grid, job.base, job.minimum)
   for layer in plan.layers[..fork] { draw(edit right, layer, :right) }
+  if fork == plan.layers.size {
+    draw(edit right, plan.edge, :right)
+    sole = Sole { grid: plan.grid, rows: right.cut_away(plan.edge.face) }
+    return Pair { left: sole.mirrored(), right: sole }
+  }
+
   var left = copy right
   _ = parallel.both_complete(
     () => finish(edit right, plan.layers[fork..], plan.edge, :right),
@@ -32,6 +47,15 @@ pub fn draw_pair(job: Job, plan: Plan) -> Pair {
   Pair {
     right: Sole { grid: plan.grid, rows: right.cut_away(plan.edge.face) },
     left: Sole { grid: plan.grid, rows: left.cut_away(plan.edge.face) }.mirrored(),
+  }
+}
+
+// There's no rubber outside the outline, and at least the minimum everywhere else.
+spec fn keeps_minimum(rows: [List<u16>], outside: [Span], minimum: u16) -> Bool {
+  every y, row in rows {
+    every x, pixel in row {
+      if region.is_covered(outside, x, y) { pixel == 0 } else { pixel >= minimum }
+    }
   }
 }
 
@@ -48,13 +72,23 @@ fn draw(edit slab: Slab, layer: Layer, foot: Foot) {
   }
 }
 
+spec fn is_mirror(left: [List<u16>], right: [List<u16>]) -> Bool {
+  left.size == right.size and every y, row in left {
+    row.size == right[y].size and every x, pixel in row { pixel == right[y][row.size - 1 - x] }
+  }
+}
+
 fn Sole.mirrored(take self) -> Sole {
+  claim is_mirror(result.rows, old @rows)
+
   for edit row in @rows { row.reverse() }
   self
 }
 
 // Returns the rubber's volume, in cubic micrometers.
 pub fn Sole.volume(self, pixel: u16) -> i128 {
+  claim result == @rows.sum(row => row.sum(thickness => Int(thickness))) * pixel * pixel
+
   total = parallel.map(@rows, row => row.sum(thickness => Int(thickness))).sum()
   i128(total) * pixel * pixel
 }
