@@ -1,4 +1,5 @@
 import math { pi }
+import ./grading
 import ./parser
 
 // Draws the job's first size.
@@ -155,4 +156,84 @@ test "a job that can't be drawn says why" {
     "{coarse} size 4 length 4 raised far depth 1 slope 1 circle 1e300 at 0,0"
   ) fails plans.Undrawable.too_far("far")
   expect pair_for("{coarse} size 0 length 0.0001") fails plans.Undrawable.no_sole
+}
+
+// In millimeters, on and around a sole that's 16 across.
+type Nearby = Int where -3 <= it <= 19
+type Depth = Int where 1 <= it <= 6
+
+data RandomShape {
+  is_raised: Bool,
+  is_line: Bool,
+  is_gentle: Bool,
+  depth: Depth,
+  corners: [(Nearby, Nearby); 3],
+}
+
+// The outline has a notch, which can cut a lug in two.
+fn random_job(shapes: [RandomShape], lettering: Str, lettering_at: Int) -> Text {
+  var lines = List<Text>()
+  for i, shape in shapes {
+    direction = if shape.is_raised { "raised" } else { "sunken" }
+    slope = if shape.is_gentle { 60 } else { 30 }
+    figure = if shape.is_line { "line 2" } else { "polygon" }
+    corners = shape.corners.map(((x, y)) => "{x},{y}").join(" ")
+    lines.push("{direction} s{i} depth {shape.depth} slope {slope} {figure} {corners}")
+  }
+
+  lines.insert(lettering_at % (lines.size + 1), lettering)
+  """
+    pixel 1 base 5 minimum 2 thin 3 smallest-lug 6
+    outline slope 30 0,0 16,2 14,16 9,16 8,7 6,16 1,14 size 7 length 16
+    {lines.join("\n")}
+    """
+}
+
+test "any pattern keeps the minimum, the slopes, and the mirror away from its lettering" (
+  shapes: List<RandomShape>,
+  lettering_at: u8,
+) {
+  mark = `sunken mark depth 1 slope 30 text "{size}" height 4 at 4,4`
+  pair = pair_for(random_job(shapes.first_items(5), mark, lettering_at))
+  outline = pair_for(random_job([], "", 0)).right.rows
+  for y in 1..17 {
+    for x in 1..17 {
+      right = pair.right.rows[y][x]
+      left = pair.left.rows[y][17 - x]
+      expect if outline[y][x] == 0 { right == 0 and left == 0 } else { min(right, left) >= 2000 }
+
+      // The lettering is within 2 pixels of (5, 13), and its walls spread 4 more through a lug.
+      expect right == left or ((x - 5).abs() <= 6 and (y - 13).abs() <= 6)
+
+      // At 30 degrees, a wall climbs 1732 micrometers in 1000.
+      for rows in [pair.right.rows[..], pair.left.rows[..]] {
+        for beside in [rows[y][x + 1], rows[y + 1][x]] {
+          expect rows[y][x] == 0 or beside == 0 or (Int(rows[y][x]) - beside).abs() <= 1732
+        }
+      }
+    }
+  }
+}
+
+test "any one lug leaves no small top unless it's whole, and is listed if it leaves none" (
+  shape: RandomShape,
+) {
+  job = parser.parse(random_job([RandomShape { ..shape, is_raised: true }], "", 0))
+  plan = Plan(job, job.sizes[0])
+  rows = draw_pair(job, plan).right.rows
+  level = u16(5000 + 1000 * shape.depth)
+  tops = Region.with_values(rows, level, level)
+
+  :figure(figure) = job.shapes[0].content else panic("it isn't lettering")
+  scale = grading.Grading(job, job.sizes[0])
+  whole = scale.fill(figure.loops(scale.tolerance()))
+  expect tops == whole or tops.pieces().all(piece => piece.area() >= 6)
+  if tops.area() == 0 {
+    expect not plan.removed.is_empty()
+    expect rows.all(row => row.all(thickness => thickness == 0 or thickness == 5000))
+  }
+
+  for lug in plan.removed {
+    expect lug.remains.area() < 6 and lug.remains.intersection(tops).area() == 0
+  }
 }
