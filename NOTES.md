@@ -28,6 +28,6 @@ SPEC.md is a brief, so these were decided here. The owner may want them otherwis
   touch is kept however small it is, unless it covers no pixel at all.
 - Lettering sits in the mirror of its box on the left, so text that's turned one way on the right is
   turned the other way on the left. It's never removed as a lug is. If any of it doesn't come out at its
-  own level, it's listed as spoiled.
+  own level, or is flush with what's beside it, it's listed as spoiled.
 - A raised shape that's `on` another is trimmed to that one's face, and judged as if the outline had
   trimmed it. So it goes when the lug under it goes. A sunken one cuts whatever is above its floor.

@@ -93,13 +93,18 @@ pub fn Sole.volume(self, pixel: u16) -> i128 {
   i128(total) * pixel * pixel
 }
 
-// Returns whether all of the lettering came out at its level. The outline may have cut it off, or
-// another shape may have covered it or cut into it.
+// Returns whether all of the lettering came out at its level, and stands out from what's beside it.
+// The outline may have cut it off, or another shape may have covered it, cut into it or be flush
+// with it.
 pub fn Pair.shows(self, inscription: Inscription) -> Bool {
   face = inscription.face else return false
   sole = @sole(inscription.foot)
   face.spans.all(span => {
-    sole.rows[span.y][span.start..span.end].all(thickness => thickness == inscription.level)
+    // A span that's all rubber isn't on the image's border, so it has a pixel on each side.
+    row = sole.rows[span.y]
+    row[span.start..span.end].all(thickness => thickness == inscription.level)
+      and row[span.start - 1] != inscription.level
+      and row[span.end] != inscription.level
   })
 }
 

@@ -117,13 +117,15 @@ fn spoiled_feet(source: Str) -> List<Foot> {
   plan.inscriptions.filter(text => not pair.shows(text)).map(text => text.foot)
 }
 
-test "lettering that's cut into, off the sole or too fine is noticed, on each foot" {
+test "lettering that's cut into, hidden, off the sole or too fine is noticed, on each foot" {
   expect spoiled_feet(lettered) == []
   expect spoiled_feet("{lettered} sunken nick depth 1 slope 1 circle 1 at 1.5,0.5") == [:right]
   expect spoiled_feet("{lettered} sunken nick depth 1 slope 1 circle 1 at 5.5,0.5") == [:left]
   expect spoiled_feet(lettered.replace("at 3.5", "at 1.5")) == [:right, :left]
   expect spoiled_feet(lettered.replace("height 7 at 3.5,3.5", "height 0.1 at 3,3"))
     == [:right, :left]
+
+  expect spoiled_feet("{lettered} raised flush depth 3 slope 1 circle 20 at 4,4") == [:right, :left]
 
   // One letter is whole, and the other misses the image altogether.
   expect spoiled_feet(lettered.replace(`{size}`, "F F").replace("at 3.5", "at 10"))
