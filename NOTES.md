@@ -3,15 +3,15 @@
 ## Open questions
 SPEC.md is a brief, so these were decided here. The owner may want them otherwise.
 
-- **What is a shape's drawn edge?** It's the edge of its flat face: a lug's top, or a groove's floor.
-  The walls spread outward from there, so a narrow shape still gets its full depth.
+- **What is a shape's drawn edge?** It's the edge of its flat face: a lug's top, or a groove's
+  floor. The walls spread outward from there, so a narrow shape still gets its full depth.
 - **What is a depth measured from?** The plain sole, unless the shape names an earlier one. Shapes
   that overlap don't add up, because two walls added together would be steeper than either.
 - **What is "too small"?** Less flat top than an area that the job gives. Width isn't judged.
 - **Does the sole's own side slope?** Only above the plain sole's thickness, where it cuts through
   lugs. Below that it's straight, so that the outline is exact and the rim isn't a thin spot.
-- **Which picture is the "fine relief picture"?** Both the sixteen-bit height image and a shaded view
-  of it are written.
+- **Which picture is the "fine relief picture"?** Both the sixteen-bit height image and a shaded
+  view of it are written.
 
 ## Rules that must always hold
 1. No groove, however deep and however many cross, leaves less rubber than the minimum thickness.
@@ -22,12 +22,20 @@ SPEC.md is a brief, so these were decided here. The owner may want them otherwis
 6. The volume and the thin spots are those of the height image that was written.
 
 ## Other rules
-- A lug's top is trimmed to where the outline's slope leaves room for its full height, and is measured
-  after that. Its cut side has the steeper of its own slope and the outline's.
-- A lug that the outline cuts into pieces has each piece judged by itself. One that the outline doesn't
-  touch is kept however small it is, unless it covers no pixel at all.
+- A lug's top is trimmed to where the outline's slope leaves room for its full height, and is
+  measured after that. Its cut side has the steeper of its own slope and the outline's.
+- A lug that the outline cuts into pieces has each piece judged by itself. One that the outline
+  doesn't touch is kept however small it is, unless it covers no pixel at all.
 - Lettering sits in the mirror of its box on the left, so text that's turned one way on the right is
-  turned the other way on the left. It's never removed as a lug is. If any of it doesn't come out at its
-  own level, or is flush with what's beside it, it's listed as spoiled.
+  turned the other way on the left. It's never removed as a lug is. If any of it doesn't come out at
+  its own level, or is flush with what's beside it, it's listed as spoiled.
 - A raised shape that's `on` another is trimmed to that one's face, and judged as if the outline had
   trimmed it. So it goes when the lug under it goes. A sunken one cuts whatever is above its floor.
+- A lug that's wholly outside the outline is listed too, as having nothing left.
+- A size stretches lines, circles and lettering with the rest, by different amounts each way if its
+  width is given.
+- A size's old report is removed before its pictures are written, and the new one is written last.
+  So pictures with no report are from a run that didn't finish. Sizes before the one that failed are
+  whole.
+- A pixel in a report is counted from the top left of that foot's images. For a removed lug it's the
+  right foot's, and the lug is removed from both.

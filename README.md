@@ -1,3 +1,78 @@
 # Shoe Tread Relief
 
-Draws lugs, grooves and lettering into a sixteen-bit height image of a sole. See SPEC.md.
+Draws raised lugs, grooves and lettering into a sixteen-bit height image, with sloping walls so that
+the sole can leave its mold. One design gives a right and a left sole in every size.
+
+    stet build -o tmp/tread
+    tmp/tread examples/trail.tread tmp/soles
+    tmp/tread examples/trail.tread tmp/soles --size 42
+
+It prints a line for each size, and writes these files. Soles are seen from below, toe up.
+
+| File | What it holds |
+|-|-|
+| `size-42-right-height.png` | The height image. Each pixel is a thickness in micrometers, and 0 is outside the sole |
+| `size-42-right-relief.png` | A shaded view of it |
+| `size-42-right-thin.png` | The map of thin spots, which are amber, or red where they're down to the minimum |
+| `size-42-left-….png` | The same three for the left sole |
+| `size-42-report.txt` | The volumes, the thin spots, the grooves held at the minimum, the lugs removed and any spoiled lettering |
+
+It exits with 1 for a mistake in the job, 2 for a wrong option or a job it can't read, and 3 if it can't
+write. Thin spots, removed lugs and spoiled lettering are findings, and not failures.
+
+## A job
+Lengths are in millimeters. The design is a right sole seen from below, with y running toward the toe.
+Its parts come in this order. Line breaks count as spaces, and `#` begins a comment.
+
+    pixel 0.1         # the side of a pixel
+    base 5            # the plain sole's thickness
+    minimum 2         # grooves stop here
+    thin 3            # anything thinner is a thin spot
+    smallest-lug 25   # a trimmed lug needs this many square millimeters of top
+
+    outline slope 6 smooth 0,0 35,30 30,120 50,210 10,280 -50,200 -35,30
+
+    size 38 length 253 width 96
+    size 42 length 280             # with no width, it keeps the design's proportions
+
+    raised stud depth 4 slope 12 circle 12 at -45,150 repeat 6 by 18,0 repeat 7 by 0,18
+    raised heel depth 4 slope 12 polygon -50,-10 50,-10 50,50 -50,50
+    sunken sipe depth 2 on heel slope 10 line 1.5 smooth -50,30 0,20 50,30
+    sunken mark depth 1 slope 15 text "EU {size}" height 8 at -5,95 turn 90
+
+Each size stretches the outline and the shapes together, and keeps their depths and slopes. Shapes are
+drawn in order, and each is written as:
+
+    raised|sunken NAME depth MM [on NAME] slope DEGREES FIGURE [repeat COUNT by X,Y]...
+
+- **The figure** is the shape's flat face, and its walls spread outward from there. It's one of
+  `polygon [smooth] POINTS`, `line WIDTH [smooth] POINTS`, `circle DIAMETER at X,Y` and
+  `text "TEXT" height MM at X,Y [turn DEGREES]`. `smooth` draws a curve through the points.
+- **The depth** is from the plain sole, or `on` the face of an earlier shape that isn't text.
+- **The slope** is the wall's lean from the vertical, from 0.1 to 89 degrees. A wall comes out up to 3%
+  gentler than that. The outline's slope is for the lugs that it cuts through.
+- **Text** is centered on its point, and may have capitals, digits, spaces, `. - + /` and `{size}`.
+- **A lug** is any raised figure but text. The report numbers its copies from 1, as in `stud[2,5]`.
+
+A sole can be 65.535 mm thick, an image 40,000 pixels a side, and a shape repeated to 100,000 copies.
+On four cores, the example's six sizes take 0.3 s. One size at 0.01 mm, which is 290 megapixels a foot,
+takes 4 s and 1.6 GB, and the largest image takes 21 s and 7 GB.
+
+## What's proved
+These are about the height images in memory, in any run that gets as far as making them.
+- Whatever is drawn, no rubber in either sole is thinner than the minimum. On the right sole, just the
+  pixels that were found to be outside the outline have none. Finding them is only tested.
+- With no lettering, the left sole is the exact mirror of the right.
+- Of the pieces that a trimmed lug's top was found to have, those under the smallest area are set aside
+  as removed, and the rest as kept. Finding and measuring the pieces, and listing them, is only tested.
+- The volume, before it's rounded for the report, is the sum of the image's pixels times a pixel's area.
+- The map's rule marks a thickness as thin just when it's above 0 and under `thin`.
+
+## What's only tested
+- No wall is steeper than the steepest slope in the job, to the micrometer, on generated patterns.
+- With lettering, the soles are mirrors everywhere else, and it reads correctly on both.
+- Scan conversion and the stepping of distances agree with plain versions that work a pixel at a time.
+- Reading the job, grading, the report and the PNG files. test/example.py decodes the example's files
+  with Python's zlib, and checks the rules on them.
+
+Indexes and sums that aren't proved safe are checked as the program runs.

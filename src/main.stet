@@ -15,7 +15,7 @@ import ./soles
 data Options {
   job: cli.File,      // the job file
   out: cli.File,      // the folder to write to
-  sizes: List<Text>,  // draw only this size (may be repeated)
+  sizes: List<Text>,  // draw only this size
 }
 
 Options is cli.Cli { job as "JOB", out as "OUT", sizes as "--size NAME" }
