@@ -62,7 +62,8 @@ takes 4 s and 1.6 GB, and the largest image takes 21 s and 7 GB.
 These are about the height images in memory, in any run that gets as far as making them.
 - Whatever is drawn, no rubber in either sole is thinner than the minimum. On the right sole, just the
   pixels that were found to be outside the outline have none. Finding them is only tested.
-- With no lettering, the left sole is the exact mirror of the right.
+- Unless a shape was laid out separately for the left sole, that sole is the exact mirror of the
+  right. That just lettering is laid out separately is only tested.
 - Of the pieces that a trimmed lug's top was found to have, those under the smallest area are set aside
   as removed, and the rest as kept. Finding and measuring the pieces, and listing them, is only tested.
 - The volume, before it's rounded for the report, is the sum of the image's pixels times a pixel's area.
