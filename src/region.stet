@@ -96,6 +96,13 @@ pub fn Region.mirrored(self, grid: Grid) -> Region {
   }))
 }
 
+// Adds each pixel that shares a side or a corner with it. It has to be clear of the image's border.
+pub fn Region.grown(self) -> Region {
+  Region.of(@spans.flat_map(span => {
+    List.filled_by(3, i => Span { y: span.y - 1 + i, start: span.start - 1, end: span.end + 1 })
+  }))
+}
+
 // Returns the grid's other pixels. The region has to lie within the grid.
 pub fn Region.complement(self, grid: Grid) -> Region {
   var rest = Region {}, next = 0

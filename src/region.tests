@@ -78,3 +78,8 @@ test "a mirrored region has each pixel on the other side" (patches: List<Patch>)
   expect region.mirrored(small_grid)
     == region_where(small_grid, (x, y) => covers(region, 11 - x, y))
 }
+
+test "a region grows by a pixel in all eight directions" {
+  expect sketch("....... .#...#. .#..... .......").grown()
+    == sketch("###.### ###.### ###.### ###....")
+}

@@ -99,13 +99,15 @@ pub fn Sole.volume(self, pixel: u16) -> i128 {
 pub fn Pair.shows(self, inscription: Inscription) -> Bool {
   face = inscription.face else return false
   sole = @sole(inscription.foot)
-  face.spans.all(span => {
-    // A span that's all rubber isn't on the image's border, so it has a pixel on each side.
-    row = sole.rows[span.y]
-    row[span.start..span.end].all(thickness => thickness == inscription.level)
-      and row[span.start - 1] != inscription.level
-      and row[span.end] != inscription.level
-  })
+
+  // A face that's all rubber isn't on the image's border, so there's room to grow it.
+  sole.count_at(inscription.level, face) == face.area()
+    and sole.count_at(inscription.level, face.grown()) == face.area()
+}
+
+// Counts the region's pixels that are just this thick.
+fn Sole.count_at(self, level: u16, region: Region) -> Int {
+  region.spans.sum(span => @rows[span.y][span.start..span.end].count(pixel => pixel == level))
 }
 
 // A connected area where the rubber is thinner than the job's warning level.

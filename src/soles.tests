@@ -132,6 +132,16 @@ test "lettering that's cut into, hidden, off the sole or too fine is noticed, on
     == [:right, :left]
 }
 
+test "lettering that's flush with one pixel on any side or corner is noticed" {
+  // The stroke covers three pixels, around the one at 3.5,3.5.
+  dash = lettered.replace(`{size}`, "-")
+  x = each(0.5, 1.5, 2.5, 3.5, 4.5, 5.5, 6.5)
+  y = each(1.5, 2.5, 3.5, 4.5, 5.5)
+  is_beside = 1.0 < x < 6.0 and 2.0 < y < 5.0 and not (2.0 < x < 5.0 and y == 3.5)
+  spoiled = spoiled_feet("{dash} raised stud depth 3 slope 1 circle 1 at {x},{y}")
+  expect spoiled == if is_beside { [:right, :left] } else { [] }
+}
+
 test "thin spots are the connected areas under the warning level, and not the outside" {
   sole = Sole {
     grid: Grid { width: 5, height: 2 },
