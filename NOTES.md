@@ -29,6 +29,9 @@ SPEC.md is a brief, so these were decided here. The owner may want them otherwis
 - Lettering sits in the mirror of its box on the left, so text that's turned one way on the right is
   turned the other way on the left. It's never removed as a lug is. If any of it doesn't come out at
   its own level, or is flush with a pixel that it touches at a side or a corner, it's listed as spoiled.
+- Lettering is listed as spoiled too if it's under 7 pixels high, or under 14 with a `.` or a `0` in
+  it, since a stroke or a dot could then fall between pixels. A size that stretches it unevenly is
+  judged by the smaller stretch. It's still drawn.
 - A raised shape that's `on` another is trimmed to that one's face, and judged as if the outline had
   trimmed it. So it goes when the lug under it goes. A sunken one cuts whatever is above its floor.
 - A lug that's wholly outside the outline is listed too, as having nothing left.

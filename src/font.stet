@@ -55,6 +55,19 @@ const glyph_width = 4.0
 const glyph_height = 6.0
 const advance = 6.5
 
+// Returns the fewest pixels high that the text can be, without a part of it falling between their
+// centers. A pen that's one pixel wide can't lose a stroke, but it has to be wider to keep a dot.
+pub fn least_height(text: Str) -> F64 {
+  has_dot = text.chars.any(character => strokes(character).words().any(stroke => is_dot(stroke)))
+  (glyph_height + 1.0) * if has_dot { 2.0 } else { 1.0 }
+}
+
+fn is_dot(stroke: Str) -> Bool { stroke[..2] == stroke[2..] }
+
+fn strokes(character: Char) -> Str {
+  strokes_of(character) else panic("the parser accepts only what the font can draw")
+}
+
 // Returns loops to fill for a line of text that's centered on the origin, and `height` high over
 // all.
 pub fn loops(text: Str, height: F64, tolerance: F64) -> List<List<Point>> {
@@ -63,9 +76,8 @@ pub fn loops(text: Str, height: F64, tolerance: F64) -> List<List<Point>> {
   left = -(F64(characters.size - 1) * advance + glyph_width) / 2.0
   var all = List<List<Point>>()
   for i, character in characters {
-    strokes = strokes_of(character) else panic("the parser accepts only what the font can draw")
     corner = Point { x: left + F64(i) * advance, y: -glyph_height / 2.0 }
-    for stroke in strokes.words() {
+    for stroke in strokes(character).words() {
       points = stroke.bytes.chunks(2).map(digits => {
         corner.plus(Point { x: F64(digits[0] - '0'), y: F64(digits[1] - '0') }).times(unit)
       })

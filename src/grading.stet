@@ -28,6 +28,10 @@ pub fn Grading.new(job: Job, size: ShoeSize) -> Grading {
 // Returns a tenth of a pixel in the design's millimeters, which is how closely curves are followed.
 pub fn Grading.tolerance(self) -> F64 { 0.1 / max(@across, @along) }
 
+// Returns how many pixels a length of the design spans, in the direction that's stretched the
+// least.
+pub fn Grading.fewest_pixels(self, millimeters: F64) -> F64 { millimeters * min(@across, @along) }
+
 // Returns the pixels that the design's loops cover, once they're moved by `offset`.
 pub fn Grading.fill(
   self,

@@ -1,6 +1,7 @@
 // Works out which pixels each shape of a job covers in one size.
 import parallel
 import ./figures { Point }
+import ./font
 import ./grading { Grading }
 import ./jobs { Direction, Foot, Job, Lettering, Shape, ShoeSize }
 import ./lettering
@@ -33,7 +34,7 @@ pub data Plan {
 pub data RemovedLug { name: Text, remains: Region }
 
 // Where one copy of some lettering belongs in a finished sole's image. It has no face if it runs
-// off the image, or is too fine to cover a pixel.
+// off the image, or is so fine that a stroke or a dot could be lost.
 pub data Inscription { name: Text, foot: Foot, level: u16, face: Region? }
 
 // A job that reads correctly, but can't be drawn in some size.
@@ -134,6 +135,7 @@ fn Plan.inscribe(
 ) -> Region {
   loops = lettering.loops(text, size, foot, grading.tolerance())
   faces = faces_of(shape, loops, grading)
+  is_too_fine = grading.fewest_pixels(text.height) < font.least_height(text.text_for(size))
   for i, place in shape.places {
     fits = grading.holds(loops, place.offset) catch _ {
       fail Undrawable.too_far(shape.name_at(place))
@@ -144,7 +146,7 @@ fn Plan.inscribe(
       name: shape.name_at(place),
       foot,
       level: shape.level,
-      face: if fits and face.area() > 0 { face } else { none },
+      face: if fits and not is_too_fine and face.area() > 0 { face } else { none },
     })
   }
 

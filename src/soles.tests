@@ -142,6 +142,24 @@ test "lettering that's flush with one pixel on any side or corner is noticed" {
   expect spoiled == if is_beside { [:right, :left] } else { [] }
 }
 
+test "lettering whose strokes or dots could fall between pixels is noticed" {
+  job = "pixel 1 {settings} outline slope 1 0,0 40,0 40,20 0,20 size 9 length 20"
+  mark = "raised mark depth 1 slope 1 text"
+
+  // The first of these loses its middle bar, and reads as a C. The second reads as 95.
+  expect spoiled_feet("{job} {mark} \"E\" height 5.6 at 20,10") == [:right, :left]
+  expect spoiled_feet("{job} {mark} \"9.5\" height 7 at 20,10") == [:right, :left]
+  expect spoiled_feet("{job} {mark} \"E\" height 7 at 20,10") == []
+  expect spoiled_feet("{job} {mark} \"9.5\" height 13.9 at 20,10") == [:right, :left]
+  expect spoiled_feet("{job} {mark} \"9.5\" height 14 at 20,10") == []
+
+  // A size that's narrower or shorter than the design has finer strokes.
+  for size in ["length 20 width 39", "length 19.5 width 40"] {
+    expect spoiled_feet("{job.replace("length 20", size)} {mark} \"E\" height 7 at 20,10")
+      == [:right, :left]
+  }
+}
+
 test "thin spots are the connected areas under the warning level, and not the outside" {
   sole = Sole {
     grid: Grid { width: 5, height: 2 },
