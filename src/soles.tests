@@ -1,6 +1,8 @@
 import math { pi }
+import ./designs { Design }
 import ./grading
 import ./parser
+import ./plain { plain_sole }
 
 // Draws the job's first size.
 fn pair_for(source: Str) -> Pair {
@@ -266,4 +268,17 @@ test "any one lug leaves no small top unless it's whole, and is listed if it lea
   for lug in plan.removed {
     expect lug.remains.area() < 6 and lug.remains.intersection(tops).area() == 0
   }
+}
+
+fn expect_plain_soles(design: Design) {
+  pair = pair_for(design.source())
+  for foot in Foot.all { expect pair.sole(foot).rows == plain_sole(design, foot).rows }
+}
+
+test "both soles of any design are those of the plain version" (seed: u64) {
+  expect_plain_soles(Design(seed))
+}
+
+test "both soles of 200 fixed designs are those of the plain version" {
+  expect_plain_soles(Design(u64(each(0..200))))
 }

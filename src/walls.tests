@@ -1,3 +1,4 @@
+import ./plain { path_cost }
 import ./sketches { Patch, region_of, sketch, small_grid }
 
 fn gaps_around(face: Region, grid: Grid, steps: Steps, height: u16) -> List<List<Int>> {
@@ -7,17 +8,6 @@ fn gaps_around(face: Region, grid: Grid, steps: Steps, height: u16) -> List<List
   })
 
   rows
-}
-
-// The cheapest path uses only the two kinds of step whose directions are either side of the line.
-fn plain_gap(dx: Int, dy: Int, steps: Steps) -> Int {
-  long = max(dx.abs(), dy.abs())
-  short = min(dx.abs(), dy.abs())
-  if long >= 2 * short {
-    short * steps.knight + (long - 2 * short) * steps.straight
-  } else {
-    (long - short) * steps.knight + (2 * short - long) * steps.diagonal
-  }
 }
 
 test "the gaps around one pixel" {
@@ -40,7 +30,7 @@ test "each gap is that of the nearest pixel of the face" (
     for x, gap in row {
       var nearest = Int(height) * 16384
       for span in face.spans {
-        nearest = min(nearest, plain_gap(x - x.clamp(span.start, span.end - 1), y - span.y, steps))
+        nearest = min(nearest, path_cost(x - x.clamp(span.start, span.end - 1), y - span.y, steps))
       }
 
       expect gap == nearest
@@ -55,7 +45,7 @@ test "in every direction, a wall is at most 3% gentler than its slope, and never
   for dx in 1..=40 {
     for dy in 0..=dx {
       exact = F64(dx * dx + dy * dy).sqrt() * F64(pixel) * 16384.0 / slope.to_radians().tan()
-      expect 0.97 * exact <= F64(plain_gap(dx, dy, steps)) <= exact
+      expect 0.97 * exact <= F64(path_cost(dx, dy, steps)) <= exact
     }
   }
 }

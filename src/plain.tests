@@ -1,0 +1,192 @@
+// A slow, plain version of a whole pair of soles, written from README.md and NOTES.md. It works a
+// pixel at a time, and draws the left sole directly, with its lettering the right way around.
+//
+// All that it takes from the program is what each step of a wall costs, which walls.tests checks.
+import ./designs { Design, DesignShape, Form, base, minimum, sole_length, sole_width }
+import ./figures { Point }
+import ./jobs { Foot }
+import ./walls { Steps }
+
+// An image has a blank pixel on each side of the sole.
+const width = sole_width + 2
+const height = sole_length + 2
+
+// A column and a row.
+pub type Pixel = (Int, Int)
+
+// Some pixels of one copy of a shape.
+pub data Piece { name: Text, pixels: List<Pixel> }
+
+pub data PlainSole { rows: List<List<u16>>, removed: List<Piece> }
+
+pub fn plain_sole(design: Design, foot: Foot) -> PlainSole {
+  inside = covered(:polygon(design.outline), Point { x: 0.0, y: 0.0 }, foot)
+  outside = pixels_where(pixel => not inside.has(pixel))
+  outline_steps = Steps(F64(design.outline_slope), u16(design.pixel))
+  ceiling = image(pixel => base + gap(outside, pixel, outline_steps))
+
+  var rows = image(_ => base), faces = List<List<Pixel>>(), removed = List<Piece>()
+  for shape in design.shapes {
+    level = level_of(shape, design)
+    var room = inside.filter(((x, y)) => ceiling[y][x] >= level), face = List<Pixel>()
+    if shape.is_raised and shape.parent is some(parent) {
+      room.retain(pixel => faces[parent].has(pixel))
+    }
+
+    is_lug = shape.is_raised and shape.form is not :text(_, _, _)
+    for whole in copies(shape, foot) {
+      trimmed = whole.pixels.filter(pixel => room.has(pixel))
+      if is_lug and trimmed.is_empty() { removed.push(Piece { name: whole.name, pixels: [] }) }
+      for piece in connected(trimmed) {
+        if is_lug and trimmed != whole.pixels and piece.size < design.smallest_lug {
+          removed.push(Piece { name: whole.name, pixels: piece })
+        } else {
+          face.extend(piece)
+        }
+      }
+    }
+
+    steps = Steps(F64(shape.slope), u16(design.pixel))
+    rows = image(((x, y)) => {
+      wall = gap(face, (x, y), steps)
+      if shape.is_raised { max(rows[y][x], level - wall) } else { min(rows[y][x], level + wall) }
+    })
+
+    faces.push(face)
+  }
+
+  cut = image(((x, y)) => if inside.has((x, y)) { min(rows[y][x], ceiling[y][x]) } else { 0 })
+  PlainSole { rows: cut.map(row => row.map(thickness => u16(thickness))), removed }
+}
+
+pub fn level_of(shape: DesignShape, design: Design) -> Int {
+  from = if shape.parent is some(parent) { level_of(design.shapes[parent], design) } else { base }
+  if shape.is_raised { from + shape.depth } else { max(from - shape.depth, minimum) }
+}
+
+fn image(thickness: fn(Pixel) -> Int) -> List<List<Int>> {
+  List.filled_by(height, y => List.filled_by(width, x => thickness((x, y))))
+}
+
+// They're in reading order.
+pub fn pixels_where(is_in: fn(Pixel) -> Bool) -> List<Pixel> {
+  List.filled_by(width * height, i => (i % width, i / width)).filter(pixel => is_in(pixel))
+}
+
+// Returns how far a wall is from its face's level, in micrometers.
+fn gap(face: [Pixel], pixel: Pixel, steps: Steps) -> Int {
+  var cheapest = 1 << 40
+  for (x, y) in face {
+    cheapest = min(cheapest, path_cost(x - pixel.0, y - pixel.1, steps))
+  }
+
+  cheapest / 16_384
+}
+
+// The cheapest path uses only the two kinds of step whose directions are either side of the line.
+pub fn path_cost(dx: Int, dy: Int, steps: Steps) -> Int {
+  long = max(dx.abs(), dy.abs())
+  short = min(dx.abs(), dy.abs())
+  if long >= 2 * short {
+    short * steps.knight + (long - 2 * short) * steps.straight
+  } else {
+    (long - short) * steps.knight + (2 * short - long) * steps.diagonal
+  }
+}
+
+pub fn touches(a: Pixel, b: Pixel) -> Bool { (a.0 - b.0).abs() <= 1 and (a.1 - b.1).abs() <= 1 }
+
+// Splits the pixels into connected pieces, and keeps their order.
+pub fn connected(pixels: [Pixel]) -> List<List<Pixel>> {
+  var rest = copy pixels, pieces = List<List<Pixel>>()
+  while not rest.is_empty() {
+    var piece: List<Pixel> = [rest.remove(0)], done = 0
+    while done < piece.size {
+      from = piece[done]
+      piece.extend(rest.filter(pixel => touches(pixel, from)))
+      rest.retain(pixel => not touches(pixel, from))
+      done += 1
+    }
+
+    pieces.push(piece.sorted_by(((x, y)) => (y, x)))
+  }
+
+  pieces
+}
+
+// Returns each copy of the shape, before it's trimmed.
+pub fn copies(shape: DesignShape, foot: Foot) -> List<Piece> {
+  var places: List<(List<Text>, Point)> = [([], Point { x: 0.0, y: 0.0 })]
+  for repeat in shape.repeats {
+    places = places.flat_map(((numbers, at)) => List.filled_by(repeat.count, i => {
+      x = at.x + F64(i) * repeat.step.x
+      (numbers + ["{i + 1}"], Point { x, y: at.y + F64(i) * repeat.step.y })
+    }))
+  }
+
+  places.map(((numbers, offset)) => Piece {
+    name: if numbers.is_empty() { shape.name } else { "{shape.name}[{numbers.join(",")}]" },
+    pixels: covered(shape.form, offset, foot),
+  })
+}
+
+fn covered(form: Form, offset: Point, foot: Foot) -> List<Pixel> {
+  pixels_where(((x, y)) => {
+    column = if foot is :left { width - 1 - x } else { x }
+    at = Point { x: F64(column) - 0.5 - offset.x, y: F64(sole_length - y) + 0.5 - offset.y }
+    match form {
+      :polygon(corners) => winding(corners, at) != 0
+      :line(pen, from, to) => distance(at, from, to) < F64(pen) / 2.0
+      :circle(diameter, center) => distance(at, center, center) < F64(diameter) / 2.0
+      :text(letters, center, quarter_turns) => {
+        // This is from the text's center, as someone who looks at this foot's image sees it.
+        across = if foot is :left { center.x - at.x } else { at.x - center.x }
+        var seen = Point { x: across, y: at.y - center.y }
+        turns = if foot is :left { -quarter_turns } else { quarter_turns }
+        for _ in 0..turns.floor_mod(4) { seen = Point { x: seen.y, y: -seen.x } }
+        is_ink(letters, seen)
+      }
+    }
+  })
+}
+
+// A point on a left or top edge is inside.
+fn winding(corners: [Point], at: Point) -> Int {
+  var total = 0
+  for i, a in corners {
+    b = corners[(i + 1) % corners.size]
+    side = (b.y - a.y) * (at.x - a.x) - (b.x - a.x) * (at.y - a.y)
+    if a.y < at.y <= b.y and side >= 0.0 { total += 1 }
+    if b.y < at.y <= a.y and side <= 0.0 { total -= 1 }
+  }
+
+  total
+}
+
+// Returns how far a point is from the nearest one on a straight line between two others.
+pub fn distance(at: Point, from: Point, to: Point) -> F64 {
+  (dx, dy) = (to.x - from.x, to.y - from.y)
+  along = (at.x - from.x) * dx + (at.y - from.y) * dy
+  share = if along <= 0.0 { 0.0 } else { min(along / (dx * dx + dy * dy), 1.0) }
+  (at.x - from.x - share * dx).hypot(at.y - from.y - share * dy)
+}
+
+// The text is upright and 7 high, and is centered on 0,0.
+fn is_ink(letters: Str, at: Point) -> Bool {
+  any i, letter in letters.bytes {
+    x = at.x - 6.5 * (F64(i) - F64(letters.size - 1) / 2.0)
+    bars(letter).any(((x0, y0, x1, y1)) => {
+      distance(Point { x, y: at.y }, Point { x: x0, y: y0 }, Point { x: x1, y: y1 }) < 0.5
+    })
+  }
+}
+
+fn bars(letter: u8) -> List<(F64, F64, F64, F64)> {
+  stem = (-2.0, -3.0, -2.0, 3.0)
+  match letter {
+    'F' => [stem, (-2.0, 3.0, 2.0, 3.0), (-2.0, 0.0, 1.0, 0.0)]
+    'L' => [stem, (-2.0, -3.0, 2.0, -3.0)]
+    '-' => [(-1.0, 0.0, 1.0, 0.0)]
+    else => panic("the designs have no other letters")
+  }
+}
