@@ -1,6 +1,8 @@
 // These tests run the real main on a simulated machine.
 import server/scenarios { CommandResult, read_file, read_file_bytes, run_command, write_file }
 import ./decoding { png_pixels }
+import ./designs { Design }
+import ./plain { Pixel, PlainSole }
 
 const small_job = """
   pixel 1  base 5  minimum 2  thin 3  smallest-lug 3
@@ -113,5 +115,90 @@ test "a run that fails partway leaves no report beside mixed pictures" with scen
     write_file("out/size-3-left-height.png/in-the-way", "")
     expect run_command("job out").exit_code == 3
     expect read_file("out/size-3-report.txt") is none
+  })
+}
+
+// Returns the lines under one of the report's headings, which has to count them correctly.
+fn section(report: Str, title: Str) -> List<Text> {
+  part = report.split_text("\n\n").first_where(part => part.starts_with("{title}: "))
+    else panic("the report has no {title}")
+  lines = part.lines()
+  expect lines[0] == "{title}: {lines.size - 1}"
+  lines[1..].map(line => Text(line.trim()))
+}
+
+// The line has to give the area of these pixels, and point to any one of them.
+fn expect_line(line: Str, before: Str, pixels: [Pixel], after: Str, design: Design) {
+  area = designs.millimeters(pixels.size * design.pixel * design.pixel / 1000)
+  places = pixels.map(((x, y)) => "{before}{area} mm2 at pixel {x},{y}{after}")
+  expect if pixels.is_empty() { line == "{before}nothing left" } else { places.has(line) }
+}
+
+fn expect_sole(report: Str, foot: Foot, sole: PlainSole, design: Design) {
+  heights = pixels_in("out/size-9-{foot.name}-height.png")
+  expect heights == sole.rows.map(row => row.map(thickness => Int(thickness)))
+
+  cubic_micrometers = heights.sum(row => row.sum()) * design.pixel * design.pixel
+  volume = designs.millimeters((cubic_micrometers + 500_000_000) / 1_000_000_000)
+  expect report.contains("\n{foot.name} volume: {volume} cm3\n")
+
+  thin = plain.pixels_where(pixel => 0 < sole.at(pixel) < designs.thin)
+  map = pixels_in("out/size-9-{foot.name}-thin.png")
+  expect plain.pixels_where(((x, y)) => map[y][x] is 1 | 2) == thin
+  expect plain.pixels_where(((x, y)) => map[y][x] == 1)
+    == thin.filter(pixel => sole.at(pixel) == designs.minimum)
+
+  spots = plain.connected(thin)
+  lines = section(report, "{foot.name} thin spots")
+  expect lines.size == spots.size
+  for i, spot in spots {
+    thinnest = spot.map(pixel => sole.at(pixel)).sorted()[0]
+    expect_line(lines[i], "", spot, ", down to {designs.millimeters(thinnest)} mm", design)
+  }
+}
+
+// Runs the command on the design, and compares its files with the plain version. Returns the
+// report.
+fn checked_report(design: Design) -> Text {
+  write_file("design", design.source())
+  expect run_command("design out").exit_code == 0
+  report = read_file("out/size-9-report.txt") else panic("the report is missing")
+  plain_soles = Foot.all.map(foot => plain.plain_sole(design, foot))
+  for foot in Foot.all { expect_sole(report, foot, plain_soles[Int(foot)], design) }
+
+  removed = section(report, "lugs removed")
+  expect removed.size == plain_soles[0].removed.size
+  for i, lug in plain_soles[0].removed {
+    expect_line(removed[i], "{lug.name}: ", lug.pixels, "", design)
+  }
+
+  held = design.shapes.filter(shape => plain.level_asked(shape, design) < designs.minimum)
+  expect section(report, "held at the minimum thickness") == held.map(shape => shape.name)
+
+  expect section(report, "lettering spoiled") == design.shapes.flat_map(shape => {
+    Foot.all.flat_map(foot => {
+      names = plain.spoiled_lettering(shape, design, plain_soles[Int(foot)], foot)
+      names.map(name => "{name} ({foot.name})")
+    })
+  })
+
+  report
+}
+
+test "the files of any design are those of the plain version" (seed: u64) with scenarios {
+  with_tool(() => { _ = checked_report(Design(seed)) })
+}
+
+test "the files of 100 fixed designs are too, and those have every kind of finding" with scenarios {
+  with_tool(() => {
+    reports = List.filled_by(100, seed => checked_report(Design(u64(seed))))
+    for title in ["left thin spots", "held at the minimum thickness", "lettering spoiled"] {
+      expect 10 <= reports.count(report => section(report, title).is_empty()) <= 90
+    }
+
+    for remains in ["nothing left", "mm2"] {
+      expect reports.count(report => section(report, "lugs removed").join("").contains(remains))
+        >= 10
+    }
   })
 }

@@ -19,6 +19,8 @@ pub data Piece { name: Text, pixels: List<Pixel> }
 
 pub data PlainSole { rows: List<List<u16>>, removed: List<Piece> }
 
+pub fn PlainSole.at(self, pixel: Pixel) -> Int { @rows[pixel.1][pixel.0] }
+
 pub fn plain_sole(design: Design, foot: Foot) -> PlainSole {
   inside = covered(:polygon(design.outline), Point { x: 0.0, y: 0.0 }, foot)
   outside = pixels_where(pixel => not inside.has(pixel))
@@ -59,9 +61,28 @@ pub fn plain_sole(design: Design, foot: Foot) -> PlainSole {
   PlainSole { rows: cut.map(row => row.map(thickness => u16(thickness))), removed }
 }
 
-pub fn level_of(shape: DesignShape, design: Design) -> Int {
+// Names each copy of the lettering that isn't all at its level, or touches something else that is.
+pub fn spoiled_lettering(
+  shape: DesignShape,
+  design: Design,
+  sole: PlainSole,
+  foot: Foot,
+) -> List<Text> {
+  if shape.form is not :text(_, _, _) { return [] }
+  level = level_of(shape, design)
+  islands = connected(pixels_where(pixel => sole.at(pixel) == level))
+  copies(shape, foot)
+    .filter(
+      ink => not connected(ink.pixels).all(letter => islands.has(letter)) or ink.pixels.is_empty()
+    )
+    .map(ink => ink.name)
+}
+
+fn level_of(shape: DesignShape, design: Design) -> Int { max(level_asked(shape, design), minimum) }
+
+pub fn level_asked(shape: DesignShape, design: Design) -> Int {
   from = if shape.parent is some(parent) { level_of(design.shapes[parent], design) } else { base }
-  if shape.is_raised { from + shape.depth } else { max(from - shape.depth, minimum) }
+  if shape.is_raised { from + shape.depth } else { from - shape.depth }
 }
 
 fn image(thickness: fn(Pixel) -> Int) -> List<List<Int>> {
@@ -94,7 +115,7 @@ pub fn path_cost(dx: Int, dy: Int, steps: Steps) -> Int {
   }
 }
 
-pub fn touches(a: Pixel, b: Pixel) -> Bool { (a.0 - b.0).abs() <= 1 and (a.1 - b.1).abs() <= 1 }
+fn touches(a: Pixel, b: Pixel) -> Bool { (a.0 - b.0).abs() <= 1 and (a.1 - b.1).abs() <= 1 }
 
 // Splits the pixels into connected pieces, and keeps their order.
 pub fn connected(pixels: [Pixel]) -> List<List<Pixel>> {
@@ -115,7 +136,7 @@ pub fn connected(pixels: [Pixel]) -> List<List<Pixel>> {
 }
 
 // Returns each copy of the shape, before it's trimmed.
-pub fn copies(shape: DesignShape, foot: Foot) -> List<Piece> {
+fn copies(shape: DesignShape, foot: Foot) -> List<Piece> {
   var places: List<(List<Text>, Point)> = [([], Point { x: 0.0, y: 0.0 })]
   for repeat in shape.repeats {
     places = places.flat_map(((numbers, at)) => List.filled_by(repeat.count, i => {
