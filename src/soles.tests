@@ -2,7 +2,7 @@ import math { pi }
 import ./designs { Design }
 import ./grading
 import ./parser
-import ./plain { plain_sole }
+import ./plain { Pixel, pixels_where, plain_sole }
 
 // Draws the job's first size.
 fn pair_for(source: Str) -> Pair {
@@ -281,4 +281,45 @@ test "both soles of any design are those of the plain version" (seed: u64) {
 
 test "both soles of 200 fixed designs are those of the plain version" {
   expect_plain_soles(Design(u64(each(0..200))))
+}
+
+// Returns how far a wall with this slope may climb between two pixels, in micrometers.
+fn climb(slope: Int, a: Pixel, b: Pixel, design: Design) -> F64 {
+  F64(a.0 - b.0).hypot(F64(a.1 - b.1)) * F64(design.pixel) / F64(slope).to_radians().tan()
+}
+
+test "each shape adds no wall that's steeper than its own, except where the outline cuts it" (
+  seed: u64,
+) {
+  design = Design(seed)
+  stages = List.filled_by(design.shapes.size + 1, count => {
+    pair_for(Design { ..design, shapes: copy design.shapes[..count] }.source())
+  })
+
+  for foot in Foot.all {
+    bare = stages[0].sole(foot).rows
+    outside = pixels_where(((x, y)) => bare[y][x] == 0)
+    inside = Set.of(pixels_where(((x, y)) => bare[y][x] > 0))
+    for a in inside {
+      // The outline's wall starts at the plain sole's thickness, and is up to 3% gentler than
+      // asked.
+      nearest = outside.min_by(b => climb(45, a, b, design)) else panic("the border is outside")
+      cut_side = F64(designs.base) + 0.97 * climb(design.outline_slope, a, nearest, design) - 1.0
+      for i, shape in design.shapes {
+        (before, after) = (stages[i].sole(foot).rows, stages[i + 1].sole(foot).rows)
+        low = F64(after[a.1][a.0])
+        slope = if low >= cut_side { min(shape.slope, design.outline_slope) } else { shape.slope }
+        for b in around(a) {
+          if not inside.has(b) { continue }
+          had = (F64(before[b.1][b.0]) - F64(before[a.1][a.0])).abs()
+          expect F64(after[b.1][b.0]) - low <= max(had, climb(slope, a, b, design).ceil())
+        }
+      }
+    }
+  }
+}
+
+// Returns the square of 25 pixels that this one is in the middle of.
+fn around(pixel: Pixel) -> List<Pixel> {
+  List.filled_by(25, i => (pixel.0 + i % 5 - 2, pixel.1 + i / 5 - 2))
 }
