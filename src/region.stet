@@ -12,33 +12,81 @@ pub data Grid { width: Position, height: Position }
 // The pixels of row y from `start` up to, but not including, `end`.
 pub data Span { y: Position, start: Position, end: Position } where start < end
 
-// The spans are in reading order, and no two of them touch within a row.
 pub type Region { pub readonly spans: List<Span> = [] }
+  claim is_in_order(@spans)
+
+// The spans are in reading order, and no two of them touch within a row.
+pub spec fn is_in_order(spans: [Span]) -> Bool {
+  every j in 0..spans.size {
+    every i in 0..j { is_before(spans[i], spans[j]) }
+  }
+}
+
+pub spec fn is_before(a: Span, b: Span) -> Bool { a.y < b.y or (a.y == b.y and a.end < b.start) }
 
 pub spec fn is_covered(spans: [Span], x: Int, y: Int) -> Bool {
   any span in spans { span.y == y and span.start <= x < span.end }
 }
 
+pub spec fn Region.has(self, x: Int, y: Int) -> Bool { is_covered(@spans, x, y) }
+
 pub fn Region.empty() -> Region { Region {} }
 
 // Returns the pixels that any of the spans covers. They may overlap, and come in any order.
 pub fn Region.of(take spans: List<Span>) -> Region {
+  claim every x: Int, y: Int { result.has(x, y) == is_covered(old spans, x, y) }
+
   spans.sort_by_int(span => span.y * (max_side + 1) + span.start)
   var region = Region {}
-  for span in spans { region.extend_with(span) }
+  for i, span in spans {
+    invariant every x: Int, y: Int { region.has(x, y) == is_covered(spans[..i], x, y) }
+    invariant if region.spans.last() is some(last) {
+      i > 0 and (last.y, last.start) <= (spans[i - 1].y, spans[i - 1].start)
+    }
+
+    region.extend_with(span)
+  }
+
   region
 }
 
 pub fn Region.union(regions: [Region]) -> Region {
+  claim every x: Int, y: Int {
+    result.has(x, y) == any region in regions { region.has(x, y) }
+  }
+
   Region.of(regions.flat_map(region => copy region.spans))
 }
 
 // Returns the pixels of an image whose values are from `low` to `high`.
 pub fn Region.with_values(rows: [List<u16>], low: u16, high: u16) -> Region {
+  claim every x: Int, y: Int {
+    result.has(x, y) == (0 <= y < rows.size and 0 <= x < rows[y].size and low <= rows[y][x] <= high)
+  }
+
   var region = Region {}
   for y, row in rows {
+    invariant every span in region.spans { span.y < y }
+    invariant every i: Int, j: Int {
+      region.has(i, j) == (0 <= j < y and 0 <= i < rows[j].size and low <= rows[j][i] <= high)
+    }
+
     var end = 0
     loop {
+      invariant 0 <= end <= row.size
+      invariant every span in region.spans {
+        span.y < y
+          or (span.y == y and span.end <= end and (end == row.size or not low <= row[end] <= high))
+      }
+
+      invariant every i: Int, j: Int {
+        region.has(i, j)
+          == (0 <= j <= y
+            and 0 <= i < rows[j].size
+            and (j < y or i < end)
+            and low <= rows[j][i] <= high)
+      }
+
       start = run_end(row, end, low, high, false)
       if start == row.size { break }
       end = run_end(row, start, low, high, true)
@@ -51,6 +99,10 @@ pub fn Region.with_values(rows: [List<u16>], low: u16, high: u16) -> Region {
 
 // Returns where the run of values that are all in the range, or all out of it, ends.
 simd fn run_end(row: [u16], from: Size, low: u16, high: u16, is_in: Bool) -> Size {
+  claim from <= result <= row.size
+  claim every x in from..result { (low <= row[x] <= high) == is_in }
+  claim result == row.size or (low <= row[result] <= high) != is_in
+
   for i, value in row[from..] {
     if ((low <= value) & (value <= high)) != is_in { return from + i }
   }
@@ -60,6 +112,13 @@ simd fn run_end(row: [u16], from: Size, low: u16, high: u16, is_in: Bool) -> Siz
 
 // Adds a span that doesn't start before the last one, in reading order.
 fn Region.extend_with(edit self, span: Span) {
+  proved require if @spans.last() is some(last) { (last.y, last.start) <= (span.y, span.start) }
+  claim every x: Int, y: Int {
+    @has(x, y) == ((old self).has(x, y) or (span.y == y and span.start <= x < span.end))
+  }
+
+  claim @spans.last() is some(last) and (last.y, last.start) <= (span.y, span.start)
+
   if @spans.last() is some(last) and last.y == span.y and span.start <= last.end {
     @spans[@spans.size - 1] = Span { ..last, end: max(last.end, span.end) }
   } else {
@@ -72,10 +131,26 @@ pub fn Region.area(self) -> Int { @spans.sum(span => span.end - span.start) }
 
 // Returns the pixels that are in both. It's quickest if `self` is the smaller.
 pub fn Region.intersection(self, other: Region) -> Region {
+  claim every x: Int, y: Int { result.has(x, y) == (@has(x, y) and other.has(x, y)) }
+
   first = @spans.first() else return Region {}
   var both = Region {}
   var mine = 0, theirs = other.spans.partition_point(span => span.y < first.y)
   while mine < @spans.size and theirs < other.spans.size {
+    invariant 0 <= mine <= @spans.size and 0 <= theirs <= other.spans.size
+    invariant every x: Int, y: Int {
+      (@has(x, y) and other.has(x, y))
+        == (both.has(x, y)
+          or (is_covered(@spans[mine..], x, y) and is_covered(other.spans[theirs..], x, y)))
+    }
+
+    invariant every span in both.spans {
+      mine == @spans.size
+        or theirs == other.spans.size
+        or is_before(span, @spans[mine])
+        or is_before(span, other.spans[theirs])
+    }
+
     a = @spans[mine]
     b = other.spans[theirs]
     start = max(a.start, b.start)
@@ -103,12 +178,43 @@ pub fn Region.grown(self) -> Region {
   }))
 }
 
-// Returns the grid's other pixels. The region has to lie within the grid.
+pub fn Region.is_within(self, grid: Grid) -> Bool {
+  @spans.all(span => span.y < grid.height and span.end <= grid.width)
+}
+
+// Returns the grid's other pixels.
 pub fn Region.complement(self, grid: Grid) -> Region {
+  require @is_within(grid)
+  claim every x: Int, y: Int {
+    result.has(x, y) == (0 <= x < grid.width and 0 <= y < grid.height and not @has(x, y))
+  }
+
   var rest = Region {}, next = 0
   for y in 0..grid.height {
+    invariant 0 <= next <= @spans.size
+    invariant every i in 0..@spans.size { (i < next) == (@spans[i].y < y) }
+    invariant every span in rest.spans { span.y < y }
+    invariant every i: Int, j: Int {
+      rest.has(i, j) == (0 <= i < grid.width and 0 <= j < y and not @has(i, j))
+    }
+
     var start = 0
     while @spans.get(next) is some(span) and span.y == y {
+      invariant 0 <= next <= @spans.size and 0 <= start <= grid.width
+      invariant every i in 0..next {
+        @spans[i].y < y or (@spans[i].y == y and @spans[i].end <= start)
+      }
+
+      invariant every i in next..@spans.size {
+        @spans[i].y > y or (@spans[i].y == y and @spans[i].start >= start)
+      }
+
+      invariant every span in rest.spans { span.y < y or (span.y == y and span.end < start) }
+      invariant every i: Int, j: Int {
+        rest.has(i, j)
+          == (0 <= i < grid.width and 0 <= j <= y and (j < y or i < start) and not @has(i, j))
+      }
+
       if start < span.start { rest.spans.push(Span { y, start, end: span.start }) }
       start = span.end
       next += 1
@@ -122,6 +228,11 @@ pub fn Region.complement(self, grid: Grid) -> Region {
 
 // Splits it into connected pieces, in reading order. Pixels that share a corner are connected.
 pub fn Region.pieces(self) -> List<Region> {
+  claim every piece in result { not piece.spans.is_empty() }
+  claim every x: Int, y: Int {
+    @has(x, y) == any piece in result { piece.has(x, y) }
+  }
+
   // Each span leads to an earlier one of its piece, and the piece's first leads to itself.
   var leaders = List.filled_by(@spans.size, i => i), above = 0
   for i, span in @spans {
@@ -137,6 +248,14 @@ pub fn Region.pieces(self) -> List<Region> {
 
   var pieces = Map<Int, Region>()
   for i, span in @spans {
+    invariant every _, piece in pieces {
+      not piece.spans.is_empty() and every own in piece.spans { @spans[..i].has(own) }
+    }
+
+    invariant every k in 0..i {
+      any _, piece in pieces { piece.spans.has(@spans[k]) }
+    }
+
     pieces.get_or_insert(first_of_piece(edit leaders, i), Region {}).spans.push(span)
   }
 
