@@ -9,8 +9,12 @@ pub type Position = Int where 0 <= it <= max_side
 // The size of an image, in pixels. Row 0 is at the top.
 pub data Grid { width: Position, height: Position }
 
+pub spec fn Grid.has(self, x: Int, y: Int) -> Bool { 0 <= x < @width and 0 <= y < @height }
+
 // The pixels of row y from `start` up to, but not including, `end`.
 pub data Span { y: Position, start: Position, end: Position } where start < end
+
+pub spec fn Span.columns_to(self, x: Int) -> Int { max(max(@start - x, x - (@end - 1)), 0) }
 
 pub type Region { pub readonly spans: List<Span> = [] }
   claim is_in_order(@spans)
@@ -185,9 +189,7 @@ pub fn Region.is_within(self, grid: Grid) -> Bool {
 // Returns the grid's other pixels.
 pub fn Region.complement(self, grid: Grid) -> Region {
   require @is_within(grid)
-  claim every x: Int, y: Int {
-    result.has(x, y) == (0 <= x < grid.width and 0 <= y < grid.height and not @has(x, y))
-  }
+  claim every x: Int, y: Int { result.has(x, y) == (grid.has(x, y) and not @has(x, y)) }
 
   var rest = Region {}, next = 0
   for y in 0..grid.height {

@@ -3,7 +3,7 @@
 // Each shape is a flat face with walls that slope away from it, and each pixel takes the higher or
 // the lower of that and what was there. Slopes never add up, so no wall gets steeper.
 import ./region { Grid, Region }
-import ./walls { Gap, Steps }
+import ./walls { Gap, Heading, Steps, Sweep }
 
 // Each pixel is a thickness in micrometers.
 pub type Slab {
@@ -30,9 +30,13 @@ pub fn Slab.new(grid: Grid, thickness: u16, minimum: u16) -> Slab {
 pub fn Slab.raise(edit self, face: Region, level: u16, steps: Steps) {
   if level <= @minimum { return }
   @top = max(@top, level)
-  walls.spread(face, @grid, steps, level - @minimum, (y, x, gaps) => {
-    raise_run(edit @rows[y][x..x + gaps.size], gaps, level)
-  })
+  for heading in Heading.all {
+    var sweep = Sweep(face, @grid, steps, heading, level - @minimum)
+    while sweep.advance() {
+      (x, gaps) = sweep.run()
+      raise_run(edit @rows[sweep.y][x..x + gaps.size], gaps, level)
+    }
+  }
 }
 
 // Removes rubber, so that the face is at most `level` thick.
@@ -40,9 +44,13 @@ pub fn Slab.sink(edit self, face: Region, level: u16, steps: Steps) {
   require level >= @minimum
 
   if level >= @top { return }
-  walls.spread(face, @grid, steps, @top - level, (y, x, gaps) => {
-    sink_run(edit @rows[y][x..x + gaps.size], gaps, level)
-  })
+  for heading in Heading.all {
+    var sweep = Sweep(face, @grid, steps, heading, @top - level)
+    while sweep.advance() {
+      (x, gaps) = sweep.run()
+      sink_run(edit @rows[sweep.y][x..x + gaps.size], gaps, level)
+    }
+  }
 }
 
 // Returns the rows, with no rubber left in the waste.

@@ -5,6 +5,8 @@
 // such a path can be taken in any order, so the ones along a row go first, and the rest all lead up
 // or all lead down. One sweep each way finds them. It keeps only three rows, and no pixel in a row
 // depends on another, so it's vectorized.
+part proofs/walls
+
 import ./region { Grid, Position, Region, Span }
 
 // Gaps are in 16,384ths of a micrometer, so that small steps don't lose their size to rounding.
@@ -21,6 +23,7 @@ pub type Slope = F64 where 0.1 <= it <= 89.0
 
 // How much the gap grows with each kind of step.
 pub data Steps { straight: Gap, diagonal: Gap, knight: Gap }
+  where straight <= diagonal and min(2 * straight, max_gap) <= knight
 
 pub fn Steps.new(slope: Slope, pixel_micrometers: u16) -> Steps {
   // Between the directions of the steps, a path is up to 2.75% longer than a straight line. Every
@@ -36,13 +39,229 @@ pub fn Steps.new(slope: Slope, pixel_micrometers: u16) -> Steps {
   }
 }
 
-// Calls `visit(y, x, gaps)` with runs of gaps that start at pixel (x, y), none of them over
-// `height` micrometers. A pixel may be visited twice, and its gap is the smaller one. A pixel that
-// isn't visited has a gap of `height` or more. The face has to lie within the grid.
-pub fn spread(face: Region, grid: Grid, steps: Steps, height: u16, visit: fn(Int, Int, [Gap])) {
+// The way that a sweep goes through the image's rows.
+pub table Heading | dy: Int {
+  down            | 1
+  up              | -1
+}
+
+// A pixel's gap by the paths that lead one way. This is what a sweep has to find.
+pub spec fn swept_gap(
+  face: Region,
+  grid: Grid,
+  steps: Steps,
+  heading: Heading,
+  x: Int,
+  y: Int,
+) -> Int {
+  opaque
+
+  decreases (if heading is :down { y + 2 } else { grid.height + 1 - y }, 1)
+  claim 0 <= result <= max_gap
+
+  if not grid.has(x, y) { return max_gap }
+  min(
+    gap_along_row(face.spans, steps.straight, x, y),
+    stepped_gap(face, grid, steps, heading, x, y),
+  )
+}
+
+// The same, by those whose last step is from another row.
+pub spec fn stepped_gap(
+  face: Region,
+  grid: Grid,
+  steps: Steps,
+  heading: Heading,
+  x: Int,
+  y: Int,
+) -> Int {
+  opaque
+
+  decreases (if heading is :down { y + 2 } else { grid.height + 1 - y }, 0)
+  claim 0 <= result <= max_gap
+
+  if not grid.has(x, y) { return max_gap }
+  (previous, earlier) = (y - heading.dy, y - 2 * heading.dy)
+  straight = swept_gap(face, grid, steps, heading, x, previous)
+  diagonal = min(
+    swept_gap(face, grid, steps, heading, x - 1, previous),
+    swept_gap(face, grid, steps, heading, x + 1, previous),
+  )
+  wide = min(
+    swept_gap(face, grid, steps, heading, x - 2, previous),
+    swept_gap(face, grid, steps, heading, x + 2, previous),
+  )
+  tall = min(
+    swept_gap(face, grid, steps, heading, x - 1, earlier),
+    swept_gap(face, grid, steps, heading, x + 1, earlier),
+  )
+  min(
+    min(straight + steps.straight, diagonal + steps.diagonal),
+    min(min(wide, tall) + steps.knight, max_gap),
+  )
+}
+
+// The same, by those that stay in its row.
+pub spec fn gap_along_row(spans: [Span], step: Gap, x: Int, y: Int) -> Int {
+  opaque
+
+  claim 0 <= result <= max_gap
+  claim every span in spans { span.y != y or result <= gap_from(span, step, x) }
+  claim result == max_gap or any span in spans { span.y == y and result == gap_from(span, step, x) }
+
+  last = spans.last() else return max_gap
+  rest = gap_along_row(spans[..spans.size - 1], step, x, y)
+  if last.y == y { min(rest, gap_from(last, step, x)) } else { rest }
+}
+
+pub spec fn gap_from(span: Span, step: Gap, x: Int) -> Int {
+  claim result >= 0
+
+  span.columns_to(x) * step
+}
+
+// Finds the gaps around a face, a row at a time. A pixel's gap is the smaller of those that a sweep
+// down and a sweep up find for it.
+pub type Sweep {
+  pub readonly face: read Region,
+  pub readonly grid: Grid,
+  pub readonly steps: Steps,
+  pub readonly heading: Heading,
+  pub readonly limit: Gap,  // Gaps are found only up to this.
+  pub readonly y: Int,
+  added: Size = 0,  // how many of the face's spans it has reached
+  row: Row,
+  previous: Row,
+  spare: Row,
+}
+  claim @face.is_within(@grid) and -1 <= @y <= @grid.height and @added <= @face.spans.size
+  claim @row.is_tidy(@grid, @limit)
+    and @previous.is_tidy(@grid, @limit)
+    and @spare.is_tidy(@grid, @limit)
+  claim every x in -margin..@grid.width + margin {
+    @row.at(x) == min(swept_gap(@face, @grid, @steps, @heading, x, @y), @limit)
+  }
+  claim every x in -margin..@grid.width + margin {
+    @previous.at(x) == min(swept_gap(@face, @grid, @steps, @heading, x, @y - @heading.dy), @limit)
+  }
+  claim every i, span in @face.spans {
+    is_ahead(span.y, @y, @heading)
+      == if @heading is :down { i >= @added } else { i < @face.spans.size - @added }
+  }
+
+pub spec fn is_ahead(row: Int, y: Int, heading: Heading) -> Bool {
+  if heading is :down { row > y } else { row < y }
+}
+
+// Starts just before the face's first row. The walls are `height` micrometers high.
+pub fn Sweep.new(face: Region, grid: Grid, steps: Steps, heading: Heading, height: u16) -> Sweep {
+  require face.is_within(grid)
+  claim identical(result.face, face) and result.grid == grid and result.steps == steps
+  claim result.heading == heading and result.limit == Int(height) << fraction_bits
+  claim every x: Int, y: Int {
+    is_ahead(y, result.y, heading) or swept_gap(face, grid, steps, heading, x, y) == max_gap
+  }
+
   limit = i32(height) << fraction_bits
-  sweep(face.spans, 1, grid, steps, limit, visit)
-  sweep(face.spans.reversed(), -1, grid, steps, limit, visit)
+  blank = Row { gaps: List.filled(grid.width + 2 * margin, limit) }
+  y = if nth_span(face, heading, 0) is some(first) { first.y - heading.dy } else { 0 }
+  prove every i: Int, j: Int {
+    is_ahead(j, y, heading) or swept_gap(face, grid, steps, heading, i, j) == max_gap
+  } by {
+    blank_behind(face, grid, steps, heading, y, i, j)
+  }
+
+  Sweep { face, grid, steps, heading, limit, y, row: blank, previous: blank, spare: blank }
+}
+
+// Counts the spans in the order in which a sweep reaches them.
+fn nth_span(face: Region, heading: Heading, n: Size) -> Span? {
+  face.spans.get(if heading is :down { n } else { face.spans.size - 1 - n })
+}
+
+// Moves to the next row. Returns false if the walls reach no further.
+pub fn Sweep.advance(edit self) -> Bool {
+  claim identical(@face, old @face) and @grid == old @grid and @steps == old @steps
+  claim @heading == old @heading and @limit == old @limit
+  claim if result { @y == old @y + @heading.dy and 0 <= @y < @grid.height }
+  claim if not result {
+    every x: Int, y: Int {
+      not is_ahead(y, old @y, @heading) or swept_gap(@face, @grid, @steps, @heading, x, y) >= @limit
+    }
+  }
+
+  if not 0 <= @y + @heading.dy < @grid.height { return false }
+  if @row.is_blank() and @added == @face.spans.size {
+    prove every x: Int, y: Int {
+      not is_ahead(y, @y, @heading) or swept_gap(@face, @grid, @steps, @heading, x, y) >= @limit
+    } by {
+      blank_ahead(@face, @grid, @steps, @heading, @limit, @y, x, y)
+    }
+
+    return false
+  }
+
+  @y += @heading.dy
+  prove every x in 0..@grid.width { @row.at(x) <= @previous.at(x) + @steps.straight } by {
+    straight_step(@face, @grid, @steps, @heading, x, @y - @heading.dy)
+  }
+
+  @spare.step_from(@row, @previous, @grid, @steps, @limit)
+  swap(edit @spare, edit @previous)
+  swap(edit @previous, edit @row)
+  prove every x in 0..@grid.width {
+    @row.at(x) == min(stepped_gap(@face, @grid, @steps, @heading, x, @y), @limit)
+  }
+
+  prove @row.is_gradual(@grid, @steps.straight) by {
+    stepped_row_is_gradual(@face, @grid, @steps, @heading, @y)
+  }
+
+  spec stepped = @row
+  while nth_span(@face, @heading, @added) is some(span) and span.y == @y {
+    invariant @added <= @face.spans.size
+    invariant @row.is_tidy(@grid, @limit) and @row.is_gradual(@grid, @steps.straight)
+    invariant every i, each in @face.spans {
+      if is_reached(i, @face, @heading, @added) {
+        not is_ahead(each.y, @y, @heading)
+      } else {
+        not is_ahead(@y, each.y, @heading)
+      }
+    }
+
+    invariant every x in 0..@grid.width {
+      min(swept_gap(@face, @grid, @steps, @heading, x, @y), @limit) <= @row.at(x) <= stepped.at(x)
+    }
+
+    invariant every x in 0..@grid.width {
+      every i, each in @face.spans {
+        if is_reached(i, @face, @heading, @added) and each.y == @y {
+          @row.at(x) <= gap_from(each, @steps.straight, x)
+        }
+      }
+    }
+
+    @row.add_face(span, @steps.straight, @grid, @limit)
+    @added += 1
+  }
+
+  @row.narrow(@grid, @limit)
+  true
+}
+
+spec fn is_reached(i: Int, face: Region, heading: Heading, added: Int) -> Bool {
+  if heading is :down { i < added } else { i >= face.spans.size - added }
+}
+
+// Returns a column of this row, and the gaps from there on. The row's other gaps are at the limit.
+pub fn Sweep.run(self) -> (Position, [Gap]) {
+  claim result.0 + result.1.size <= @grid.width
+  claim every x in 0..@grid.width {
+    min(swept_gap(@face, @grid, @steps, @heading, x, @y), @limit)
+      == if result.0 <= x < result.0 + result.1.size { result.1[x - result.0] } else { @limit }
+  }
+
+  (@row.start, @row.gaps[@row.start + margin..@row.end + margin])
 }
 
 // A knight's step reaches this far past either end of a row.
@@ -52,37 +271,17 @@ const margin = 2
 // limit, so a long slanting groove costs its own area and not its bounding box's.
 type Row { gaps: List<Gap>, start: Position = 0, end: Position = 0 }
 
-// The spans are in the order in which `direction` meets their rows.
-fn sweep(
-  spans: [Span],
-  direction: Int,
-  grid: Grid,
-  steps: Steps,
-  limit: Gap,
-  visit: fn(Int, Int, [Gap]),
-) {
-  first = spans.first() else return
-  blank = Row { gaps: List.filled(grid.width + 2 * margin, limit) }
-  var row = copy blank, previous = copy blank, earlier = blank
-  var y: Int = first.y, next = 0
-  while 0 <= y < grid.height {
-    row.step_from(previous, earlier, steps, limit)
-    while spans.get(next) is some(span) and span.y == y {
-      row.add_face(span, steps.straight)
-      next += 1
-    }
+spec fn Row.at(self, x: Int) -> Int { @gaps.get(x + margin) else max_gap }
 
-    row.narrow(limit)
-    if not row.is_blank() {
-      visit(y, row.start, row.gaps[row.start + margin..row.end + margin])
-    } else if next == spans.size {
-      return
-    }
-
-    swap(edit earlier, edit previous)
-    swap(edit previous, edit row)
-    y += direction
+spec fn Row.is_tidy(self, grid: Grid, limit: Gap) -> Bool {
+  @gaps.size == grid.width + 2 * margin and @start <= @end <= grid.width and every i, gap in @gaps {
+    gap == limit or (gap < limit and @start <= i - margin < @end)
   }
+}
+
+// No gap is more than a step from the one beside it.
+spec fn Row.is_gradual(self, grid: Grid, step: Gap) -> Bool {
+  every x in 1..grid.width { (@at(x) - @at(x - 1)).abs() <= step }
 }
 
 fn Row.width(self) -> Int { @gaps.size - 2 * margin }
@@ -92,13 +291,25 @@ fn Row.widen(edit self, start: Position, end: Position) {
   (@start, @end) = if @is_blank() { (start, end) } else { (min(@start, start), max(@end, end)) }
 }
 
-fn Row.narrow(edit self, limit: Gap) {
+fn Row.narrow(edit self, grid: Grid, limit: Gap) {
+  proved require @is_tidy(grid, limit)
+  claim @is_tidy(grid, limit) and @gaps == old @gaps
+
   while @start < @end and @gaps[@start + margin] == limit { @start += 1 }
   while @start < @end and @gaps[@end - 1 + margin] == limit { @end -= 1 }
 }
 
 // Replaces this row with what one step from the two rows before it gives.
-fn Row.step_from(edit self, previous: Row, earlier: Row, steps: Steps, limit: Gap) {
+fn Row.step_from(edit self, previous: Row, earlier: Row, grid: Grid, steps: Steps, limit: Gap) {
+  proved require @is_tidy(grid, limit)
+    and previous.is_tidy(grid, limit)
+    and earlier.is_tidy(grid, limit)
+  proved require every x in 0..grid.width { previous.at(x) <= earlier.at(x) + steps.straight }
+  claim @is_tidy(grid, limit)
+  claim every x in 0..grid.width {
+    @at(x) == one_step(previous.gaps, earlier.gaps, steps, limit, x)
+  }
+
   @gaps[@start + margin..@end + margin].fill(limit)
   @end = @start
 
@@ -117,8 +328,20 @@ fn Row.step_from(edit self, previous: Row, earlier: Row, steps: Steps, limit: Ga
   )
 }
 
+spec fn one_step(previous: [Gap], earlier: [Gap], steps: Steps, limit: Gap, x: Int) -> Int {
+  require 0 <= x, x + 2 * margin < previous.size, earlier.size == previous.size
+
+  diagonal = min(previous[x + 1], previous[x + 3])
+  knight = min(min(previous[x], previous[x + 4]), min(earlier[x + 1], earlier[x + 3]))
+  min(
+    min(previous[x + 2] + steps.straight, diagonal + steps.diagonal),
+    min(knight + steps.knight, limit),
+  )
+}
+
 simd fn step_row(edit gaps: [Gap], previous: [Gap], earlier: [Gap], steps: Steps, limit: Gap) {
   require previous.size == gaps.size + 2 * margin, earlier.size == previous.size
+  claim every x, gap in gaps { gap == one_step(previous, earlier, steps, limit, x) }
 
   for x in 0..gaps.size {
     straight = previous[x + 2] + steps.straight
@@ -130,11 +353,24 @@ simd fn step_row(edit gaps: [Gap], previous: [Gap], earlier: [Gap], steps: Steps
 }
 
 // Adds a span of the face, and steps along the row from each end until something else is nearer.
-fn Row.add_face(edit self, span: Span, step: Gap) {
+fn Row.add_face(edit self, span: Span, step: Gap, grid: Grid, limit: Gap) {
+  proved require @is_tidy(grid, limit) and @is_gradual(grid, step) and span.end <= grid.width
+  claim @is_tidy(grid, limit) and @is_gradual(grid, step)
+  claim every x in 0..grid.width { @at(x) == min((old self).at(x), gap_from(span, step, x)) }
+
+  spec before = self
   @gaps[span.start + margin..span.end + margin].fill(0)
 
   var start: Int = span.start, gap: i32 = step
   while start > 0 and gap < @gaps[start - 1 + margin] {
+    invariant 0 <= start <= span.start and gap == gap_from(span, step, start - 1)
+    invariant @gaps.size == before.gaps.size
+    invariant every x in -margin..grid.width + margin {
+      @at(x) == if start <= x < span.end { gap_from(span, step, x) } else { before.at(x) }
+    }
+
+    invariant every x in start..span.end { gap_from(span, step, x) <= before.at(x) }
+
     start -= 1
     @gaps[start + margin] = gap
     gap += step
@@ -143,9 +379,26 @@ fn Row.add_face(edit self, span: Span, step: Gap) {
   var end: Int = span.end
   gap = step
   while end < @width() and gap < @gaps[end + margin] {
+    invariant span.end <= end <= grid.width and gap == gap_from(span, step, end)
+    invariant @gaps.size == before.gaps.size
+    invariant every x in -margin..grid.width + margin {
+      @at(x) == if start <= x < end { gap_from(span, step, x) } else { before.at(x) }
+    }
+
+    invariant every x in start..end { gap_from(span, step, x) <= before.at(x) }
+
     @gaps[end + margin] = gap
     end += 1
     gap += step
+  }
+
+  // Once the row's own gap is the smaller, it stays so, since it grows by at most a step at a time.
+  prove every x in 0..start { before.at(x) <= gap_from(span, step, x) } by {
+    stays_smaller(before, grid, span, step, start - 1, x)
+  }
+
+  prove every x in end..grid.width { before.at(x) <= gap_from(span, step, x) } by {
+    stays_smaller(before, grid, span, step, end, x)
   }
 
   @widen(start, end)

@@ -3,9 +3,15 @@ import ./sketches { Patch, region_of, sketch, small_grid }
 
 fn gaps_around(face: Region, grid: Grid, steps: Steps, height: u16) -> List<List<Int>> {
   var rows = List.filled(grid.height, List.filled(grid.width, Int(height) * 16384))
-  spread(face, grid, steps, height, (y, start, gaps) => {
-    for i, gap in gaps { rows[y][start + i] = min(rows[y][start + i], Int(gap)) }
-  })
+  for heading in Heading.all {
+    var sweep = Sweep(face, grid, steps, heading, height)
+    while sweep.advance() {
+      (start, gaps) = sweep.run()
+      for i, gap in gaps {
+        rows[sweep.y][start + i] = min(rows[sweep.y][start + i], Int(gap))
+      }
+    }
+  }
 
   rows
 }

@@ -1,0 +1,112 @@
+// Lemmas about gaps. Most are by induction on the rows, in the order in which a sweep meets them.
+part of walls
+
+spec fn rows_behind(grid: Grid, heading: Heading, y: Int) -> Int {
+  max(if heading is :down { y + 2 } else { grid.height + 1 - y }, 0)
+}
+
+// A sweep finds nothing until it reaches the face.
+proof fn blank_behind(
+  face: Region,
+  grid: Grid,
+  steps: Steps,
+  heading: Heading,
+  start: Int,
+  x: Int,
+  y: Int,
+) {
+  require every span in face.spans { is_ahead(span.y, start, heading) }
+  decreases rows_behind(grid, heading, y)
+  claim is_ahead(y, start, heading) or swept_gap(face, grid, steps, heading, x, y) == max_gap
+
+  if grid.has(x, y) and not is_ahead(y, start, heading) {
+    prove every i in x - 2..=x + 2 {
+      swept_gap(face, grid, steps, heading, i, y - heading.dy) == max_gap
+    } by {
+      blank_behind(face, grid, steps, heading, start, i, y - heading.dy)
+    }
+
+    blank_behind(face, grid, steps, heading, start, x - 1, y - 2 * heading.dy)
+    blank_behind(face, grid, steps, heading, start, x + 1, y - 2 * heading.dy)
+  }
+}
+
+// Once it's past the face, it finds nothing after a blank row.
+proof fn blank_ahead(
+  face: Region,
+  grid: Grid,
+  steps: Steps,
+  heading: Heading,
+  limit: Gap,
+  blank: Int,
+  x: Int,
+  y: Int,
+) {
+  require every span in face.spans { not is_ahead(span.y, blank, heading) }
+  require every i in 0..grid.width { swept_gap(face, grid, steps, heading, i, blank) >= limit }
+  decreases rows_behind(grid, heading, y)
+  claim is_ahead(blank, y, heading) or swept_gap(face, grid, steps, heading, x, y) >= limit
+
+  if grid.has(x, y) and is_ahead(y, blank, heading) {
+    prove every i in x - 2..=x + 2 {
+      swept_gap(face, grid, steps, heading, i, y - heading.dy) >= limit
+    } by {
+      blank_ahead(face, grid, steps, heading, limit, blank, i, y - heading.dy)
+    }
+
+    straight_step(face, grid, steps, heading, x - 1, y - heading.dy)
+    straight_step(face, grid, steps, heading, x + 1, y - heading.dy)
+  }
+}
+
+proof fn straight_step(face: Region, grid: Grid, steps: Steps, heading: Heading, x: Int, y: Int) {
+  claim if grid.has(x, y + heading.dy) or grid.has(x, y) {
+    swept_gap(face, grid, steps, heading, x, y)
+      <= swept_gap(face, grid, steps, heading, x, y - heading.dy) + steps.straight
+  }
+}
+
+proof fn stepped_row_is_gradual(face: Region, grid: Grid, steps: Steps, heading: Heading, y: Int) {
+  decreases (rows_behind(grid, heading, y), 0)
+  claim every x in 1..grid.width {
+    (
+      stepped_gap(face, grid, steps, heading, x, y)
+        - stepped_gap(face, grid, steps, heading, x - 1, y)
+    ).abs() <= steps.straight
+  }
+
+  if 0 <= y < grid.height {
+    swept_row_is_gradual(face, grid, steps, heading, y - heading.dy)
+    swept_row_is_gradual(face, grid, steps, heading, y - 2 * heading.dy)
+    straight_step(face, grid, steps, heading, 0, y - heading.dy)
+    straight_step(face, grid, steps, heading, grid.width - 1, y - heading.dy)
+  }
+}
+
+proof fn swept_row_is_gradual(face: Region, grid: Grid, steps: Steps, heading: Heading, y: Int) {
+  decreases (rows_behind(grid, heading, y), 1)
+  claim every x in 1..grid.width {
+    (
+      swept_gap(face, grid, steps, heading, x, y) - swept_gap(face, grid, steps, heading, x - 1, y)
+    ).abs() <= steps.straight
+  }
+
+  stepped_row_is_gradual(face, grid, steps, heading, y)
+  prove every x in 1..grid.width {
+    (
+      gap_along_row(face.spans, steps.straight, x, y)
+        - gap_along_row(face.spans, steps.straight, x - 1, y)
+    ).abs() <= steps.straight
+  }
+}
+
+proof fn stays_smaller(row: Row, grid: Grid, span: Span, step: Gap, from: Int, x: Int) {
+  require row.is_gradual(grid, step), row.at(from) <= gap_from(span, step, from)
+  require 0 <= x <= from < span.start or span.end <= from <= x < grid.width, span.end <= grid.width
+  decreases (x - from).abs()
+  claim row.at(x) <= gap_from(span, step, x)
+
+  if x != from {
+    stays_smaller(row, grid, span, step, from, if x < from { x + 1 } else { x - 1 })
+  }
+}
