@@ -45,6 +45,14 @@ pub table Heading | dy: Int {
   up              | -1
 }
 
+// How far the wall around a face is from the face's level at a pixel, in whole micrometers.
+pub spec fn wall_gap(face: Region, grid: Grid, steps: Steps, x: Int, y: Int) -> Int {
+  claim 0 <= result <= 65_535
+
+  min(swept_gap(face, grid, steps, :down, x, y), swept_gap(face, grid, steps, :up, x, y))
+    >> fraction_bits
+}
+
 // A pixel's gap by the paths that lead one way. This is what a sweep has to find.
 pub spec fn swept_gap(
   face: Region,
@@ -153,6 +161,20 @@ pub spec fn is_ahead(row: Int, y: Int, heading: Heading) -> Bool {
   if heading is :down { row > y } else { row < y }
 }
 
+pub spec fn Sweep.micrometers_at(self, x: Int, y: Int) -> Int {
+  swept_gap(@face, @grid, @steps, @heading, x, y) >> fraction_bits
+}
+
+// It's the same sweep as the other, and isn't behind it.
+pub spec fn Sweep.continues(self, other: Sweep) -> Bool {
+  identical(@face, other.face)
+    and @grid == other.grid
+    and @steps == other.steps
+    and @heading == other.heading
+    and @limit == other.limit
+    and not is_ahead(other.y, @y, @heading)
+}
+
 // Starts just before the face's first row. The walls are `height` micrometers high.
 pub fn Sweep.new(face: Region, grid: Grid, steps: Steps, heading: Heading, height: u16) -> Sweep {
   require face.is_within(grid)
@@ -181,8 +203,7 @@ fn nth_span(face: Region, heading: Heading, n: Size) -> Span? {
 
 // Moves to the next row. Returns false if the walls reach no further.
 pub fn Sweep.advance(edit self) -> Bool {
-  claim identical(@face, old @face) and @grid == old @grid and @steps == old @steps
-  claim @heading == old @heading and @limit == old @limit
+  claim @continues(old self)
   claim if result { @y == old @y + @heading.dy and 0 <= @y < @grid.height }
   claim if not result {
     every x: Int, y: Int {
