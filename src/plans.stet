@@ -19,6 +19,10 @@ pub data Layer {
   left_face: Region? = none,  // Only lettering has one. It's drawn before the left is mirrored.
 }
 
+pub spec fn Layer.face_on(self, foot: Foot) -> Region {
+  if foot is :left and @left_face is some(backward) { backward } else { @face }
+}
+
 pub data Plan {
   grid: Grid,
   layers: List<Layer> = [],  // one for each shape, in order

@@ -16,6 +16,8 @@ pub data Span { y: Position, start: Position, end: Position } where start < end
 
 pub spec fn Span.columns_to(self, x: Int) -> Int { max(max(@start - x, x - (@end - 1)), 0) }
 
+pub spec fn Span.distance_to(self, x: Int, y: Int) -> Int { max(@columns_to(x), (y - @y).abs()) }
+
 pub type Region { pub readonly spans: List<Span> = [] }
   claim is_in_order(@spans)
 

@@ -1,9 +1,12 @@
 // Draws a plan as the height images of a right and a left sole.
+part proofs/soles
+
 import parallel
 import ./jobs { Foot, Job, Micrometers }
 import ./plans { Inscription, Layer, Plan }
-import ./region { Grid, Region, Span }
-import ./slab { Slab }
+import ./region { Grid, Region }
+import ./slab { Slab, fills }
+import ./walls { wall_gap }
 
 // A height image, seen from below with the toe at the top. Each pixel is the rubber's thickness in
 // micrometers, which is 0 outside the outline.
@@ -19,19 +22,60 @@ pub fn Pair.sole(self, foot: Foot) -> read Sole {
 }
 
 pub fn draw_pair(job: Job, plan: Plan) -> Pair {
-  claim keeps_minimum(result.right.rows, plan.edge.face.spans, job.minimum)
-  claim every row in result.left.rows {
-    every pixel in row { pixel == 0 or pixel >= job.minimum }
+  require plan.edge.left_face is none, plan.layers.all(layer => layer.level >= job.minimum)
+  claim is_drawn(result.right, job, plan, :right) and is_drawn(result.left, job, plan, :left)
+  claim keeps_minimum(result.right, plan, job.minimum, :right)
+  claim keeps_minimum(result.left, plan, job.minimum, :left)
+
+  // The soles are mirrors everywhere but within reach of their lettering's walls.
+  claim every y in 0..plan.grid.height {
+    every x in 0..plan.grid.width {
+      if is_clear_of_lettering(plan.layers, job.minimum, highest(plan.layers, job.base), x, y) {
+        result.left.at(:left, x, y) == result.right.at(:right, x, y)
+      }
+    }
+  } by {
+    same_when_clear(
+      plan.layers,
+      plan.grid,
+      job.base,
+      job.minimum,
+      highest(plan.layers, job.base),
+      x,
+      y,
+    )
   }
 
   claim if plan.layers.all(layer => layer.left_face is none) {
     is_mirror(result.left.rows, result.right.rows)
+  } by {
+    prove every x: Int, y: Int {
+      drawn(plan.layers, plan.grid, job.base, :left, x, y)
+        == drawn(plan.layers, plan.grid, job.base, :right, x, y)
+    } by {
+      same_when_clear(
+        plan.layers,
+        plan.grid,
+        job.base,
+        job.minimum,
+        highest(plan.layers, job.base),
+        x,
+        y,
+      )
+    }
   }
 
   // The two soles are the same until the first lettering, so that part is drawn once.
   fork = plan.layers.find_where(layer => layer.left_face is not none) else plan.layers.size
   var right = Slab(plan.grid, job.base, job.minimum)
-  for layer in plan.layers[..fork] { draw(edit right, layer, :right) }
+  for i, layer in plan.layers[..fork] {
+    invariant right.grid == plan.grid and right.minimum == job.minimum
+    invariant shows_layers(right, plan.layers[..i], job.base, :right)
+      and shows_layers(right, plan.layers[..i], job.base, :left)
+
+    draw(edit right, layer, :right)
+  }
+
   if fork == plan.layers.size {
     draw(edit right, plan.edge, :right)
     sole = Sole { grid: plan.grid, rows: right.cut_away(plan.edge.face) }
@@ -40,8 +84,8 @@ pub fn draw_pair(job: Job, plan: Plan) -> Pair {
 
   var left = copy right
   _ = parallel.both_complete(
-    () => finish(edit right, plan.layers[fork..], plan.edge, :right),
-    () => finish(edit left, plan.layers[fork..], plan.edge, :left),
+    () => finish(edit right, job, plan, fork, :right),
+    () => finish(edit left, job, plan, fork, :left),
   )
 
   Pair {
@@ -50,21 +94,120 @@ pub fn draw_pair(job: Job, plan: Plan) -> Pair {
   }
 }
 
-// There's no rubber outside the outline, and at least the minimum everywhere else.
-spec fn keeps_minimum(rows: [List<u16>], outside: [Span], minimum: u16) -> Bool {
-  every y, row in rows {
-    every x, pixel in row {
-      if region.is_covered(outside, x, y) { pixel == 0 } else { pixel >= minimum }
+// Returns the thickness at a place in the design, which is mirrored in the left sole's image.
+spec fn Sole.at(self, foot: Foot, x: Int, y: Int) -> Int {
+  row = @rows.get(y) else return 0
+  row.get(if foot is :left { @grid.width - 1 - x } else { x }) else 0
+}
+
+// Each pixel inside the outline is what the layers leave there, taken in order, and then the edge.
+spec fn is_drawn(sole: Sole, job: Job, plan: Plan, foot: Foot) -> Bool {
+  sole.grid == plan.grid and fills(sole.rows, plan.grid) and every y in 0..plan.grid.height {
+    every x in 0..plan.grid.width {
+      sole.at(foot, x, y)
+        == if plan.edge.face.has(x, y) {
+          0
+        } else {
+          after_layer(
+            drawn(plan.layers, plan.grid, job.base, foot, x, y),
+            plan.edge,
+            plan.grid,
+            foot,
+            x,
+            y,
+          )
+        }
     }
   }
 }
 
-fn finish(edit slab: Slab, layers: [Layer], edge: Layer, foot: Foot) {
-  for layer in layers { draw(edit slab, layer, foot) }
-  draw(edit slab, edge, foot)
+spec fn drawn(layers: [Layer], grid: Grid, base: u16, foot: Foot, x: Int, y: Int) -> Int {
+  last = layers.last() else return base
+  after_layer(drawn(layers[..layers.size - 1], grid, base, foot, x, y), last, grid, foot, x, y)
+}
+
+spec fn after_layer(thickness: Int, layer: Layer, grid: Grid, foot: Foot, x: Int, y: Int) -> Int {
+  gap = wall_gap(layer.face_on(foot), grid, layer.steps, x, y)
+  match layer.direction {
+    :raised => max(thickness, layer.level - gap)
+    :sunken => min(thickness, layer.level + gap)
+  }
+}
+
+// There's no rubber outside the outline, and at least the minimum everywhere else.
+spec fn keeps_minimum(sole: Sole, plan: Plan, minimum: u16, foot: Foot) -> Bool {
+  fills(sole.rows, plan.grid) and every y in 0..plan.grid.height {
+    every x in 0..plan.grid.width {
+      if plan.edge.face.has(x, y) {
+        sole.at(foot, x, y) == 0
+      } else {
+        sole.at(foot, x, y) >= minimum
+      }
+    }
+  }
+}
+
+// Each foot's lettering is so far from the pixel that its walls would end first, even if they ran
+// all the way down to the minimum or up to the highest level.
+spec fn is_clear_of_lettering(layers: [Layer], minimum: u16, top: Int, x: Int, y: Int) -> Bool {
+  every layer in layers {
+    if layer.left_face is some(left_face) {
+      height = if layer.direction is :raised { layer.level - minimum } else { top - layer.level }
+      walls.is_out_of_reach(layer.face, layer.steps, height, x, y)
+        and walls.is_out_of_reach(left_face, layer.steps, height, x, y)
+    }
+  }
+}
+
+spec fn highest(layers: [Layer], base: u16) -> Int {
+  claim base <= result <= 65_535 and every layer in layers { layer.level <= result }
+
+  last = layers.last() else return base
+  max(highest(layers[..layers.size - 1], base), last.level)
+}
+
+spec fn shows_layers(slab: Slab, layers: [Layer], base: u16, foot: Foot) -> Bool {
+  every y, row in slab.rows {
+    every x, pixel in row { pixel == drawn(layers, slab.grid, base, foot, x, y) }
+  }
+}
+
+// Draws the layers from `first` on, and then the edge.
+fn finish(edit slab: Slab, job: Job, plan: Plan, first: Size, foot: Foot) {
+  proved require first <= plan.layers.size
+    and shows_layers(slab, plan.layers[..first], job.base, foot)
+  claim slab.grid == (old slab).grid and slab.minimum == (old slab).minimum
+  claim every y, row in slab.rows {
+    every x, pixel in row {
+      pixel == after_layer(
+        drawn(plan.layers, slab.grid, job.base, foot, x, y),
+        plan.edge,
+        slab.grid,
+        foot,
+        x,
+        y,
+      )
+    }
+  }
+
+  for i in first..plan.layers.size {
+    invariant slab.grid == (old slab).grid and slab.minimum == (old slab).minimum
+    invariant shows_layers(slab, plan.layers[..i], job.base, foot)
+
+    draw(edit slab, plan.layers[i], foot)
+  }
+
+  draw(edit slab, plan.edge, foot)
 }
 
 fn draw(edit slab: Slab, layer: Layer, foot: Foot) {
+  claim slab.grid == (old slab).grid and slab.minimum == (old slab).minimum
+  claim every y, row in slab.rows {
+    every x, pixel in row {
+      pixel == after_layer((old slab).rows[y][x], layer, slab.grid, foot, x, y)
+    }
+  }
+
   face = if foot is :left and layer.left_face is some(backward) { backward } else { layer.face }
   match layer.direction {
     :raised => slab.raise(face, layer.level, layer.steps)
@@ -79,7 +222,7 @@ spec fn is_mirror(left: [List<u16>], right: [List<u16>]) -> Bool {
 }
 
 fn Sole.mirrored(take self) -> Sole {
-  claim is_mirror(result.rows, old @rows)
+  claim result.grid == old @grid and is_mirror(result.rows, old @rows)
 
   for edit row in @rows { row.reverse() }
   self

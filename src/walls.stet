@@ -53,6 +53,14 @@ pub spec fn wall_gap(face: Region, grid: Grid, steps: Steps, x: Int, y: Int) -> 
     >> fraction_bits
 }
 
+// A wall that's `height` micrometers high is over within fewer rows or columns than lie between the
+// face and the pixel.
+pub spec fn is_out_of_reach(face: Region, steps: Steps, height: Int, x: Int, y: Int) -> Bool {
+  every span in face.spans {
+    span.distance_to(x, y) * steps.straight >= height << fraction_bits
+  }
+}
+
 // A pixel's gap by the paths that lead one way. This is what a sweep has to find.
 pub spec fn swept_gap(
   face: Region,

@@ -110,3 +110,61 @@ proof fn stays_smaller(row: Row, grid: Grid, span: Span, step: Gap, from: Int, x
     stays_smaller(row, grid, span, step, from, if x < from { x + 1 } else { x - 1 })
   }
 }
+
+// A wall has its whole height by the end of its reach.
+pub proof fn ends_within_reach(
+  face: Region,
+  grid: Grid,
+  steps: Steps,
+  height: Int,
+  x: Int,
+  y: Int,
+) {
+  require height <= 65_535, is_out_of_reach(face, steps, height, x, y)
+  claim wall_gap(face, grid, steps, x, y) >= height
+
+  grows_with_distance(face, grid, steps, :down, height << fraction_bits, x, y)
+  grows_with_distance(face, grid, steps, :up, height << fraction_bits, x, y)
+}
+
+spec fn is_beyond(face: Region, step: Gap, least: Int, x: Int, y: Int) -> Bool {
+  every span in face.spans { span.distance_to(x, y) * step >= least }
+}
+
+proof fn grows_with_distance(
+  face: Region,
+  grid: Grid,
+  steps: Steps,
+  heading: Heading,
+  least: Int,
+  x: Int,
+  y: Int,
+) {
+  require least <= max_gap, is_beyond(face, steps.straight, least, x, y)
+  decreases rows_behind(grid, heading, y)
+  claim swept_gap(face, grid, steps, heading, x, y) >= least
+
+  if grid.has(x, y) {
+    (previous, earlier) = (y - heading.dy, y - 2 * heading.dy)
+    prove every i in x - 1..=x + 1 {
+      swept_gap(face, grid, steps, heading, i, previous) >= least - steps.straight
+    } by {
+      nearer(face, steps.straight, least, x, y, i, previous, 1)
+      grows_with_distance(face, grid, steps, heading, least - steps.straight, i, previous)
+    }
+
+    prove every i in x - 2..=x + 2 {
+      every j in min(previous, earlier)..=max(previous, earlier) {
+        swept_gap(face, grid, steps, heading, i, j) >= least - 2 * steps.straight
+      }
+    } by {
+      nearer(face, steps.straight, least, x, y, i, j, 2)
+      grows_with_distance(face, grid, steps, heading, least - 2 * steps.straight, i, j)
+    }
+  }
+}
+
+proof fn nearer(face: Region, step: Gap, least: Int, x: Int, y: Int, i: Int, j: Int, moved: Int) {
+  require is_beyond(face, step, least, x, y), (x - i).abs() <= moved, (y - j).abs() <= moved
+  claim is_beyond(face, step, least - moved * step, i, j)
+}
