@@ -11,6 +11,13 @@ pub data Grid { width: Position, height: Position }
 
 pub spec fn Grid.has(self, x: Int, y: Int) -> Bool { 0 <= x < @width and 0 <= y < @height }
 
+// Both pixels are on the grid, and the second is just right of the first or just below it.
+pub spec fn Grid.has_neighbors(self, x: Int, y: Int, next_x: Int, next_y: Int) -> Bool {
+  @has(x, y)
+    and @has(next_x, next_y)
+    and ((next_x, next_y) == (x + 1, y) or (next_x, next_y) == (x, y + 1))
+}
+
 // The pixels of row y from `start` up to, but not including, `end`.
 pub data Span { y: Position, start: Position, end: Position } where start < end
 

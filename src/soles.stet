@@ -27,6 +27,17 @@ pub fn draw_pair(job: Job, plan: Plan) -> Pair {
   claim keeps_minimum(result.right, plan, job.minimum, :right)
   claim keeps_minimum(result.left, plan, job.minimum, :left)
 
+  // No wall is steeper than the steepest of the layers and the edge, however they cross.
+  claim every climb: Int {
+    if plan.edge.steps.climb() <= climb
+        and every layer in plan.layers { layer.steps.climb() <= climb } {
+      is_gentle(result.right, :right, climb) and is_gentle(result.left, :left, climb)
+    }
+  } by {
+    drawn_sole_is_gentle(result.right, job, plan, :right, climb)
+    drawn_sole_is_gentle(result.left, job, plan, :left, climb)
+  }
+
   // The soles are mirrors everywhere but within reach of their lettering's walls.
   claim every y in 0..plan.grid.height {
     every x in 0..plan.grid.width {
@@ -147,6 +158,16 @@ spec fn keeps_minimum(sole: Sole, plan: Plan, minimum: u16, foot: Foot) -> Bool 
   }
 }
 
+// Along the rows and the columns, the rubber's thickness changes by at most `climb` at a time.
+spec fn is_gentle(sole: Sole, foot: Foot, climb: Int) -> Bool {
+  every x: Int, y: Int, next_x: Int, next_y: Int {
+    (here, next) = (sole.at(foot, x, y), sole.at(foot, next_x, next_y))
+    if sole.grid.has_neighbors(x, y, next_x, next_y) and here > 0 and next > 0 {
+      (here - next).abs() <= climb
+    }
+  }
+}
+
 // Each foot's lettering is so far from the pixel that its walls would end first, even if they ran
 // all the way down to the minimum or up to the highest level.
 spec fn is_clear_of_lettering(layers: [Layer], minimum: u16, top: Int, x: Int, y: Int) -> Bool {
@@ -206,6 +227,16 @@ fn draw(edit slab: Slab, layer: Layer, foot: Foot) {
     every x, pixel in row {
       pixel == after_layer((old slab).rows[y][x], layer, slab.grid, foot, x, y)
     }
+  }
+
+  // Wherever a layer makes the surface steeper, that's no steeper than the layer's own slope.
+  claim every x: Int, y: Int, next_x: Int, next_y: Int {
+    if slab.grid.has_neighbors(x, y, next_x, next_y) {
+      had = (Int((old slab).rows[y][x]) - (old slab).rows[next_y][next_x]).abs()
+      (Int(slab.rows[y][x]) - slab.rows[next_y][next_x]).abs() <= max(had, layer.steps.climb())
+    }
+  } by {
+    walls.keeps_its_slope(layer.face_on(foot), slab.grid, layer.steps, x, y, next_x, next_y)
   }
 
   face = if foot is :left and layer.left_face is some(backward) { backward } else { layer.face }

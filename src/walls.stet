@@ -39,6 +39,9 @@ pub fn Steps.new(slope: Slope, pixel_micrometers: u16) -> Steps {
   }
 }
 
+// The most that its wall may climb from one pixel to the next, in whole micrometers.
+pub spec fn Steps.climb(self) -> Int { @straight.ceil_div(1 << fraction_bits) }
+
 // The way that a sweep goes through the image's rows.
 pub table Heading | dy: Int {
   down            | 1

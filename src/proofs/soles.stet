@@ -25,3 +25,43 @@ proof fn same_when_clear(
     }
   }
 }
+
+proof fn drawn_sole_is_gentle(sole: Sole, job: Job, plan: Plan, foot: Foot, climb: Int) {
+  require is_drawn(sole, job, plan, foot), plan.edge.steps.climb() <= climb
+  require every layer in plan.layers { layer.steps.climb() <= climb }
+  claim is_gentle(sole, foot, climb)
+
+  prove every x: Int, y: Int, next_x: Int, next_y: Int {
+    if plan.grid.has_neighbors(x, y, next_x, next_y)
+        and sole.at(foot, x, y) > 0
+        and sole.at(foot, next_x, next_y) > 0 {
+      (sole.at(foot, x, y) - sole.at(foot, next_x, next_y)).abs() <= climb
+    }
+  } by {
+    layers_are_gentle(plan.layers, plan.grid, job.base, foot, climb, x, y, next_x, next_y)
+    walls.keeps_its_slope(plan.edge.face_on(foot), plan.grid, plan.edge.steps, x, y, next_x, next_y)
+  }
+}
+
+proof fn layers_are_gentle(
+  layers: [Layer],
+  grid: Grid,
+  base: u16,
+  foot: Foot,
+  climb: Int,
+  x: Int,
+  y: Int,
+  next_x: Int,
+  next_y: Int,
+) {
+  require grid.has_neighbors(x, y, next_x, next_y), climb >= 0
+  require every layer in layers { layer.steps.climb() <= climb }
+  claim (
+    drawn(layers, grid, base, foot, x, y) - drawn(layers, grid, base, foot, next_x, next_y)
+  ).abs() <= climb
+
+  if layers.last() is some(last) {
+    layers_are_gentle(layers[..layers.size - 1], grid, base, foot, climb, x, y, next_x, next_y)
+    walls.keeps_its_slope(last.face_on(foot), grid, last.steps, x, y, next_x, next_y)
+  }
+}

@@ -168,3 +168,52 @@ proof fn nearer(face: Region, step: Gap, least: Int, x: Int, y: Int, i: Int, j: 
   require is_beyond(face, step, least, x, y), (x - i).abs() <= moved, (y - j).abs() <= moved
   claim is_beyond(face, step, least - moved * step, i, j)
 }
+
+pub proof fn keeps_its_slope(
+  face: Region,
+  grid: Grid,
+  steps: Steps,
+  x: Int,
+  y: Int,
+  next_x: Int,
+  next_y: Int,
+) {
+  claim if grid.has_neighbors(x, y, next_x, next_y) {
+    (wall_gap(face, grid, steps, x, y) - wall_gap(face, grid, steps, next_x, next_y)).abs()
+      <= steps.climb()
+  }
+
+  if grid.has_neighbors(x, y, next_x, next_y) {
+    if next_y == y {
+      swept_row_is_gradual(face, grid, steps, :down, y)
+      swept_row_is_gradual(face, grid, steps, :up, y)
+    } else {
+      straight_step(face, grid, steps, :down, x, next_y)
+      straight_step(face, grid, steps, :up, x, y)
+      step_back(face, grid, steps, :down, :up, x, y)
+      step_back(face, grid, steps, :up, :down, x, next_y)
+    }
+  }
+}
+
+// A step against a sweep's heading costs no more than any other, in that sweep or the opposite one.
+proof fn step_back(
+  face: Region,
+  grid: Grid,
+  steps: Steps,
+  heading: Heading,
+  opposite: Heading,
+  x: Int,
+  y: Int,
+) {
+  require heading != opposite, grid.has(x, y), grid.has(x, y + heading.dy)
+  claim min(
+    swept_gap(face, grid, steps, heading, x, y),
+    swept_gap(face, grid, steps, opposite, x, y),
+  ) <= swept_gap(face, grid, steps, heading, x, y + heading.dy) + steps.straight
+
+  swept_row_is_gradual(face, grid, steps, heading, y)
+  straight_step(face, grid, steps, opposite, x, y)
+  straight_step(face, grid, steps, heading, x - 1, y)
+  straight_step(face, grid, steps, heading, x + 1, y)
+}
