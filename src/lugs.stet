@@ -17,12 +17,31 @@ pub fn trim(top: Region, room: Region, smallest: Int) -> Trimmed {
     }
   }
 
+  // Each pixel that has room is kept or removed, and not both. No other pixel is either.
+  claim every x: Int, y: Int {
+    is_kept = any piece in result.kept { piece.has(x, y) }
+    is_removed = any piece in result.removed { piece.has(x, y) }
+    (is_kept or is_removed) == (top.has(x, y) and room.has(x, y)) and not (is_kept and is_removed)
+  }
+
+  // A lug never just vanishes: some of it is kept, or it's listed.
+  claim not result.removed.is_empty() or any piece in result.kept { not piece.spans.is_empty() }
+
+  claim if room.has_all(top) and not top.spans.is_empty() {
+    result.kept == [top] and result.removed.is_empty()
+  }
+
+  claim room.has_all(top) or every piece in result.kept { piece.area() >= smallest }
+
   remains = top.intersection(room)
+  proof region.same_pixels(remains.spans, top.spans)
 
   // An empty piece stands for the lug, so that it's still listed.
   if remains.spans.is_empty() { return Trimmed { kept: [], removed: [remains] } }
   if remains == top { return Trimmed { kept: [remains], removed: [] } }
   pieces = remains.pieces()
+  prove remains.has(remains.spans[0].start, remains.spans[0].y)
+  prove pieces.size > 0 and not pieces[0].spans.is_empty()
   Trimmed {
     kept: pieces.filter(piece => piece.area() >= smallest),
     removed: pieces.filter(piece => piece.area() < smallest),

@@ -1,6 +1,8 @@
 // Sets of pixels, kept as horizontal runs, so that their cost follows their edges and not their
 // area.
 
+part proofs/region
+
 // The most pixels along either side of an image: 400 mm, at a hundredth of a millimeter each.
 pub const max_side = 40_000
 
@@ -42,6 +44,10 @@ pub spec fn is_covered(spans: [Span], x: Int, y: Int) -> Bool {
 }
 
 pub spec fn Region.has(self, x: Int, y: Int) -> Bool { is_covered(@spans, x, y) }
+
+pub spec fn Region.has_all(self, other: Region) -> Bool {
+  every x: Int, y: Int { @has(x, y) or not other.has(x, y) }
+}
 
 pub fn Region.empty() -> Region { Region {} }
 
@@ -244,6 +250,12 @@ pub fn Region.pieces(self) -> List<Region> {
     @has(x, y) == any piece in result { piece.has(x, y) }
   }
 
+  claim every a in result {
+    every b in result {
+      a == b or every x: Int, y: Int { not (a.has(x, y) and b.has(x, y)) }
+    }
+  }
+
   // Each span leads to an earlier one of its piece, and the piece's first leads to itself.
   var leaders = List.filled_by(@spans.size, i => i), above = 0
   for i, span in @spans {
@@ -263,11 +275,34 @@ pub fn Region.pieces(self) -> List<Region> {
       not piece.spans.is_empty() and every own in piece.spans { @spans[..i].has(own) }
     }
 
+    invariant every a, one in pieces {
+      every b, other in pieces {
+        a == b or every own in one.spans { not other.spans.has(own) }
+      }
+    }
+
     invariant every k in 0..i {
       any _, piece in pieces { piece.spans.has(@spans[k]) }
     }
 
     pieces.get_or_insert(first_of_piece(edit leaders, i), Region {}).spans.push(span)
+  }
+
+  spec all = pieces.values()
+  prove every a in all {
+    every span in a.spans { @spans.has(span) }
+  }
+
+  prove every a in all {
+    every b in all {
+      a == b or every span in a.spans { not b.spans.has(span) }
+    }
+  }
+
+  prove every one in @spans {
+    every other in @spans {
+      one == other or is_before(one, other) or is_before(other, one)
+    }
   }
 
   pieces.values()

@@ -1,0 +1,27 @@
+part of region
+
+// A set of pixels has only one list of spans, so `==` on regions compares their pixels.
+pub proof fn same_pixels(a: [Span], b: [Span]) {
+  require is_in_order(a), is_in_order(b)
+  decreases a.size
+  claim a == b or any x: Int, y: Int { is_covered(a, x, y) != is_covered(b, x, y) }
+
+  if every x: Int, y: Int { is_covered(a, x, y) == is_covered(b, x, y) } {
+    if a.size > 0 {
+      prove is_covered(a, a[0].start, a[0].y) and not is_covered(a, a[0].end, a[0].y)
+    }
+
+    if b.size > 0 {
+      prove is_covered(b, b[0].start, b[0].y) and not is_covered(b, b[0].end, b[0].y)
+    }
+
+    if a.size > 0 and b.size > 0 {
+      prove a[0] == b[0]
+      prove every x: Int, y: Int { is_covered(a[1..], x, y) == is_covered(b[1..], x, y) } by {
+        prove is_covered(a, x, y) == is_covered(b, x, y)
+      }
+
+      same_pixels(a[1..], b[1..])
+    }
+  }
+}
