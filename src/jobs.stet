@@ -22,6 +22,8 @@ pub fn Job.smallest_lug_pixels(self) -> Int { @smallest_lug.ceil_div(Int(@pixel)
 
 // No part of a sole can be thicker than this.
 pub fn Job.thickest(self) -> u16 {
+  claim result >= @base and every shape in @shapes { result >= shape.level }
+
   max(@shapes.map(shape => shape.level).max() else @base, @base)
 }
 

@@ -8,7 +8,7 @@ import ./lettering
 import ./lugs
 import ./region { Grid, Region }
 import ./slab { Slab }
-import ./walls { Steps }
+import ./walls { Steps, wall_gap }
 
 // A flat face to raise or sink to a level, and the slope of the walls around it.
 pub data Layer {
@@ -17,6 +17,7 @@ pub data Layer {
   steps: Steps,
   face: Region,
   left_face: Region? = none,  // Only lettering has one. It's drawn before the left is mirrored.
+  room: ProofOnly<Region> = proof_only(Region.empty()),  // what its faces were trimmed to
 }
 
 pub spec fn Layer.face_on(self, foot: Foot) -> Region {
@@ -54,6 +55,26 @@ Undrawable is Shown {
 }
 
 pub fn Plan.new(job: Job, size: ShoeSize) -> Plan {
+  claim if succeeds {
+    result.grid == size.grid and is_edge(result.edge, job) and result.layers.size == job.shapes.size
+  }
+
+  claim if succeeds {
+    every i, shape in job.shapes { is_layer_for(result.layers[i], shape, job) }
+  }
+
+  claim if succeeds {
+    every i, shape in job.shapes {
+      is_room_for(result.layers[i].room, shape, job, result.grid, result.edge, result.layers[..i])
+    }
+  }
+
+  claim if succeeds {
+    every i, shape in job.shapes {
+      has_faces_of(result.layers[i], shape, job, Grading(job, size), result.removed)
+    }
+  }
+
   grading = Grading(job, size)
   inside = grading.fill([job.outline.points]) catch _ { fail Undrawable.too_far("the outline") }
   if inside.spans.is_empty() { fail Undrawable.no_sole }
@@ -66,7 +87,18 @@ pub fn Plan.new(job: Job, size: ShoeSize) -> Plan {
 
   var plan = Plan { grid: size.grid, edge }
   rooms = rooms_by_level(job, plan.edge, inside, size.grid)
-  for shape in job.shapes {
+  spec first = plan
+  for at, shape in job.shapes {
+    invariant plan.grid == size.grid and plan.edge == first.edge and plan.layers.size == at
+    invariant every i in 0..at { is_layer_for(plan.layers[i], job.shapes[i], job) }
+    invariant every i in 0..at {
+      is_room_for(plan.layers[i].room, job.shapes[i], job, size.grid, plan.edge, plan.layers[..i])
+    }
+
+    invariant every i in 0..at {
+      has_faces_of(plan.layers[i], job.shapes[i], job, grading, plan.removed)
+    }
+
     inset = rooms.get(shape.level) else panic("every shape's level has a room")
 
     // What stands on another shape can't overhang it, or stay as a spike once it has been removed.
@@ -82,6 +114,7 @@ pub fn Plan.new(job: Job, size: ShoeSize) -> Plan {
       level: shape.level,
       steps,
       face: Region.empty(),
+      room: proof_only(room),
     }
 
     match shape.content {
@@ -104,9 +137,111 @@ pub fn Plan.new(job: Job, size: ShoeSize) -> Plan {
   plan
 }
 
+spec fn is_edge(edge: Layer, job: Job) -> Bool {
+  edge.direction is :sunken
+    and edge.level == job.base
+    and edge.left_face is none
+    and edge.steps == Steps(job.outline.slope, job.pixel)
+}
+
+// It has the shape's own level and slope, and stays in its room on both feet. Just lettering is
+// laid out separately for the left.
+spec fn is_layer_for(layer: Layer, shape: Shape, job: Job) -> Bool {
+  layer.direction == shape.direction
+    and layer.level == shape.level
+    and layer.steps == Steps(shape.slope, job.pixel)
+    and (layer.left_face is not none) == (shape.content is :lettering(_))
+    and layer.room.has_all(layer.face_on(:right))
+    and layer.room.has_all(layer.face_on(:left))
+}
+
+// A shape has room inside the outline, wherever the edge's wall is as high as its level. One that's
+// raised on another has room only on that one's face.
+spec fn is_room_for(
+  room: Region,
+  shape: Shape,
+  job: Job,
+  grid: Grid,
+  edge: Layer,
+  earlier: [Layer],
+) -> Bool {
+  every x: Int, y: Int {
+    is_supported = if shape.direction is :raised and shape.parent is some(parent) {
+      earlier.get(parent) is some(under) and under.face.has(x, y)
+    } else {
+      true
+    }
+
+    room.has(x, y)
+      == (grid.has(x, y)
+        and not edge.face.has(x, y)
+        and is_supported
+        and shape.level <= job.base + wall_gap(edge.face, grid, edge.steps, x, y))
+  }
+}
+
+// A groove's face is all of its copies that has room, and a lug's is the pieces that are kept.
+spec fn has_faces_of(
+  layer: Layer,
+  shape: Shape,
+  job: Job,
+  grading: Grading,
+  removed: [RemovedLug],
+) -> Bool {
+  if shape.content is :figure(figure)
+      and faces_of(shape, figure.loops(grading.tolerance()), grading) returns faces {
+    match shape.direction {
+      :raised =>
+        are_trimmed(layer.face, removed, shape, faces, layer.room, job.smallest_lug_pixels())
+      :sunken => every x: Int, y: Int {
+        layer.face.has(x, y) == (layer.room.has(x, y) and any face in faces { face.has(x, y) })
+      }
+    }
+  } else {
+    true
+  }
+}
+
+// The face has just the pieces that the rule for lugs keeps, and each of the others is listed under
+// its own copy's name.
+spec fn are_trimmed(
+  face: Region,
+  removed: [RemovedLug],
+  shape: Shape,
+  tops: [Region],
+  room: Region,
+  smallest: Int,
+) -> Bool {
+  tops.size == shape.places.size
+    and (every i, top in tops {
+      lugs.trim(top, room, smallest) returns _
+        and every remains in lugs.trim(top, room, smallest).removed {
+          any lug in removed {
+            lug.remains == remains and lug.name == shape.name_at(shape.places[i])
+          }
+        }
+    })
+    and every x: Int, y: Int {
+      face.has(x, y) == any top in tops {
+        lugs.trim(top, room, smallest) returns _
+          and any piece in lugs.trim(top, room, smallest).kept { piece.has(x, y) }
+      }
+    }
+}
+
 // Returns where a face at each shape's level fits: inside the outline, and clear of the edge's
 // wall.
 fn rooms_by_level(job: Job, edge: Layer, inside: Region, grid: Grid) -> Map<u16, Region> {
+  proved require edge.level == job.base
+  claim every level, room in result {
+    every x: Int, y: Int {
+      room.has(x, y)
+        == (grid.has(x, y)
+          and inside.has(x, y)
+          and level <= job.base + wall_gap(edge.face, grid, edge.steps, x, y))
+    }
+  }
+
   levels = Set.of(job.shapes.map(shape => shape.level)).keys()
   var thickest = Slab(grid, job.thickest(), job.base)
   thickest.sink(edge.face, edge.level, edge.steps)
@@ -117,11 +252,35 @@ fn rooms_by_level(job: Job, edge: Layer, inside: Region, grid: Grid) -> Map<u16,
 
 // Returns the tops of the shape's lugs that are kept, and lists the rest.
 fn Plan.trim_lugs(edit self, shape: Shape, tops: [Region], room: Region, smallest: Int) -> Region {
+  proved require tops.size == shape.places.size
+  claim identical(self, Plan { ..old self, removed: @removed })
+    and (old @removed).is_prefix_of(@removed)
+  claim are_trimmed(result, @removed, shape, tops, room, smallest) and room.has_all(result)
+
   var kept = List<Region>()
-  for i, trimmed in parallel.map(tops, top => lugs.trim(top, room, smallest)) {
+  all = parallel.map(tops, top => lugs.trim(top, room, smallest))
+  prove every i, top in tops {
+    lugs.trim(top, room, smallest) returns _ and all[i] == lugs.trim(top, room, smallest)
+  }
+
+  for i, trimmed in all {
+    invariant every piece in kept {
+      any k in 0..i { all[k].kept.has(piece) }
+    }
+
+    invariant every k in 0..i {
+      every piece in all[k].kept { kept.has(piece) }
+    }
+
     kept.extend(trimmed.kept)
     for remains in trimmed.removed {
       @removed.push(RemovedLug { name: shape.name_at(shape.places[i]), remains })
+    }
+  }
+
+  prove every x: Int, y: Int {
+    (any piece in kept { piece.has(x, y) }) == any k in 0..tops.size {
+      any piece in all[k].kept { piece.has(x, y) }
     }
   }
 
@@ -137,6 +296,8 @@ fn Plan.inscribe(
   foot: Foot,
   grading: Grading,
 ) -> Region {
+  claim identical(self, Plan { ..old self, inscriptions: @inscriptions })
+
   loops = lettering.loops(text, size, foot, grading.tolerance())
   faces = faces_of(shape, loops, grading)
   is_too_fine = grading.fewest_pixels(text.height) < font.least_height(text.text_for(size))
@@ -159,6 +320,8 @@ fn Plan.inscribe(
 
 // Returns the face of each copy of the shape.
 fn faces_of(shape: Shape, loops: [List<Point>], grading: Grading) -> List<Region> {
+  claim if succeeds { result.size == shape.places.size }
+
   parallel.map(shape.places, place => {
     grading.fill(loops, place.offset) catch _ { fail Undrawable.too_far(shape.name_at(place)) }
   })
