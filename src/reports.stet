@@ -1,6 +1,6 @@
 // Words what was found about one size.
 import ./jobs { Foot, Job, ShoeSize }
-import ./plans { Plan }
+import ./plans { Plan, RemovedLug }
 import ./region { Region }
 import ./soles { Pair, Sole }
 
@@ -10,6 +10,8 @@ pub data Report {
 }
 
 pub fn Report.new(job: Job, size: ShoeSize, plan: Plan, pair: Pair) -> Report {
+  claim every lug in plan.removed { result.details.contains(removal_text(lug, job)) }
+
   right = volume_text(pair.right, job)
   left = volume_text(pair.left, job)
   var details = """
@@ -31,7 +33,7 @@ pub fn Report.new(job: Job, size: ShoeSize, plan: Plan, pair: Pair) -> Report {
 
   held = job.shapes.filter(shape => shape.is_held).map(shape => shape.name)
   add_section(edit details, "held at the minimum thickness", held)
-  removed = plan.removed.map(lug => "{lug.name}: {region_text(lug.remains, job)}")
+  removed = plan.removed.map(lug => removal_text(lug, job))
   add_section(edit details, "lugs removed", removed)
   spoiled = plan.inscriptions
     .filter(text => not pair.shows(text))
@@ -43,6 +45,8 @@ pub fn Report.new(job: Job, size: ShoeSize, plan: Plan, pair: Pair) -> Report {
   Report { summary, details }
 }
 
+fn removal_text(lug: RemovedLug, job: Job) -> Text { "{lug.name}: {region_text(lug.remains, job)}" }
+
 // The area is rounded down, so that a removed lug never looks large enough.
 fn region_text(region: Region, job: Job) -> Text {
   some((x, y)) = region.landmark() else return "nothing left"
@@ -50,6 +54,8 @@ fn region_text(region: Region, job: Job) -> Text {
 }
 
 fn add_section(edit details: Text, title: Str, lines: [Text]) {
+  claim details.starts_with(old details) and every line in lines { details.contains(line) }
+
   details.add("\n{title}: {lines.size}\n")
   for line in lines { details.add("  {line}\n") }
 }

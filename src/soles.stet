@@ -22,7 +22,8 @@ pub fn Pair.sole(self, foot: Foot) -> read Sole {
 }
 
 pub fn draw_pair(job: Job, plan: Plan) -> Pair {
-  require plan.edge.left_face is none, plan.layers.all(layer => layer.level >= job.minimum)
+  require plan.edge.direction is :sunken, plan.edge.left_face is none
+  require plan.layers.all(layer => layer.level >= job.minimum)
   claim is_drawn(result.right, job, plan, :right) and is_drawn(result.left, job, plan, :left)
   claim keeps_minimum(result.right, plan, job.minimum, :right)
   claim keeps_minimum(result.left, plan, job.minimum, :left)
@@ -36,6 +37,13 @@ pub fn draw_pair(job: Job, plan: Plan) -> Pair {
   } by {
     drawn_sole_is_gentle(result.right, job, plan, :right, climb)
     drawn_sole_is_gentle(result.left, job, plan, :left, climb)
+  }
+
+  // A lug that isn't in the plan leaves nothing behind, not even a wall.
+  claim has_no_stray_rubber(result.right, job, plan, :right)
+      and has_no_stray_rubber(result.left, job, plan, :left) by {
+    drawn_sole_has_no_stray_rubber(result.right, job, plan, :right)
+    drawn_sole_has_no_stray_rubber(result.left, job, plan, :left)
   }
 
   // The soles are mirrors everywhere but within reach of their lettering's walls.
@@ -180,6 +188,24 @@ spec fn is_clear_of_lettering(layers: [Layer], minimum: u16, top: Int, x: Int, y
   }
 }
 
+// It's thicker than the plain sole only within reach of a raised face's walls.
+spec fn has_no_stray_rubber(sole: Sole, job: Job, plan: Plan, foot: Foot) -> Bool {
+  every y in 0..plan.grid.height {
+    every x in 0..plan.grid.width {
+      if is_clear_of_raised(plan.layers, job.minimum, foot, x, y) {
+        sole.at(foot, x, y) <= job.base
+      }
+    }
+  }
+}
+
+spec fn is_clear_of_raised(layers: [Layer], minimum: u16, foot: Foot, x: Int, y: Int) -> Bool {
+  every layer in layers {
+    layer.direction is :sunken
+      or walls.is_out_of_reach(layer.face_on(foot), layer.steps, layer.level - minimum, x, y)
+  }
+}
+
 spec fn highest(layers: [Layer], base: u16) -> Int {
   claim base <= result <= 65_535 and every layer in layers { layer.level <= result }
 
@@ -227,6 +253,19 @@ fn draw(edit slab: Slab, layer: Layer, foot: Foot) {
     every x, pixel in row {
       pixel == after_layer((old slab).rows[y][x], layer, slab.grid, foot, x, y)
     }
+  }
+
+  // All of its face reaches its level.
+  claim every x: Int, y: Int {
+    if slab.grid.has(x, y) and layer.face_on(foot).has(x, y) {
+      if layer.direction is :raised {
+        slab.rows[y][x] >= layer.level
+      } else {
+        slab.rows[y][x] <= layer.level
+      }
+    }
+  } by {
+    walls.is_level_on_face(layer.face_on(foot), slab.grid, layer.steps, x, y)
   }
 
   // Wherever a layer makes the surface steeper, that's no steeper than the layer's own slope.
@@ -288,7 +327,14 @@ fn Sole.count_at(self, level: u16, region: Region) -> Int {
 pub data ThinSpot { region: Region, thinnest: u16 }
 
 pub fn Sole.thin_spots(self, thin: Micrometers) -> List<ThinSpot> {
-  Region.with_values(@rows, 1, thin - 1).pieces().map(region => {
+  claim every y, row in @rows {
+    every x, pixel in row {
+      (0 < pixel < thin) == any spot in result { spot.region.has(x, y) }
+    }
+  }
+
+  pieces = Region.with_values(@rows, 1, thin - 1).pieces()
+  spots = pieces.map(region => {
     var thinnest: u16 = thin
     for span in region.spans {
       for thickness in @rows[span.y][span.start..span.end] { thinnest = min(thinnest, thickness) }
@@ -296,4 +342,7 @@ pub fn Sole.thin_spots(self, thin: Micrometers) -> List<ThinSpot> {
 
     ThinSpot { region, thinnest }
   })
+
+  prove spots.size == pieces.size and every i, piece in pieces { spots[i].region == piece }
+  spots
 }

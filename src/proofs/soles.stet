@@ -26,6 +26,41 @@ proof fn same_when_clear(
   }
 }
 
+proof fn drawn_sole_has_no_stray_rubber(sole: Sole, job: Job, plan: Plan, foot: Foot) {
+  require is_drawn(sole, job, plan, foot), plan.edge.direction is :sunken
+  claim has_no_stray_rubber(sole, job, plan, foot)
+
+  prove every x: Int, y: Int {
+    if is_clear_of_raised(plan.layers, job.minimum, foot, x, y) {
+      drawn(plan.layers, plan.grid, job.base, foot, x, y) <= job.base
+    }
+  } by {
+    plain_when_clear(plan.layers, plan.grid, job.base, job.minimum, foot, x, y)
+  }
+}
+
+proof fn plain_when_clear(
+  layers: [Layer],
+  grid: Grid,
+  base: u16,
+  minimum: u16,
+  foot: Foot,
+  x: Int,
+  y: Int,
+) {
+  require minimum <= base
+  claim if is_clear_of_raised(layers, minimum, foot, x, y) {
+    drawn(layers, grid, base, foot, x, y) <= base
+  }
+
+  if layers.last() is some(last) and is_clear_of_raised(layers, minimum, foot, x, y) {
+    plain_when_clear(layers[..layers.size - 1], grid, base, minimum, foot, x, y)
+    if last.direction is :raised {
+      walls.ends_within_reach(last.face_on(foot), grid, last.steps, last.level - minimum, x, y)
+    }
+  }
+}
+
 proof fn drawn_sole_is_gentle(sole: Sole, job: Job, plan: Plan, foot: Foot, climb: Int) {
   require is_drawn(sole, job, plan, foot), plan.edge.steps.climb() <= climb
   require every layer in plan.layers { layer.steps.climb() <= climb }

@@ -111,6 +111,10 @@ proof fn stays_smaller(row: Row, grid: Grid, span: Span, step: Gap, from: Int, x
   }
 }
 
+pub proof fn is_level_on_face(face: Region, grid: Grid, steps: Steps, x: Int, y: Int) {
+  claim if grid.has(x, y) and face.has(x, y) { wall_gap(face, grid, steps, x, y) == 0 }
+}
+
 // A wall has its whole height by the end of its reach.
 pub proof fn ends_within_reach(
   face: Region,
