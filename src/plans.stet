@@ -278,12 +278,6 @@ fn Plan.trim_lugs(edit self, shape: Shape, tops: [Region], room: Region, smalles
     }
   }
 
-  prove every x: Int, y: Int {
-    (any piece in kept { piece.has(x, y) }) == any k in 0..tops.size {
-      any piece in all[k].kept { piece.has(x, y) }
-    }
-  }
-
   Region.union(kept)
 }
 

@@ -59,9 +59,6 @@ pub fn Region.of(take spans: List<Span>) -> Region {
   var region = Region {}
   for i, span in spans {
     invariant every x: Int, y: Int { region.has(x, y) == is_covered(spans[..i], x, y) }
-    invariant if region.spans.last() is some(last) {
-      i > 0 and (last.y, last.start) <= (spans[i - 1].y, spans[i - 1].start)
-    }
 
     region.extend_with(span)
   }
@@ -85,14 +82,8 @@ pub fn Region.with_values(rows: [List<u16>], low: u16, high: u16) -> Region {
 
   var region = Region {}
   for y, row in rows {
-    invariant every span in region.spans { span.y < y }
-    invariant every i: Int, j: Int {
-      region.has(i, j) == (0 <= j < y and 0 <= i < rows[j].size and low <= rows[j][i] <= high)
-    }
-
     var end = 0
     loop {
-      invariant 0 <= end <= row.size
       invariant every span in region.spans {
         span.y < y
           or (span.y == y and span.end <= end and (end == row.size or not low <= row[end] <= high))
@@ -156,7 +147,6 @@ pub fn Region.intersection(self, other: Region) -> Region {
   var both = Region {}
   var mine = 0, theirs = other.spans.partition_point(span => span.y < first.y)
   while mine < @spans.size and theirs < other.spans.size {
-    invariant 0 <= mine <= @spans.size and 0 <= theirs <= other.spans.size
     invariant every x: Int, y: Int {
       (@has(x, y) and other.has(x, y))
         == (both.has(x, y)
@@ -208,16 +198,8 @@ pub fn Region.complement(self, grid: Grid) -> Region {
 
   var rest = Region {}, next = 0
   for y in 0..grid.height {
-    invariant 0 <= next <= @spans.size
-    invariant every i in 0..@spans.size { (i < next) == (@spans[i].y < y) }
-    invariant every span in rest.spans { span.y < y }
-    invariant every i: Int, j: Int {
-      rest.has(i, j) == (0 <= i < grid.width and 0 <= j < y and not @has(i, j))
-    }
-
     var start = 0
     while @spans.get(next) is some(span) and span.y == y {
-      invariant 0 <= next <= @spans.size and 0 <= start <= grid.width
       invariant every i in 0..next {
         @spans[i].y < y or (@spans[i].y == y and @spans[i].end <= start)
       }

@@ -35,6 +35,7 @@ pub fn draw_pair(job: Job, plan: Plan) -> Pair {
       is_gentle(result.right, :right, climb) and is_gentle(result.left, :left, climb)
     }
   } by {
+    // The reason is the same for each foot.
     drawn_sole_is_gentle(result.right, job, plan, :right, climb)
     drawn_sole_is_gentle(result.left, job, plan, :left, climb)
   }
@@ -42,6 +43,7 @@ pub fn draw_pair(job: Job, plan: Plan) -> Pair {
   // A lug that isn't in the plan leaves nothing behind, not even a wall.
   claim has_no_stray_rubber(result.right, job, plan, :right)
       and has_no_stray_rubber(result.left, job, plan, :left) by {
+    // The reason is the same for each foot.
     drawn_sole_has_no_stray_rubber(result.right, job, plan, :right)
     drawn_sole_has_no_stray_rubber(result.left, job, plan, :left)
   }
@@ -67,28 +69,12 @@ pub fn draw_pair(job: Job, plan: Plan) -> Pair {
 
   claim if plan.layers.all(layer => layer.left_face is none) {
     is_mirror(result.left.rows, result.right.rows)
-  } by {
-    prove every x: Int, y: Int {
-      drawn(plan.layers, plan.grid, job.base, :left, x, y)
-        == drawn(plan.layers, plan.grid, job.base, :right, x, y)
-    } by {
-      same_when_clear(
-        plan.layers,
-        plan.grid,
-        job.base,
-        job.minimum,
-        highest(plan.layers, job.base),
-        x,
-        y,
-      )
-    }
   }
 
   // The two soles are the same until the first lettering, so that part is drawn once.
   fork = plan.layers.find_where(layer => layer.left_face is not none) else plan.layers.size
   var right = Slab(plan.grid, job.base, job.minimum)
   for i, layer in plan.layers[..fork] {
-    invariant right.grid == plan.grid and right.minimum == job.minimum
     invariant shows_layers(right, plan.layers[..i], job.base, :right)
       and shows_layers(right, plan.layers[..i], job.base, :left)
 
@@ -238,7 +224,6 @@ fn finish(edit slab: Slab, job: Job, plan: Plan, first: Size, foot: Foot) {
   }
 
   for i in first..plan.layers.size {
-    invariant slab.grid == (old slab).grid and slab.minimum == (old slab).minimum
     invariant shows_layers(slab, plan.layers[..i], job.base, foot)
 
     draw(edit slab, plan.layers[i], foot)

@@ -396,12 +396,9 @@ fn Row.add_face(edit self, span: Span, step: Gap, grid: Grid, limit: Gap) {
   var start: Int = span.start, gap: i32 = step
   while start > 0 and gap < @gaps[start - 1 + margin] {
     invariant 0 <= start <= span.start and gap == gap_from(span, step, start - 1)
-    invariant @gaps.size == before.gaps.size
     invariant every x in -margin..grid.width + margin {
       @at(x) == if start <= x < span.end { gap_from(span, step, x) } else { before.at(x) }
     }
-
-    invariant every x in start..span.end { gap_from(span, step, x) <= before.at(x) }
 
     start -= 1
     @gaps[start + margin] = gap
@@ -412,7 +409,6 @@ fn Row.add_face(edit self, span: Span, step: Gap, grid: Grid, limit: Gap) {
   gap = step
   while end < @width() and gap < @gaps[end + margin] {
     invariant span.end <= end <= grid.width and gap == gap_from(span, step, end)
-    invariant @gaps.size == before.gaps.size
     invariant every x in -margin..grid.width + margin {
       @at(x) == if start <= x < end { gap_from(span, step, x) } else { before.at(x) }
     }

@@ -17,9 +17,6 @@ pub proof fn same_pixels(a: [Span], b: [Span]) {
 
     if a.size > 0 and b.size > 0 {
       prove a[0] == b[0]
-      prove every x: Int, y: Int { is_covered(a[1..], x, y) == is_covered(b[1..], x, y) } by {
-        prove is_covered(a, x, y) == is_covered(b, x, y)
-      }
 
       same_pixels(a[1..], b[1..])
     }

@@ -53,9 +53,6 @@ proof fn blank_ahead(
     } by {
       blank_ahead(face, grid, steps, heading, limit, blank, i, y - heading.dy)
     }
-
-    straight_step(face, grid, steps, heading, x - 1, y - heading.dy)
-    straight_step(face, grid, steps, heading, x + 1, y - heading.dy)
   }
 }
 
@@ -92,12 +89,6 @@ proof fn swept_row_is_gradual(face: Region, grid: Grid, steps: Steps, heading: H
   }
 
   stepped_row_is_gradual(face, grid, steps, heading, y)
-  prove every x in 1..grid.width {
-    (
-      gap_along_row(face.spans, steps.straight, x, y)
-        - gap_along_row(face.spans, steps.straight, x - 1, y)
-    ).abs() <= steps.straight
-  }
 }
 
 proof fn stays_smaller(row: Row, grid: Grid, span: Span, step: Gap, from: Int, x: Int) {
@@ -153,7 +144,6 @@ proof fn grows_with_distance(
     prove every i in x - 1..=x + 1 {
       swept_gap(face, grid, steps, heading, i, previous) >= least - steps.straight
     } by {
-      nearer(face, steps.straight, least, x, y, i, previous, 1)
       grows_with_distance(face, grid, steps, heading, least - steps.straight, i, previous)
     }
 
@@ -162,15 +152,9 @@ proof fn grows_with_distance(
         swept_gap(face, grid, steps, heading, i, j) >= least - 2 * steps.straight
       }
     } by {
-      nearer(face, steps.straight, least, x, y, i, j, 2)
       grows_with_distance(face, grid, steps, heading, least - 2 * steps.straight, i, j)
     }
   }
-}
-
-proof fn nearer(face: Region, step: Gap, least: Int, x: Int, y: Int, i: Int, j: Int, moved: Int) {
-  require is_beyond(face, step, least, x, y), (x - i).abs() <= moved, (y - j).abs() <= moved
-  claim is_beyond(face, step, least - moved * step, i, j)
 }
 
 pub proof fn keeps_its_slope(
@@ -192,6 +176,7 @@ pub proof fn keeps_its_slope(
       swept_row_is_gradual(face, grid, steps, :down, y)
       swept_row_is_gradual(face, grid, steps, :up, y)
     } else {
+      // Each sweep steps one way between the two rows, and `step_back` covers the other way.
       straight_step(face, grid, steps, :down, x, next_y)
       straight_step(face, grid, steps, :up, x, y)
       step_back(face, grid, steps, :down, :up, x, y)
