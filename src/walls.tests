@@ -55,3 +55,11 @@ test "in every direction, a wall is at most 3% gentler than its slope, and never
     }
   }
 }
+
+test "every slope and pixel has steps, and they're never too steep along a row" (
+  slope: Slope,
+  pixel: u16,
+) {
+  exact = F64(pixel) * 16384.0 / slope.to_radians().tan()
+  expect min(0.97 * exact, 65_535.0 * 16384.0) <= F64(Steps(slope, pixel).straight) <= exact
+}
