@@ -59,21 +59,43 @@ On four cores, the example's six sizes take 0.3 s. One size at 0.01 mm, which is
 takes 4 s and 1.6 GB, and the largest image takes 21 s and 7 GB.
 
 ## What's proved
-These are about the height images in memory, in any run that gets as far as making them.
-- Whatever is drawn, no rubber in either sole is thinner than the minimum. On the right sole, just the
-  pixels that were found to be outside the outline have none. Finding them is only tested.
-- Unless a shape was laid out separately for the left sole, that sole is the exact mirror of the
-  right. That just lettering is laid out separately is only tested.
-- Of the pieces that a trimmed lug's top was found to have, those under the smallest area are set aside
-  as removed, and the rest as kept. Finding and measuring the pieces, and listing them, is only tested.
-- The volume, before it's rounded for the report, is the sum of the image's pixels times a pixel's area.
-- The map's rule marks a thickness as thin just when it's above 0 and under `thin`.
+These are about the height images in memory, in any run that gets as far as making them. They start
+from the pixels that the outline and each figure were found to cover, and from how far each slope
+climbs in a pixel. Working those out is only tested, and so is reading the job.
+- **The minimum.** On both soles, with or without lettering, there's no rubber outside the outline, and
+  at least the minimum everywhere inside it.
+- **The mirror.** The left sole is the exact mirror of the right at every pixel that's out of reach of
+  the lettering's walls on both feet. That reach is counted in rows or columns, as if a wall ran all the
+  way down to the minimum, or up to the job's highest level. With no lettering, it's every pixel. Where
+  the lettering goes, and that it reads correctly, is only tested.
+- **Walls.** Along rows and columns, drawing a shape makes nothing steeper than that shape's own slope,
+  rounded up to a micrometer a pixel. So no wall is steeper than the steepest of the shapes and the
+  outline. Other directions are only tested.
+- **Faces.** Every face, and lettering on both feet, stays where the outline's slope leaves room for
+  it. One that's raised on another shape stays on that one's face. All of a face reaches its level when
+  it's drawn, though a later shape may change it.
+- **Lugs.** An untouched lug is kept. Of a trimmed one, just the pieces that have the smallest area or
+  more are kept. The report names every other piece, and every lug with nothing left. Nothing is thicker
+  than the plain sole beyond the reach of the walls of the raised faces that were kept. The pieces make
+  up all of the trimmed top and don't overlap, but that they're its connected parts is only tested, and
+  so are their areas and the wording of the report's lines.
+- **The volume,** before it's rounded for the report, is the sum of the image's pixels times a pixel's area.
+- **Thin spots** cover just the pixels that are above 0 and under `thin`, and the map's rule marks just
+  those thicknesses. Listing the spots and painting the map is only tested.
 
 ## What's only tested
-- No wall is steeper than the steepest slope in the job, to the micrometer, on generated patterns.
-- With lettering, the soles are mirrors everywhere else, and it reads correctly on both.
-- Scan conversion and the stepping of distances agree with plain versions that work a pixel at a time.
-- Reading the job, grading, the report and the PNG files. test/example.py decodes the example's files
-  with Python's zlib, and checks the rules on them.
+- On generated jobs, both height images, the thin maps and the report's findings agree with a plain
+  version that works a pixel at a time (src/plain.tests). The jobs are small, and have polygons,
+  straight lines, circles, lettering, repeats and `on`, but no smooth curves or uneven stretching.
+- On those jobs, no shape adds a wall that's steeper than its own in degrees, between any pixels up to two
+  rows and columns apart, except where the outline's slope cuts it.
+- Each glyph matches a picture of its character. On generated jobs with any characters, angle and
+  stretch, lettering that isn't listed as spoiled is whole and clear, and reads correctly on both soles.
+- Scan conversion, and the distances that walls are made from, agree with plain versions.
+- Reading the job, curves, grading, the relief picture, the PNG files and the order in which files are
+  written. test/example.py decodes the example's files with Python's zlib, and checks the rules on them.
 
-Indexes and sums that aren't proved safe are checked as the program runs.
+## What's checked as it runs
+That each face lies within the image, that no shape's level is under the minimum, and that a wall's
+longer steps cost enough more than its straight one. So are the indexes and sums that aren't proved
+safe. If any of those failed, the program would stop before it wrote that size's files.
