@@ -36,6 +36,17 @@ test "shapes are drawn in order with the toe at the top, and the left is the mir
   expect pair.right.volume(1000) == 130_000_000_000
 }
 
+test "a groove whose floor is narrower than a pixel still gets its full depth and its walls" {
+  floor = each("line 0.4 -1,2.1 7,2.1", "polygon -1,1.9 7,1.9 7,2.3 -1,2.3")
+  pair = pair_for("{coarse} size 4 length 4 sunken vee depth 3 slope 25 {floor}")
+  expect pair.right.shown() == "444444 222222 444444 555555"
+}
+
+test "a round pit that's smaller than a pixel does too" {
+  pair = pair_for("{coarse} size 4 length 4 sunken pit depth 3 slope 1 circle 0.1 at 2.2,2.2")
+  expect pair.right.shown() == "555555 552555 555555 555555"
+}
+
 test "a size stretches the pattern, and keeps its depths" {
   pair = pair_for("""
     {coarse} size 8 length 2 width 12
