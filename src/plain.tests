@@ -172,7 +172,7 @@ fn covered(form: Form, offset: Point, foot: Foot) -> List<Pixel> {
 }
 
 // A point on a left or top edge is inside.
-fn winding(corners: [Point], at: Point) -> Int {
+pub fn winding(corners: [Point], at: Point) -> Int {
   var total = 0
   for i, a in corners {
     b = corners[(i + 1) % corners.size]
