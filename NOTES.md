@@ -22,10 +22,13 @@ SPEC.md is a brief, so these were decided here. The owner may want them otherwis
 6. The volume and the thin spots are those of the height image that was written.
 
 ## Other rules
+- A figure covers the pixels whose centers are in it. If that would lose it, break it or cut it short,
+  as with a V-groove's floor, it also covers the pixels nearest to its narrow parts. That doesn't go for
+  lettering or the outline.
 - A lug's top is trimmed to where the outline's slope leaves room for its full height, and is
   measured after that. Its cut side has the steeper of its own slope and the outline's.
 - A lug that the outline cuts into pieces has each piece judged by itself. One that the outline
-  doesn't touch is kept however small it is, unless it covers no pixel at all.
+  doesn't touch is kept however small it is.
 - Lettering sits in the mirror of its box on the left, so text that's turned one way on the right is
   turned the other way on the left. It's never removed as a lug is. If any of it doesn't come out at
   its own level, or is flush with a pixel that it touches at a side or a corner, it's listed as spoiled.

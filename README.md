@@ -91,6 +91,8 @@ climbs in a pixel. Working those out is only tested, and so is reading the job.
   rows and columns apart, except where the outline's slope cuts it.
 - Each glyph matches a picture of its character. On generated jobs with any characters, angle and
   stretch, lettering that isn't listed as spoiled is whole and clear, and reads correctly on both soles.
+- Any one polygon, line or circle, however narrow, smooth or stretched, comes out in one piece. It
+  strays less than a pixel from the figure, and a narrow tip ends less than three pixels short.
 - Scan conversion, and the distances that walls are made from, agree with plain versions.
 - Reading the job, curves, grading, the relief picture, the PNG files and the order in which files are
   written. test/example.py decodes the example's files with Python's zlib, and checks the rules on them.

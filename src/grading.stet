@@ -32,13 +32,18 @@ pub fn Grading.tolerance(self) -> F64 { 0.1 / max(@across, @along) }
 // least.
 pub fn Grading.fewest_pixels(self, millimeters: F64) -> F64 { millimeters * min(@across, @along) }
 
-// Returns the pixels that the design's loops cover, once they're moved by `offset`.
+// Returns the pixels whose centers the design's loops cover, once they're moved by `offset`.
 pub fn Grading.fill(
   self,
   loops: [List<Point>],
   offset: Point = Point { x: 0.0, y: 0.0 },
 ) -> Region {
-  raster.fill(loops.map(points => points.map(point => @vertex(point.plus(offset)))), @grid)
+  raster.fill(@vertices(loops, offset), @grid)
+}
+
+// The same, but a part that's narrower than a pixel still covers the pixels that it runs through.
+pub fn Grading.fill_unbroken(self, loops: [List<Point>], offset: Point) -> Region {
+  raster.fill_unbroken(@vertices(loops, offset), @grid)
 }
 
 // Returns whether all of the loops are on the grid, once they're moved by `offset`.
@@ -47,6 +52,10 @@ pub fn Grading.holds(self, loops: [List<Point>], offset: Point) -> Bool {
     vertex = @vertex(point.plus(offset))
     0 <= vertex.x <= @grid.width * subpixels and 0 <= vertex.y <= @grid.height * subpixels
   }))
+}
+
+fn Grading.vertices(self, loops: [List<Point>], offset: Point) -> List<List<Vertex>> {
+  loops.map(points => points.map(point => @vertex(point.plus(offset))))
 }
 
 fn Grading.vertex(self, point: Point) -> Vertex {

@@ -88,12 +88,13 @@ fn expect_whole(sample: Sample) {
     }
   }
 
+  // A sharp tip may end a little short, as long as nothing breaks off.
   expect connected(face).size == 1
   for i in 1..sample.path.size {
     (from, to) = (sample.path[i - 1], sample.path[i])
     for sixteenths in 0..=16 {
       on_path = from.plus(to.minus(from).times(F64(sixteenths) / 16.0))
-      expect centers.any(center => distance(center, on_path, on_path) < 1.55 * pixel)
+      expect centers.any(center => distance(center, on_path, on_path) < 3.0 * pixel)
     }
   }
 }

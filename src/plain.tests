@@ -22,7 +22,7 @@ pub data PlainSole { rows: List<List<u16>>, removed: List<Piece> }
 pub fn PlainSole.at(self, pixel: Pixel) -> Int { @rows[pixel.1][pixel.0] }
 
 pub fn plain_sole(design: Design, foot: Foot) -> PlainSole {
-  inside = covered(:polygon(design.outline), Point { x: 0.0, y: 0.0 }, foot)
+  inside = pixels_where(pixel => winding(design.outline, center_of(pixel, foot)) != 0)
   outside = pixels_where(pixel => not inside.has(pixel))
   outline_steps = Steps(F64(design.outline_slope), u16(design.pixel))
   ceiling = image(pixel => base + gap(outside, pixel, outline_steps))
@@ -151,10 +151,29 @@ fn copies(shape: DesignShape, foot: Foot) -> List<Piece> {
   })
 }
 
+// Returns where a pixel's center is in the design.
+fn center_of(pixel: Pixel, foot: Foot) -> Point {
+  column = if foot is :left { width - 1 - pixel.0 } else { pixel.0 }
+  Point { x: F64(column) - 0.5, y: F64(sole_length - pixel.1) + 0.5 }
+}
+
+// Of the designs' figures, only a polygon can have a part that's narrower than a pixel.
 fn covered(form: Form, offset: Point, foot: Foot) -> List<Pixel> {
-  pixels_where(((x, y)) => {
-    column = if foot is :left { width - 1 - x } else { x }
-    at = Point { x: F64(column) - 0.5 - offset.x, y: F64(sole_length - y) + 0.5 - offset.y }
+  filled = with_centers_in(form, offset, foot)
+  :polygon(corners) = form else return filled
+  centers = filled.map(pixel => center_of(pixel, foot).minus(offset))
+  mended = pixels_where(pixel => {
+    filled.has(pixel) or is_missed(corners, centers, center_of(pixel, foot).minus(offset))
+  })
+
+  is_whole = mended.all(pixel => filled.any(other => touches(pixel, other)))
+    and connected(mended).size == connected(filled).size
+  if is_whole { filled } else { mended }
+}
+
+fn with_centers_in(form: Form, offset: Point, foot: Foot) -> List<Pixel> {
+  pixels_where(pixel => {
+    at = center_of(pixel, foot).minus(offset)
     match form {
       :polygon(corners) => winding(corners, at) != 0
       :line(pen, from, to) => distance(at, from, to) < F64(pen) / 2.0
@@ -169,6 +188,28 @@ fn covered(form: Form, offset: Point, foot: Foot) -> List<Pixel> {
       }
     }
   })
+}
+
+// An edge passes within half a pixel of this center, along its row or its column, and no center
+// there that's within a pixel of the edge is filled. A tie goes to the pixel on the left, or above.
+fn is_missed(corners: [Point], filled: [Point], at: Point) -> Bool {
+  if corners.all(corner => corner == Point { x: at.x + 0.5, y: at.y - 0.5 }) { return true }
+  for way in [Point { x: 1.0, y: 0.0 }, Point { x: 0.0, y: -1.0 }] {
+    along = corners.map(corner => corner.minus(at)).map(to => to.x * way.x + to.y * way.y)
+    aside = corners.map(corner => corner.minus(at)).map(to => to.x * way.y - to.y * way.x)
+    for a in 0..corners.size {
+      b = (a + 1) % corners.size
+      if (aside[a] < 0.0) == (aside[b] < 0.0) { continue }
+      edge = (along[a] * aside[b] - along[b] * aside[a]) / (aside[b] - aside[a])
+      if -0.5 < edge <= 0.5 and [-1.0, 0.0, 1.0].all(step => {
+        (step - edge).abs() > 1.0 or not filled.has(at.plus(way.times(step)))
+      }) {
+        return true
+      }
+    }
+  }
+
+  false
 }
 
 // A point on a left or top edge is inside.

@@ -312,11 +312,17 @@ fn Plan.inscribe(
   Region.union(faces)
 }
 
-// Returns the face of each copy of the shape.
+// Returns the face of each copy of the shape. Lettering gets no added pixels, which could join its
+// strokes. If it's too fine, it's listed instead.
 fn faces_of(shape: Shape, loops: [List<Point>], grading: Grading) -> List<Region> {
   claim if succeeds { result.size == shape.places.size }
 
   parallel.map(shape.places, place => {
-    grading.fill(loops, place.offset) catch _ { fail Undrawable.too_far(shape.name_at(place)) }
+    match shape.content {
+      :figure(_) => grading.fill_unbroken(loops, place.offset)
+      :lettering(_) => grading.fill(loops, place.offset)
+    } catch _ {
+      fail Undrawable.too_far(shape.name_at(place))
+    }
   })
 }

@@ -40,16 +40,83 @@ pub fn fill(loops: [List<Vertex>], grid: Grid) -> Region {
 }
 
 fn add_crossings(from: Vertex, to: Vertex, grid: Grid, edit crossings: List<Crossing>) {
-  if from.y == to.y { return }
-  (top, bottom, winding) = if from.y < to.y { (from, to, i8(1)) } else { (to, from, i8(-1)) }
+  winding = if from.y < to.y { i8(1) } else { i8(-1) }
+  for_each_row(from, to, grid.height, (y, x) => {
+    // A crossing beside the grid still counts, at the grid's edge.
+    crossings.push(Crossing { y: u16(y), x: u16(x.ceil().clamp(0, grid.width)), winding })
+  })
+}
+
+// Fills the loops so that no narrow part of them is lost between the pixels' centers.
+pub fn fill_unbroken(loops: [List<Vertex>], grid: Grid) -> Region {
+  filled = fill(loops, grid)
+  missed = missed_pixels(loops, filled, grid)
+  if missed.is_empty() { return filled }
+
+  // Plain corners miss a pixel too. Adding it could push a lug off the shape that it just fits on.
+  mended = Region.of(filled.spans + missed)
+  is_cut_short = missed.any(pixel => not filled.touches(pixel.start, pixel.y))
+  if is_cut_short or mended.pieces().size < filled.pieces().size { mended } else { filled }
+}
+
+// Returns the nearest pixel to each place where an edge crosses a row or a column, if no center
+// there that's within a pixel of the edge is filled.
+fn missed_pixels(loops: [List<Vertex>], filled: Region, grid: Grid) -> List<Span> {
+  var missed = List<Span>()
+  for vertices in loops {
+    for i, from in vertices {
+      to = vertices[(i + 1) % vertices.size]
+      for_each_row(from, to, grid.height, (y, x) => {
+        if not x.any_near(near => filled.contains(near, y)) {
+          add_pixel(x.round(), y, grid, edit missed)
+        }
+      })
+
+      for_each_row(from.transposed(), to.transposed(), grid.width, (x, y) => {
+        if not y.any_near(near => filled.contains(x, near)) {
+          add_pixel(x, y.round(), grid, edit missed)
+        }
+      })
+    }
+  }
+
+  // A speck may cross no row or column at all.
+  if filled.spans.is_empty() and missed.is_empty() and loops.first()?.first() is some(speck) {
+    add_pixel(speck.x.ceil_div(subpixels) - 1, speck.y.ceil_div(subpixels) - 1, grid, edit missed)
+  }
+
+  missed
+}
+
+fn add_pixel(x: Int, y: Int, grid: Grid, edit spans: List<Span>) {
+  if 0 <= x < grid.width and 0 <= y < grid.height { spans.push(Span { y, start: x, end: x + 1 }) }
+}
+
+fn Vertex.transposed(self) -> Vertex { Vertex { x: @y, y: @x } }
+
+// An exact place along a row, in pixels from the first one's center.
+data Fraction { numerator: Int, denominator: Int }
+
+fn Fraction.ceil(self) -> Int { @numerator.ceil_div(@denominator) }
+
+// Halfway between two centers it gives the first, which `fill` would cover too.
+fn Fraction.round(self) -> Int { (@numerator - @denominator / 2).ceil_div(@denominator) }
+
+// Tests the pixels whose centers are no more than a pixel away.
+fn Fraction.any_near(self, test: fn(Int) -> Bool) -> Bool {
+  next = @ceil()
+  test(next - 1) or test(next) or (next * @denominator == @numerator and test(next + 1))
+}
+
+// Gives each of the first `rows` rows whose center line the edge crosses, and where it does.
+fn for_each_row(from: Vertex, to: Vertex, rows: Int, visit: fn(Int, Fraction)) {
+  (top, bottom) = if from.y < to.y { (from, to) } else { (to, from) }
   rise = bottom.y - top.y
   run = bottom.x - top.x
-  for y in max(first_row_from(top.y), 0)..min(first_row_from(bottom.y), grid.height) {
+  for y in max(first_row_from(top.y), 0)..min(first_row_from(bottom.y), rows) {
     center = y * subpixels + subpixels / 2
-    x = ((top.x - subpixels / 2) * rise + (center - top.y) * run).ceil_div(rise * subpixels)
-
-    // A crossing beside the grid still counts, at the grid's edge.
-    crossings.push(Crossing { y: u16(y), x: u16(x.clamp(0, grid.width)), winding })
+    numerator = (top.x - subpixels / 2) * rise + (center - top.y) * run
+    visit(y, Fraction { numerator, denominator: rise * subpixels })
   }
 }
 

@@ -18,6 +18,7 @@ test "the farthest vertices don't overflow" {
   far = max_coordinate
   triangle = [Vertex { x: -far, y: -far }, Vertex { x: far, y: far }, Vertex { x: far, y: -far }]
   expect fill([copy triangle[..]], Grid { width: 3, height: 3 }) == sketch("### .## ..#")
+  expect fill_unbroken([copy triangle[..]], Grid { width: 3, height: 3 }) == sketch("### .## ..#")
 }
 
 // Quarters of a pixel, on and around the grid, so that edges often pass through pixels' centers.
@@ -42,4 +43,12 @@ test "filling matches a test of each pixel" (points: List<List<(Quarters, Quarte
   loops = points.map(ring => ring.map(((x, y)) => Vertex { x: x * 64, y: y * 64 }))
   expected = region_where(small_grid, (x, y) => loops.sum(ring => plain_winding(ring, x, y)) != 0)
   expect fill(loops, small_grid) == expected
+}
+
+test "a square gains no pixel by being unbroken, however it's turned" (x: Quarters, y: Quarters) {
+  (dx, dy) = (each(8, 13, 21), each(0..=21))
+  ring = [(x, y), (x + dx, y + dy), (x + dx - dy, y + dy + dx), (x - dy, y + dx)]
+  loops: List<List<Vertex>> = [ring.map(((i, j)) => Vertex { x: (i + 32) * 64, y: (j + 32) * 64 })]
+  grid = Grid { width: 40, height: 40 }
+  expect fill_unbroken(loops, grid) == fill(loops, grid)
 }

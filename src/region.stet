@@ -136,6 +136,16 @@ fn Region.extend_with(edit self, span: Span) {
   }
 }
 
+pub fn Region.contains(self, x: Int, y: Int) -> Bool {
+  at = @spans.partition_point(span => span.y < y or (span.y == y and span.end <= x))
+  @spans.get(at) is some(span) and span.y == y and span.start <= x
+}
+
+// Returns whether it has the pixel, or one that shares a side or a corner with it.
+pub fn Region.touches(self, x: Int, y: Int) -> Bool {
+  any i in 0..9 { @contains(x - 1 + i % 3, y - 1 + i / 3) }
+}
+
 // Counts the pixels.
 pub fn Region.area(self) -> Int { @spans.sum(span => span.end - span.start) }
 

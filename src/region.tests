@@ -19,6 +19,7 @@ test "a region has just the pixels of its spans" (patches: List<Patch>) {
   for y in 0..small_grid.height {
     for x in 0..small_grid.width {
       expect covers(region, x, y) == patches.any(patch => patch.has(x, y))
+      expect region.contains(x, y) == covers(region, x, y)
       count += Int(covers(region, x, y))
     }
   }

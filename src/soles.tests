@@ -37,9 +37,15 @@ test "shapes are drawn in order with the toe at the top, and the left is the mir
 }
 
 test "a groove whose floor is narrower than a pixel still gets its full depth and its walls" {
-  floor = each("line 0.4 -1,2.1 7,2.1", "polygon -1,1.9 7,1.9 7,2.3 -1,2.3")
-  pair = pair_for("{coarse} size 4 length 4 sunken vee depth 3 slope 25 {floor}")
-  expect pair.right.shown() == "444444 222222 444444 555555"
+  job = "{coarse} size 4 length 4 sunken vee depth 3 slope 25"
+  for floor in ["line 0.2 -1,2.2 7,2.2", "polygon -1,2.1 7,2.1 7,2.3 -1,2.3"] {
+    expect pair_for("{job} {floor}").right.shown() == "444444 222222 444444 555555"
+  }
+
+  // These lie partly in each of two rows.
+  for floor in ["line 0.4 -1,2.1 7,2.1", "polygon -1,1.9 7,1.9 7,2.3 -1,2.3"] {
+    expect pair_for("{job} {floor}").right.shown() == "444444 222222 222222 444444"
+  }
 }
 
 test "a round pit that's smaller than a pixel does too" {
@@ -269,7 +275,7 @@ test "any one lug leaves no small top unless it's whole, and is listed if it lea
 
   :figure(figure) = job.shapes[0].content else panic("it isn't lettering")
   scale = grading.Grading(job, job.sizes[0])
-  whole = scale.fill(figure.loops(scale.tolerance()))
+  whole = scale.fill_unbroken(figure.loops(scale.tolerance()), job.shapes[0].places[0].offset)
   expect tops == whole or tops.pieces().all(piece => piece.area() >= 6)
   if tops.area() == 0 {
     expect not plan.removed.is_empty()
