@@ -107,6 +107,18 @@ test "a shape that stands on a lug is trimmed to it and goes with it, and a sipe
   expect pair_for(job.replace("AREA", "13")).right.shown() == "555555 555555 555555"
 }
 
+test "a shape that stands in a groove in a lug is trimmed to that lug, and goes with it" {
+  job = """
+    pixel 1 base 5 minimum 2 thin 3 smallest-lug AREA outline slope 1 0,0 6,0 6,3 0,3 size 3 length 3
+    raised pad depth 3 slope 1 polygon -1,0 4,0 4,3 -1,3
+    sunken sipe depth 2 on pad slope 1 line 1 -1,1.5 7,1.5
+    raised tie depth 1 on sipe slope 1 circle 1 at 1.5,1.5 repeat 2 by 4,0
+    """
+
+  expect pair_for(job.replace("AREA", "13")).right.shown() == "555555 555555 555555"
+  expect pair_for(job.replace("AREA", "12")).right.shown() == "888855 676655 888855"
+}
+
 // At this height, the font's grid is the pixels'.
 const lettered = """
   pixel 1 {settings} outline slope 1 0,0 9,0 9,7 0,7 size F length 7
