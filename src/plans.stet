@@ -156,7 +156,7 @@ spec fn is_layer_for(layer: Layer, shape: Shape, job: Job) -> Bool {
 }
 
 // A shape has room inside the outline, wherever the edge's wall is as high as its level. One that's
-// raised on another has room only on that one's face.
+// raised on another has room only on that one's face, and over every lug that's under that.
 spec fn is_room_for(
   room: Region,
   shape: Shape,
@@ -167,7 +167,9 @@ spec fn is_room_for(
 ) -> Bool {
   every x: Int, y: Int {
     is_supported = if shape.direction is :raised and shape.parent is some(parent) {
-      earlier.get(parent) is some(under) and under.face.has(x, y)
+      earlier.get(parent) is some(under)
+        and under.face.has(x, y)
+        and is_over_lugs(job.shapes, earlier, parent, x, y)
     } else {
       true
     }
@@ -178,6 +180,17 @@ spec fn is_room_for(
         and is_supported
         and shape.level <= job.base + wall_gap(edge.face, grid, edge.steps, x, y))
   }
+}
+
+// The pixel is on what was kept of each lug that `on` leads to from `top`, through any grooves.
+spec fn is_over_lugs(shapes: [Shape], layers: [Layer], top: Size?, x: Int, y: Int) -> Bool {
+  decreases layers.size
+
+  at = top else return true
+  at < layers.size
+    and at < shapes.size
+    and (shapes[at].direction is :sunken or layers[at].face.has(x, y))
+    and is_over_lugs(shapes, layers[..at], shapes[at].parent, x, y)
 }
 
 // A groove's face is all of its copies that has room, and a lug's is the pieces that are kept.

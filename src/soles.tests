@@ -1,5 +1,6 @@
 import math { pi }
-import ./designs { Design }
+import ./designs { Design, DesignShape }
+import ./figures { Point }
 import ./grading
 import ./parser
 import ./plain { Pixel, pixels_where, plain_sole }
@@ -296,6 +297,30 @@ test "any one lug leaves no small top unless it's whole, and is listed if it lea
 
   for lug in plan.removed {
     expect lug.remains.area() < 6 and lug.remains.intersection(tops).area() == 0
+  }
+}
+
+test "whatever is stacked on a lug that's removed, nothing rises above the plain sole" (seed: u64) {
+  design = Design(seed)
+  var shapes: List<DesignShape> = [
+    DesignShape {
+      name: "sliver",
+      is_raised: true,
+      depth: 9000,
+      parent: none,
+      slope: 15,
+      form: :circle(3, Point { x: 0.5, y: 10.5 }),
+      repeats: [],
+    },
+  ]
+
+  for shape in design.shapes {
+    shapes.push(DesignShape { ..shape, parent: shape.parent.map(index => index + 1) else 0 })
+  }
+
+  pair = pair_for(Design { ..design, smallest_lug: 30, shapes }.source())
+  for foot in Foot.all {
+    expect pair.sole(foot).rows.all(row => row.all(thickness => thickness <= designs.base))
   }
 }
 
