@@ -35,8 +35,9 @@ SPEC.md is a brief, so these were decided here. The owner may want them otherwis
 - Lettering is listed as spoiled too if it's under 7 pixels high, or under 14 with a `.` or a `0` in
   it, since a stroke or a dot could then fall between pixels. A size that stretches it unevenly is
   judged by the smaller stretch. It's still drawn.
-- A raised shape that's `on` another is trimmed to that one's face, and judged as if the outline had
-  trimmed it. So it goes when the lug under it goes. A sunken one cuts whatever is above its floor.
+- A raised shape that's `on` another is trimmed to that one's face, and to the top of any lug that's
+  under that, as when it stands in a sipe. It's judged as if the outline had trimmed it, so it goes when
+  the lug under it goes. A sunken one cuts whatever is above its floor.
 - A lug that's wholly outside the outline is listed too, as having nothing left.
 - A size stretches lines, circles and lettering with the rest, by different amounts each way if its
   width is given.

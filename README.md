@@ -72,8 +72,8 @@ climbs in a pixel. Working those out is only tested, and so is reading the job.
   rounded up to a micrometer a pixel. So no wall is steeper than the steepest of the shapes and the
   outline. Other directions are only tested.
 - **Faces.** Every face, and lettering on both feet, stays where the outline's slope leaves room for
-  it. One that's raised on another shape stays on that one's face. All of a face reaches its level when
-  it's drawn, though a later shape may change it.
+  it. One that's raised on another shape stays on that one's face, and on what's kept of every lug
+  under that. All of a face reaches its level when it's drawn, though a later shape may change it.
 - **Lugs.** An untouched lug is kept. Of a trimmed one, just the pieces that have the smallest area or
   more are kept. The report names every other piece, and every lug with nothing left. Nothing is thicker
   than the plain sole beyond the reach of the walls of the raised faces that were kept. The pieces make

@@ -33,6 +33,11 @@ pub fn plain_sole(design: Design, foot: Foot) -> PlainSole {
     var room = inside.filter(((x, y)) => ceiling[y][x] >= level), face = List<Pixel>()
     if shape.is_raised and shape.parent is some(parent) {
       room.retain(pixel => faces[parent].has(pixel))
+      var lower = parent
+      while design.shapes[lower].parent is some(next) {
+        if design.shapes[next].is_raised { room.retain(pixel => faces[next].has(pixel)) }
+        lower = next
+      }
     }
 
     is_lug = shape.is_raised and shape.form is not :text(_, _, _)

@@ -103,7 +103,7 @@ pub fn Plan.new(job: Job, size: ShoeSize) -> Plan {
 
     // What stands on another shape can't overhang it, or stay as a spike once it has been removed.
     room = if shape.direction is :raised and shape.parent is some(parent) {
-      plan.layers[parent].face.intersection(inset)
+      over_lugs(plan.layers[parent].face.intersection(inset), job.shapes, plan.layers, parent)
     } else {
       copy inset
     }
@@ -261,6 +261,29 @@ fn rooms_by_level(job: Job, edge: Layer, inside: Region, grid: Grid) -> Map<u16,
   Map.of_pairs(parallel.map(levels, level => {
     (level, Region.with_values(thickest.rows, level, 65_535).intersection(inside))
   }))
+}
+
+// Trims the room to each lug that `on` leads to from `top`. A groove's face isn't enough to stand
+// on, since it's still there where the lug that it was cut into isn't.
+fn over_lugs(take room: Region, shapes: [Shape], layers: [Layer], top: Size) -> Region {
+  claim every x: Int, y: Int {
+    result.has(x, y) == ((old room).has(x, y) and is_over_lugs(shapes, layers, top, x, y))
+  }
+
+  var below: Size? = top, end = layers.size
+  while below is some(at) {
+    invariant 0 <= end <= layers.size
+    invariant every x: Int, y: Int {
+      (room.has(x, y) and is_over_lugs(shapes, layers[..end], below, x, y))
+        == ((old room).has(x, y) and is_over_lugs(shapes, layers, top, x, y))
+    }
+
+    under = layers[..end][at]
+    if shapes[at].direction is :raised { room = room.intersection(under.face) }
+    (below, end) = (shapes[at].parent, at)
+  }
+
+  room
 }
 
 // Returns the tops of the shape's lugs that are kept, and lists the rest.
