@@ -118,6 +118,14 @@ test "a run that fails partway leaves no report beside mixed pictures" with scen
   })
 }
 
+test "two runs into one folder never leave one's report beside the other's pictures"
+    with scenarios {
+  with_tool(() => {
+    write_file("thicker", small_job.replace("base 5", "base 6"))
+    scenarios.check_concurrent("job out --size 3", "thicker out --size 3")
+  })
+}
+
 // Returns the lines under one of the report's headings, which has to count them correctly.
 fn section(report: Str, title: Str) -> List<Text> {
   part = report.split_text("\n\n").first_where(part => part.starts_with("{title}: "))
