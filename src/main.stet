@@ -48,8 +48,8 @@ fn output_for(job: Job, size: ShoeSize) -> Output {
   Output { files, summary: report.summary }
 }
 
-// The old report goes first and the new one comes last, so a report is never beside another run's
-// pictures.
+// Runs take turns, and the old report goes first and the new one comes last. So a report is never
+// beside another run's pictures.
 fn save(output: Output, size: ShoeSize, folder: Path, job_file: Path) {
   for file in output.files {
     if io.is_same_file("{folder}/{file.name}", job_file) {
@@ -58,6 +58,7 @@ fn save(output: Output, size: ShoeSize, folder: Path, job_file: Path) {
   }
 
   io.make_folders(folder)
+  _lock = io.lock("{folder}/")
   io.remove("{folder}/{report_name(size)}")
   for file in output.files { io.save("{folder}/{file.name}", file.contents) }
 }
