@@ -32,6 +32,13 @@ test "a job is read as it's written" {
   expect parse("\u{feff}" + sample.replace("\n", "\r\n")) == job
 }
 
+test "a comment ends at a carriage return, and the shapes after it are read" {
+  commented = sample
+    .replace("# A comment runs to the end of its line.", "")
+    .replace("sunken flex", "# grooves\nsunken flex")
+  expect parse(commented.replace("\n", "\r")).shapes.size == 3
+}
+
 test "a groove that's too deep is held at the minimum, and one that just reaches it isn't" {
   expect parse(sample).shapes.map(shape => (shape.level, shape.is_held))
     == [(9000, false), (2250, true), (2250, false)]
