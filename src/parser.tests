@@ -39,6 +39,16 @@ test "a comment ends at a carriage return, and the shapes after it are read" {
   expect parse(commented.replace("\n", "\r")).shapes.size == 3
 }
 
+test "a job and its line numbers are the same, however each line ends" (choices: [u8; 8]) {
+  var source = ""
+  for i, line in sample.lines() {
+    source.add(line + [" ", "# note"][choices[i] / 3 % 2] + ["\n", "\r\n", "\r"][choices[i] % 3])
+  }
+
+  expect parse(source) == parse(sample)
+  expect parse(source.replace("dimple", "pad")) fails words.Mistake { line: 8, .. }
+}
+
 test "a groove that's too deep is held at the minimum, and one that just reaches it isn't" {
   expect parse(sample).shapes.map(shape => (shape.level, shape.is_held))
     == [(9000, false), (2250, true), (2250, false)]
