@@ -44,5 +44,6 @@ SPEC.md is a brief, so these were decided here. The owner may want them otherwis
 - A size's old report is removed before its pictures are written, and the new one is written last.
   So pictures with no report are from a run that didn't finish. Sizes before the one that failed are
   whole. Runs that share a folder take turns, a size at a time, and the last to write a size wins.
+- A job's lines may end with LF, CR LF or CR.
 - A pixel in a report is counted from the top left of that foot's images. For a removed lug it's the
   right foot's, and the lug is removed from both.

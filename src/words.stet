@@ -8,14 +8,15 @@ data Word { text: Str, line: Int }
 
 pub type Words { words: List<Word>, position: Size = 0 }
 
-const space = ascii_set(" \t\r")
-const word_end = ascii_set(" \t\r#")
+const space = ascii_set(" \t")
+const word_end = ascii_set(" \t#")
 
 // A # begins a comment, and line breaks count as spaces. Text in quotes is one word, with its
 // quotes.
 pub fn Words.of(source: Str) -> Words {
   var words = List<Word>()
-  for index, line in source.trim_prefix("\u{feff}").lines() {
+  lines = source.trim_prefix("\u{feff}").lines().flat_map(line => line.split('\r').list())
+  for index, line in lines {
     var at = line.skip(0, space)
     while at < line.size and line[at] != '#' {
       end = at + (word_size(line[at..])
