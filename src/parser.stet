@@ -31,7 +31,13 @@ pub fn parse(source: Str) -> Job {
   words.keyword("size")
   job.sizes.push(parse_size(edit words, job))
   while words.accept("size") { job.sizes.push(parse_size(edit words, job)) }
-  while not words.is_finished() { job.shapes.push(parse_shape(edit words, job)) }
+  var positions = Map<Text, Size>()
+  while not words.is_finished() {
+    shape = parse_shape(edit words, job, positions)
+    positions[shape.name] = job.shapes.size
+    job.shapes.push(shape)
+  }
+
   job
 }
 
@@ -96,20 +102,19 @@ fn image_side(millimeters: F64, pixel: Micrometers) -> Position? {
   Position.of(micrometers.ceil_div(pixel) + 2)
 }
 
-fn parse_shape(edit words: Words, job: Job) -> Shape {
+// `positions` finds each of the job's shapes by its name.
+fn parse_shape(edit words: Words, job: Job, positions: Map<Text, Size>) -> Shape {
   direction = words.value("`raised` or `sunken`", text => Direction.from_name(text))
   name = words.value("a name that begins with a letter", text => {
     is_name = text[0].is_letter() and not text.chars.any(c => c.is_unsafe_to_print())
     if is_name { Text(text) } else { none }
   })
 
-  if job.shapes.any(shape => shape.name == name) {
-    fail words.mistake("there's already a shape named {name}")
-  }
+  if positions.has(name) { fail words.mistake("there's already a shape named {name}") }
 
   words.keyword("depth")
   depth = words.thousandths("a depth above 0, to at most three places", 1, Int.max_value() / 2)
-  parent = parse_parent(edit words, job)
+  parent = parse_parent(edit words, job, positions)
   from = if parent is some(index) { job.shapes[index].level } else { job.base }
   level = match direction {
     :raised => u16.of(Int(from) + depth)
@@ -138,10 +143,11 @@ fn parse_shape(edit words: Words, job: Job) -> Shape {
 }
 
 // Lettering differs between the feet, so a shape that stood on it would break the mirror.
-fn parse_parent(edit words: Words, job: Job) -> Size? {
+fn parse_parent(edit words: Words, job: Job, positions: Map<Text, Size>) -> Size? {
   if not words.accept("on") { return none }
   words.value("the name of an earlier shape that isn't lettering", text => {
-    job.shapes.find_where(shape => shape.name == text and shape.content is :figure(_))
+    at = try positions.get(text)
+    if job.shapes[at].content is :figure(_) { at } else { none }
   })
 }
 
