@@ -75,11 +75,12 @@ fn run(options: Options) {
   for size in job.sizes {
     if not (options.sizes.is_empty() or options.sizes.has(size.name)) { continue }
     output = output_for(job, size)
-    save(output, size, options.out.path(), options.job.path()) catch io.Error(e) {
+    {
+      save(output, size, options.out.path(), options.job.path())
+      io.write_stdout("{output.summary}\n")
+    } catch io.Error(e) {
       fail Failure.cannot_write("{e}")
     }
-
-    Console.print(output.summary)
   }
 }
 
