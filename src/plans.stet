@@ -59,6 +59,13 @@ pub fn Plan.new(job: Job, size: ShoeSize) -> Plan {
     result.grid == size.grid and is_edge(result.edge, job) and result.layers.size == job.shapes.size
   }
 
+  // What's cut away is just what the outline doesn't cover.
+  claim if succeeds and Grading(job, size).fill([job.outline.points]) returns outlined {
+    every x: Int, y: Int {
+      result.edge.face.has(x, y) == (size.grid.has(x, y) and not outlined.has(x, y))
+    }
+  }
+
   claim if succeeds {
     every i, shape in job.shapes { is_layer_for(result.layers[i], shape, job) }
   }
