@@ -56,7 +56,8 @@ drawn in order, and each is written as:
 
 A sole can be 65.535 mm thick, an image 40,000 pixels a side, and a shape repeated to 100,000 copies.
 On four cores, the example's six sizes take 0.3 s. One size at 0.01 mm, which is 290 megapixels a foot,
-takes 4 s and 1.6 GB, and the largest image takes 21 s and 7 GB.
+takes 4 s and 1.6 GB, and the largest image takes 21 s and 7 GB. Each different depth costs one more
+pass over the image, so 3,000 of them at 0.02 mm take about 25 s.
 
 ## What's proved
 These are about the height images in memory, in any run that gets as far as making them. They start
@@ -74,11 +75,12 @@ climbs in a pixel. Working those out is only tested, and so is reading the job.
 - **Faces.** Every face, and lettering on both feet, stays where the outline's slope leaves room for
   it. One that's raised on another shape stays on that one's face, and on what's kept of every lug
   under that. All of a face reaches its level when it's drawn, though a later shape may change it.
-- **Lugs.** An untouched lug is kept. Of a trimmed one, just the pieces that have the smallest area or
-  more are kept. The report names every other piece, and every lug with nothing left. Nothing is thicker
-  than the plain sole beyond the reach of the walls of the raised faces that were kept. The pieces make
-  up all of the trimmed top and don't overlap, but that they're its connected parts is only tested, and
-  so are their areas and the wording of the report's lines.
+- **Lugs.** A lug is kept if neither the outline nor a shape that it stands on trims it. Of a trimmed
+  one, just the pieces that have the smallest area or more are kept. The report names every other piece,
+  and every lug with nothing left. Nothing is thicker than the plain sole beyond the reach of the walls
+  of the raised faces that were kept. The pieces make up all of the trimmed top and don't overlap, but
+  that they're its connected parts is only tested, and so are their areas and the wording of the
+  report's lines.
 - **The volume,** before it's rounded for the report, is the sum of the image's pixels times a pixel's area.
 - **Thin spots** cover just the pixels that are above 0 and under `thin`, and the map's rule marks just
   those thicknesses. Listing the spots and painting the map is only tested.
@@ -96,6 +98,7 @@ climbs in a pixel. Working those out is only tested, and so is reading the job.
 - Scan conversion, and the distances that walls are made from, agree with plain versions.
 - Reading the job, curves, grading, the relief picture, the PNG files and the order in which files are
   written. test/example.py decodes the example's files with Python's zlib, and checks the rules on them.
+- Two runs into one folder don't mix their files, and 100,000 separate shapes take time in proportion.
 
 ## What's checked as it runs
 That each face lies within the image, that no shape's level is under the minimum, and that a wall's
