@@ -279,7 +279,6 @@ fn over_lugs(take room: Region, shapes: [Shape], layers: [Layer], top: Size) -> 
 
   var below: Size? = top, end = layers.size
   while below is some(at) {
-    invariant 0 <= end <= layers.size
     invariant every x: Int, y: Int {
       (room.has(x, y) and is_over_lugs(shapes, layers[..end], below, x, y))
         == ((old room).has(x, y) and is_over_lugs(shapes, layers, top, x, y))

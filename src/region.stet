@@ -218,7 +218,6 @@ pub fn Region.complement(self, grid: Grid) -> Region {
         @spans[i].y > y or (@spans[i].y == y and @spans[i].start >= start)
       }
 
-      invariant every span in rest.spans { span.y < y or (span.y == y and span.end < start) }
       invariant every i: Int, j: Int {
         rest.has(i, j)
           == (0 <= i < grid.width and 0 <= j <= y and (j < y or i < start) and not @has(i, j))

@@ -178,7 +178,7 @@ pub proof fn keeps_its_slope(
     } else {
       // Each sweep steps one way between the two rows, and `step_back` covers the other way.
       straight_step(face, grid, steps, :down, x, next_y)
-      straight_step(face, grid, steps, :up, x, y)
+      straight_step(face, grid, steps, :up, x, y)  // the same step, for the sweep up
       step_back(face, grid, steps, :down, :up, x, y)
       step_back(face, grid, steps, :up, :down, x, next_y)
     }
