@@ -49,7 +49,7 @@ drawn in order, and each is written as:
   `polygon [smooth] POINTS`, `line WIDTH [smooth] POINTS`, `circle DIAMETER at X,Y` and
   `text "TEXT" height MM at X,Y [turn DEGREES]`. `smooth` draws a curve through the points.
 - **The depth** is from the plain sole, or `on` the face of an earlier shape that isn't text.
-- **The slope** is the wall's lean from the vertical, from 0.1 to 89 degrees. A wall comes out up to 3%
+- **The slope** is the wall's lean from the vertical, from 0.1 to 89 degrees. A wall comes out up to 3.1%
   gentler than that. The outline's slope is for the lugs that it cuts through.
 - **Text** is centered on its point, and may have capitals, digits, spaces, `. - + /` and `{size}`.
 - **A lug** is any raised figure but text. The report numbers its copies from 1, as in `stud[2,5]`.

@@ -61,5 +61,11 @@ test "every slope and pixel has steps, and they're never too steep along a row" 
   pixel: u16,
 ) {
   exact = F64(pixel) * 16384.0 / slope.to_radians().tan()
-  expect min(0.97 * exact, 65_535.0 * 16384.0) <= F64(Steps(slope, pixel).straight) <= exact
+
+  // A step is 2.7% gentler than asked, and then rounded down.
+  expect min(0.973 * exact - 1.0, 65_535.0 * 16384.0) <= F64(Steps(slope, pixel).straight) <= exact
+}
+
+test "at the finest pixel and nearly flat, rounding takes a step just over 3% under its 292.8" {
+  expect Steps(88.97615079045252, 1).straight == 284
 }
