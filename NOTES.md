@@ -1,45 +1,56 @@
 # Notes
 
 ## Open questions
-SPEC.md is a brief, so these were decided here. The owner may want them otherwise.
+The ticket for zones and channels left these open, so they were decided here.
 
-- **What is a shape's drawn edge?** It's the edge of its flat face: a lug's top, or a groove's
-  floor. The walls spread outward from there, so a narrow shape still gets its full depth.
-- **What is a depth measured from?** The plain sole, unless the shape names an earlier one. Shapes
-  that overlap don't add up, because two walls added together would be steeper than either.
-- **What is "too small"?** Less flat top than an area that the job gives. Width isn't judged, so
-  a lug that's trimmed to a fin with a top 0.5 mm wide and 56 mm long passes a limit of 25 mm2.
-- **Which slope has a lug's cut side?** The steeper of its own and the outline's. So a lug with slope 1
-  keeps that at the rim, set back, even if the outline's is 20. It could take the outline's instead.
-- **Does a groove just outside the outline cut the sole?** No, and it isn't listed. Only the part of its
-  floor that's on the sole has walls, so a bevel along the rim needs its floor to overlap the sole.
-- **Does a groove `on` a lug go with that lug?** No, it cuts whatever is above its floor. If it's deeper
-  than the lug is high, it leaves a pit where the lug was removed.
-- **What does a repeated point mean in a `smooth` curve?** A corner. So an outline that ends with its
-  first point again, as many exports do, has a corner there. It could be closed smoothly instead.
-- **Do two pieces of lettering keep their order on the left?** No, each goes to the mirror of its own
-  place, so "EU" beside "42" becomes "42" beside "EU". Words that belong together need to be one text.
-- **Does the sole's own side slope?** Only above the plain sole's thickness, where it cuts through
-  lugs. Below that it's straight, so that the outline is exact and the rim isn't a thin spot.
-- **Which picture is the "fine relief picture"?** Both the sixteen-bit height image and a shaded
-  view of it are written.
+- **May a groove with no depth left lie on its clear ground?** No. One that's measured from the minimum
+  needs no room for a wall, but it would still cut the lugs there, so its floor stops at clear ground.
+- **Does a channel one pixel wide divide a lug where it runs at a slant?** Not if the wall is over within
+  that pixel, since the two sides still meet at corners, and pixels that share a corner are one piece.
 
 ## Rules that must always hold
 1. No groove, however deep and however many cross, leaves less rubber than the minimum thickness.
 2. No wall is steeper than the job allows, even where shapes cross or the outline cuts a lug.
-3. No lug that the outline trims too small stays on the sole, and none is removed without being listed.
+3. No trimmed piece of a lug that's too small or too narrow stays on the sole, and none goes unlisted.
 4. The left sole is the exact mirror of the right, apart from its lettering.
 5. Lettering reads correctly on both soles.
 6. The volume and the thin spots are those of the height image that was written.
+7. On its clear ground, a raised shape lifts nothing above the level that its depth is measured from,
+   and a sunken one cuts nothing below that level. Clear ground is every pixel of the sole that's outside
+   all copies of the shape's zone, or in any of its channels.
 
 ## Other rules
+- A shape's drawn edge is that of its flat face: a lug's top, or a groove's floor. The walls spread
+  outward from there, so a narrow shape still gets its full depth.
+- A depth is measured from the plain sole, unless the shape names an earlier one. Shapes that overlap
+  don't add up, because two walls added together would be steeper than either.
+- A lug's cut side has the steeper of its own slope and the outline's. So a lug with slope 1 keeps that
+  at the rim, set back, even if the outline's is 20.
+- A groove just outside the outline cuts nothing, and isn't listed. Only the part of its floor that's on
+  the sole has walls, so a bevel along the rim needs its floor to overlap the sole.
+- A groove `on` a lug doesn't go with that lug. It cuts whatever is above its floor, so if it's deeper
+  than the lug is high, it leaves a pit where the lug was removed.
+- A repeated point in a `smooth` curve is a corner, even where an outline ends with its first point.
+- Each piece of lettering goes to the mirror of its own place, so two side by side swap on the left.
+- The sole's own side slopes only above the plain sole's thickness, where it cuts through lugs. Below
+  that it's straight, so that the outline is exact and the rim isn't a thin spot.
+- The "fine relief picture" is both the sixteen-bit height image and a shaded view of it.
 - A figure covers the pixels whose centers are in it. If that would lose it, break it or cut it short,
   as with a V-groove's floor, it also covers the pixels nearest to its narrow parts. That doesn't go for
   lettering or the outline.
 - A lug's top is trimmed to where the outline's slope leaves room for its full height, and is
   measured after that.
-- A lug that the outline cuts into pieces has each piece judged by itself. One that the outline
-  doesn't touch is kept however small it is.
+- A face keeps just the pixels from which its own wall covers its whole depth by the time it reaches
+  clear ground. Exactly enough room will do. A groove that's held at the minimum counts the depth that
+  it really gets. A lug that loses any top this way is trimmed, as if by the outline.
+- A zone or a channel holds back only its own shape. Another shape, even one that's `on` it, may cut or
+  fill that ground. A wall also goes on past the level that its depth is measured from, so on clear
+  ground a lug's can still run into a deeper groove, and a groove's into a higher lug.
+- Each piece that's left of a lug after all trimming is judged by itself. It's kept if its top has the
+  area of `smallest-lug`, and a disc as wide as any `narrowest-lug` fits on it. That width is rounded up
+  to N pixels, and the disc is those of an N by N square whose centers are within N/2 of the square's.
+  A lug that nothing trims is kept however small or narrow it is.
+- Only a piece that has the area is listed as `too narrow`. A lug with nothing left never is.
 - Lettering sits in the mirror of its box on the left, so text that's turned one way on the right is
   turned the other way on the left. It's never removed as a lug is. If any of it doesn't come out at
   its own level, or is flush with a pixel that it touches at a side or a corner, it's listed as spoiled.
@@ -49,7 +60,8 @@ SPEC.md is a brief, so these were decided here. The owner may want them otherwis
 - A raised shape that's `on` another is trimmed to that one's face, and to the top of any lug that's
   under that, as when it stands in a sipe. It's judged as if the outline had trimmed it, so it goes when
   the lug under it goes.
-- A lug that's wholly outside the outline is listed too, as having nothing left.
+- A lug that's wholly outside the outline, or in a channel, is listed too, as having nothing left. But if
+  its shape has a zone, a copy that covers no pixel of the sole inside that zone isn't listed.
 - A size stretches lines, circles and lettering with the rest, by different amounts each way if its
   width is given.
 - A size's old report is removed before its pictures are written, and the new one is written last.
