@@ -54,6 +54,12 @@ drawn in order, and each is written as:
 - **Text** is centered on its point, and may have capitals, digits, spaces, `. - + /` and `{size}`.
 - **A lug** is any raised figure but text. The report numbers its copies from 1, as in `stud[2,5]`.
 
+Two things may surprise you:
+- A repeated point in a `smooth` curve makes a corner. Many exports end an outline with its first point
+  again, so leave that one out if the outline should close smoothly.
+- Two texts side by side swap places on the left sole, since each goes to the mirror of its own place.
+  "EU" beside "42" becomes "42" beside "EU", so write words that belong together as one text.
+
 A sole can be 65.535 mm thick, an image 40,000 pixels a side, and a shape repeated to 100,000 copies.
 On four cores, the example's six sizes take 0.3 s. One size at 0.01 mm, which is 290 megapixels a foot,
 takes 4 s and 1.6 GB, and the largest image takes 21 s and 7 GB. Each different depth costs one more
