@@ -140,6 +140,16 @@ pub fn connected(pixels: [Pixel]) -> List<List<Pixel>> {
   pieces
 }
 
+// Tries a disc that's this many pixels wide in every place.
+pub fn has_width(pixels: [Pixel], across: Int) -> Bool {
+  radius = F64(across) / 2.0
+  disc = List
+    .filled_by(across * across, i => (i % across, i / across))
+    .filter(((x, y)) => (F64(x) + 0.5 - radius).hypot(F64(y) + 0.5 - radius) <= radius)
+  top = Set.of(pixels)
+  pixels.any(at => disc.all(((x, y)) => top.has((at.0 + x - disc[0].0, at.1 + y - disc[0].1))))
+}
+
 // Returns each copy of the shape, before it's trimmed.
 fn copies(shape: DesignShape, foot: Foot) -> List<Piece> {
   var places: List<(List<Text>, Point)> = [([], Point { x: 0.0, y: 0.0 })]

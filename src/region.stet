@@ -141,6 +141,18 @@ pub fn Region.contains(self, x: Int, y: Int) -> Bool {
   @spans.get(at) is some(span) and span.y == y and span.start <= x
 }
 
+// Returns the first column of the row, from x on, that starts `length` of its pixels side by side.
+pub fn Region.find_run(self, x: Int, y: Int, length: Int) -> Int? {
+  first = @spans.partition_point(span => span.y < y or (span.y == y and span.end <= x))
+  for span in @spans[first..] {
+    if span.y != y { break }
+    start = max(span.start, x)
+    if start + length <= span.end { return start }
+  }
+
+  none
+}
+
 // Returns whether it has the pixel, or one that shares a side or a corner with it.
 pub fn Region.touches(self, x: Int, y: Int) -> Bool {
   any i in 0..9 { @contains(x - 1 + i % 3, y - 1 + i / 3) }

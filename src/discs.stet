@@ -1,0 +1,54 @@
+// Finds whether a disc fits anywhere on a region, which is how a lug's width is judged.
+import ./region { Region, Span }
+
+// A disc's width, in pixels.
+pub type Width = Int where 1 <= it <= 65_535
+
+// The disc is those pixels of a square whose centers are within half its width of the square's.
+spec fn is_in_disc(width: Int, column: Int, row: Int) -> Bool {
+  (across, down) = (2 * column + 1 - width, 2 * row + 1 - width)
+  0 <= column < width and 0 <= row < width and across * across + down * down <= width * width
+}
+
+// The region has all of the disc whose square has its first pixel at `left`, `top`.
+spec fn is_disc_at(region: Region, width: Int, left: Int, top: Int) -> Bool {
+  every x: Int, y: Int { region.has(x, y) or not is_in_disc(width, x - left, y - top) }
+}
+
+pub spec fn has_disc(region: Region, width: Int) -> Bool {
+  any left: Int, top: Int { is_disc_at(region, width, left, top) }
+}
+
+pub fn fits(region: Region, width: Width) -> Bool {
+  claim result == has_disc(region, width)
+
+  region.spans.any(span => fits_along(region, width, span))
+}
+
+// Slides the disc to the right, with its middle row on the span. Each of its rows in turn pushes it
+// on to where that row fits, until none has to.
+fn fits_along(region: Region, width: Width, span: Span) -> Bool {
+  top = span.y - width / 2
+  var left: Int = span.start
+  while left + width <= span.end {
+    tried = left
+    for row in 0..width {
+      inset = inset_of(width, row)
+      start = region.find_run(left + inset, top + row, width - 2 * inset) else return false
+      left = start - inset
+      if left + width > span.end { return false }
+    }
+
+    if left == tried { return true }
+  }
+
+  false
+}
+
+// Returns how many pixels at each end of the square's row aren't in the disc.
+fn inset_of(width: Width, row: Int) -> Int {
+  require 0 <= row < width
+
+  down = 2 * row + 1 - width
+  (width - (width * width - down * down).isqrt()) / 2
+}
