@@ -29,6 +29,7 @@ Its parts come in this order. Line breaks count as spaces, and `#` begins a comm
     minimum 2         # grooves stop here
     thin 3            # anything thinner is a thin spot
     smallest-lug 25   # a trimmed lug needs this many square millimeters of top
+    narrowest-lug 2   # and room on that top for a disc this wide; leave it out to judge only area
 
     outline slope 6 smooth 0,0 35,30 30,120 50,210 10,280 -50,200 -35,30
 
@@ -53,6 +54,13 @@ drawn in order, and each is written as:
   gentler than that. The outline's slope is for the lugs that it cuts through.
 - **Text** is centered on its point, and may have capitals, digits, spaces, `. - + /` and `{size}`.
 - **A lug** is any raised figure but text. The report numbers its copies from 1, as in `stud[2,5]`.
+
+A lug that's trimmed has each of its pieces judged by itself, and one that's too small or too narrow is
+removed from both feet and listed. `narrowest-lug` is from 0.001 to 65.535, is the same in every size, and
+is rounded up to whole pixels. A piece that has the area but not the width has `, too narrow` at the end of
+its line in the report. A lug that nothing trims is always kept. The judging has two limits:
+- Pieces are judged whole, so a thin tail on a sound block stays.
+- Sunken shapes don't divide a lug, so the slivers between grooves aren't judged.
 
 Two things may surprise you:
 - A repeated point in a `smooth` curve makes a corner. Many exports end an outline with its first point

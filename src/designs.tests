@@ -15,8 +15,9 @@ pub const minimum = 2000
 pub const thin = 3000
 
 pub data Design {
-  pixel: Int,         // in micrometers
-  smallest_lug: Int,  // in pixels
+  pixel: Int,           // in micrometers
+  smallest_lug: Int,    // in pixels
+  narrowest_lug: Int?,  // in micrometers
   outline: List<Point>,
   outline_slope: Int,
   shapes: List<DesignShape>,
@@ -52,6 +53,7 @@ pub fn Design.new(seed: u64) -> Design {
     smallest_lug: pick(edit rng, [0, 4, 12, 30]),
     outline: corners.map(((x, y)) => Point { x: F64(x), y: F64(y) }),
     outline_slope: pick(edit rng, [1, 8, 20]),
+    narrowest_lug: if rng.chance(0.7) { pick(edit rng, [500, 1100, 2000, 3000]) } else { none },
     shapes,
   }
 }
@@ -103,9 +105,10 @@ fn near(edit rng: Rng, point: Point, reach: Int) -> Point {
 // Writes the job file.
 pub fn Design.source(self) -> Text {
   smallest_area = millimeters(@smallest_lug * @pixel * @pixel / 1000)
+  narrowest = @narrowest_lug.map(width => "narrowest-lug {millimeters(width)}") else ""
   """
     pixel {millimeters(@pixel)} base {millimeters(base)} minimum {millimeters(minimum)}
-    thin {millimeters(thin)} smallest-lug {smallest_area}
+    thin {millimeters(thin)} smallest-lug {smallest_area} {narrowest}
     outline slope {@outline_slope} {points_text(@outline)}
     size 9 length {millimeters(sole_length * @pixel)}
     {@shapes.map(shape => shape_text(shape, @shapes)).join("\n")}

@@ -1,5 +1,6 @@
 // What a job asks for: one design of a right sole, seen from below, and the sizes to make it in.
 import ./figures { Bounds, Figure, Point }
+import ./lugs { Limits }
 import ./region { Grid }
 import ./walls { Slope }
 
@@ -12,13 +13,19 @@ pub data Job {
   minimum: Micrometers,  // what grooves must leave
   thin: Micrometers,     // anything thinner is a thin spot
   smallest_lug: Int,     // in square micrometers
+  narrowest_lug: Micrometers?,
   outline: Outline,
   sizes: List<ShoeSize>,
   shapes: List<Shape>,
 } where minimum <= base
 
-// Returns the fewest pixels that a trimmed lug's top may have.
-pub fn Job.smallest_lug_pixels(self) -> Int { @smallest_lug.ceil_div(Int(@pixel) * @pixel) }
+// Returns what a trimmed lug's top needs, rounded up to whole pixels.
+pub fn Job.lug_limits(self) -> Limits {
+  Limits {
+    area: @smallest_lug.ceil_div(Int(@pixel) * @pixel),
+    width: @narrowest_lug.map(width => Int(width).ceil_div(@pixel)),
+  }
+}
 
 // No part of a sole can be thicker than this.
 pub fn Job.thickest(self) -> u16 {

@@ -1,14 +1,31 @@
-// Decides which lugs are too small to keep once the outline has trimmed them.
+// Decides which lugs are too small or too narrow to keep once they've been trimmed.
+import ./discs { Width, has_disc }
 import ./region { Region }
 
 // What's left of one lug's top, in connected pieces.
 pub data Trimmed { kept: List<Region>, removed: List<Region> }
 
-// `room` is where the sole can be as thick as the lug, and `smallest` is an area in pixels. A lug
-// that's untouched is as its designer meant it, so it's kept however small it is.
-pub fn trim(top: Region, room: Region, smallest: Int) -> Trimmed {
-  claim every piece in result.kept { piece == top or piece.area() >= smallest }
-  claim every piece in result.removed { piece.spans.is_empty() or piece.area() < smallest }
+// What each piece of a trimmed lug needs, in pixels. With no width, only its area is judged.
+pub data Limits { area: Int, width: Width? = none }
+
+spec fn is_sound(piece: Region, limits: Limits) -> Bool {
+  piece.area() >= limits.area
+    and if limits.width is some(width) { has_disc(piece, width) } else { true }
+}
+
+fn Limits.allow(self, piece: Region) -> Bool {
+  claim result == is_sound(piece, self)
+
+  if piece.area() < @area { return false }
+  width = @width else return true
+  discs.fits(piece, width)
+}
+
+// `room` is where the lug's top may be. A lug that's untouched is as its designer meant it, so it's
+// kept however small or narrow it is.
+pub fn trim(top: Region, room: Region, limits: Limits) -> Trimmed {
+  claim every piece in result.kept { piece == top or is_sound(piece, limits) }
+  claim every piece in result.removed { piece.spans.is_empty() or not is_sound(piece, limits) }
 
   // No piece goes missing from both lists.
   claim if top.intersection(room) != top and not top.intersection(room).spans.is_empty() {
@@ -31,7 +48,7 @@ pub fn trim(top: Region, room: Region, smallest: Int) -> Trimmed {
     result.kept == [top] and result.removed.is_empty()
   }
 
-  claim room.has_all(top) or every piece in result.kept { piece.area() >= smallest }
+  claim room.has_all(top) or every piece in result.kept { is_sound(piece, limits) }
 
   remains = top.intersection(room)
   proof region.same_pixels(remains.spans, top.spans)
@@ -42,8 +59,10 @@ pub fn trim(top: Region, room: Region, smallest: Int) -> Trimmed {
   pieces = remains.pieces()
   prove remains.has(remains.spans[0].start, remains.spans[0].y)
   prove pieces.size > 0 and not pieces[0].spans.is_empty()
-  Trimmed {
-    kept: pieces.filter(piece => piece.area() >= smallest),
-    removed: pieces.filter(piece => piece.area() < smallest),
+  var trimmed = Trimmed { kept: [], removed: [] }
+  for piece in pieces {
+    if limits.allow(piece) { trimmed.kept.push(piece) } else { trimmed.removed.push(piece) }
   }
+
+  trimmed
 }

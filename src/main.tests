@@ -81,6 +81,50 @@ test "spoiled lettering is reported" with scenarios {
   })
 }
 
+// A plain sole that's 40 mm square, for shapes to follow.
+fn square_job(limits: Str) -> Text {
+  """
+    pixel 1 base 5 minimum 2 thin 3 {limits}
+    outline slope 0.1 0,0 40,0 40,40 0,40
+    size 9 length 40
+
+    """
+}
+
+// Runs the job, which has to print just this. Returns the lugs that were removed from size 9.
+fn removed_by(job: Str, summary: Str) -> List<Text> {
+  write_file("square", job)
+  expect run_command("square out") == CommandResult { stdout: "{summary}\n" }
+  section(read_file("out/size-9-report.txt") else panic("the report is missing"), "lugs removed")
+}
+
+test "a trimmed fin is too narrow, and one that's just wide enough or untrimmed stays"
+    with scenarios {
+  with_tool(() => {
+    job = square_job("smallest-lug 25 narrowest-lug 2.5") + """
+      raised fin depth 4 slope 0.1 polygon -5,5 2,5 2,35 -5,35
+      raised bar depth 4 slope 0.1 polygon 37,5 45,5 45,35 37,35
+      raised rib depth 4 slope 0.1 polygon 20,5 21,5 21,15 20,15
+      """
+
+    summary = "size 9: right 8.400 cm3, left 8.400 cm3, lugs removed 1, thin spots 0 and 0"
+    expect removed_by(job, summary) == ["fin: 60.000 mm2 at pixel 1,21, too narrow"]
+    expect removed_by(job.replace("lug 25", "lug 60"), summary)
+      == ["fin: 60.000 mm2 at pixel 1,21, too narrow"]
+    expect removed_by(job.replace("lug 25", "lug 60.001"), summary)
+      == ["fin: 60.000 mm2 at pixel 1,21"]
+  })
+}
+
+test "a lug with nothing left isn't called too narrow" with scenarios {
+  with_tool(() => {
+    job = square_job("smallest-lug 0 narrowest-lug 2")
+      + "raised far depth 1 slope 1 circle 3 at 60,0"
+    summary = "size 9: right 8.000 cm3, left 8.000 cm3, lugs removed 1, thin spots 0 and 0"
+    expect removed_by(job, summary) == ["far: nothing left"]
+  })
+}
+
 test "--size draws only the sizes that it names" with scenarios {
   with_tool(() => {
     expect run_command("job out --size 6").stdout.starts_with("size 6:")
@@ -177,7 +221,8 @@ fn checked_report(design: Design) -> Text {
   removed = section(report, "lugs removed")
   expect removed.size == plain_soles[0].removed.size
   for i, lug in plain_soles[0].removed {
-    expect_line(removed[i], "{lug.name}: ", lug.pixels, "", design)
+    reason = if lug.is_too_narrow { ", too narrow" } else { "" }
+    expect_line(removed[i], "{lug.name}: ", lug.pixels, reason, design)
   }
 
   held = design.shapes.filter(shape => plain.level_asked(shape, design) < designs.minimum)
@@ -204,7 +249,7 @@ test "the files of 100 fixed designs are too, and those have every kind of findi
       expect 10 <= reports.count(report => section(report, title).is_empty()) <= 90
     }
 
-    for remains in ["nothing left", "mm2"] {
+    for remains in ["nothing left", "mm2", "too narrow"] {
       expect reports.count(report => section(report, "lugs removed").join("").contains(remains))
         >= 10
     }

@@ -15,6 +15,7 @@ pub fn parse(source: Str) -> Job {
   thin = setting(edit words, "thin")
   words.keyword("smallest-lug")
   area = words.thousandths("an area, to at most three places", 0, Int.max_value() / 1000)
+  narrowest_lug = if words.accept("narrowest-lug") { parse_millimeters(edit words) } else { none }
   outline = parse_outline(edit words)
 
   var job = Job {
@@ -23,6 +24,7 @@ pub fn parse(source: Str) -> Job {
     minimum,
     thin,
     smallest_lug: area * 1000,
+    narrowest_lug,
     outline,
     sizes: [],
     shapes: [],
@@ -43,6 +45,10 @@ pub fn parse(source: Str) -> Job {
 
 fn setting(edit words: Words, name: Str) -> Micrometers {
   words.keyword(name)
+  parse_millimeters(edit words)
+}
+
+fn parse_millimeters(edit words: Words) -> Micrometers {
   u16(words.thousandths("millimeters from 0.001 to 65.535", 1, 65_535))
 }
 

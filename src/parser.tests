@@ -32,6 +32,19 @@ test "a job is read as it's written" {
   expect parse("\u{feff}" + sample.replace("\n", "\r\n")) == job
 }
 
+test "a narrowest lug may follow the smallest, and is rounded up to whole pixels" {
+  expect parse(sample).lug_limits().width is none
+  for (millimeters, pixels) in [("0.001", 1), ("0.3", 3), ("0.301", 4), ("65.535", 656)] {
+    job = parse(sample.replace("12.5", "12.5 narrowest-lug {millimeters}"))
+    expect job.lug_limits().width == pixels
+  }
+
+  for wrong in ["0", "65.536", "0.0015", "-1"] {
+    expect mistake_with("12.5", "12.5 narrowest-lug {wrong}")
+      == "1: expected millimeters from 0.001 to 65.535, but found `{wrong}`"
+  }
+}
+
 test "a comment ends at a carriage return, and the shapes after it are read" {
   commented = sample
     .replace("# A comment runs to the end of its line.", "")

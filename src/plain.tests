@@ -15,7 +15,7 @@ const height = sole_length + 2
 pub type Pixel = (Int, Int)
 
 // Some pixels of one copy of a shape.
-pub data Piece { name: Text, pixels: List<Pixel> }
+pub data Piece { name: Text, pixels: List<Pixel>, is_too_narrow: Bool = false }
 
 pub data PlainSole { rows: List<List<u16>>, removed: List<Piece> }
 
@@ -45,8 +45,13 @@ pub fn plain_sole(design: Design, foot: Foot) -> PlainSole {
       trimmed = whole.pixels.filter(pixel => room.has(pixel))
       if is_lug and trimmed.is_empty() { removed.push(Piece { name: whole.name, pixels: [] }) }
       for piece in connected(trimmed) {
-        if is_lug and trimmed != whole.pixels and piece.size < design.smallest_lug {
+        is_judged = is_lug and trimmed != whole.pixels
+        if is_judged and piece.size < design.smallest_lug {
           removed.push(Piece { name: whole.name, pixels: piece })
+        } else if is_judged
+            and design.narrowest_lug is some(narrowest)
+            and not has_width(piece, narrowest.ceil_div(design.pixel)) {
+          removed.push(Piece { name: whole.name, pixels: piece, is_too_narrow: true })
         } else {
           face.extend(piece)
         }

@@ -5,7 +5,7 @@ import ./font
 import ./grading { Grading }
 import ./jobs { Direction, Foot, Job, Lettering, Shape, ShoeSize }
 import ./lettering
-import ./lugs
+import ./lugs { Limits }
 import ./region { Grid, Region }
 import ./slab { Slab }
 import ./walls { Steps, wall_gap }
@@ -35,7 +35,7 @@ pub data Plan {
   inscriptions: List<Inscription> = [],
 }
 
-// `remains` is the piece of the lug's top that was too small, which may be nothing at all.
+// `remains` is the piece of the lug's top that was too small or too narrow, or nothing at all.
 pub data RemovedLug { name: Text, remains: Region }
 
 // Where one copy of some lettering belongs in a finished sole's image. It has no face if it runs
@@ -128,7 +128,7 @@ pub fn Plan.new(job: Job, size: ShoeSize) -> Plan {
       :figure(figure) => {
         faces = faces_of(shape, figure.loops(grading.tolerance()), grading)
         layer.face = match shape.direction {
-          :raised => plan.trim_lugs(shape, faces, room, job.smallest_lug_pixels())
+          :raised => plan.trim_lugs(shape, faces, room, job.lug_limits())
           :sunken => Region.union(faces).intersection(room)
         }
       }
@@ -211,8 +211,7 @@ spec fn has_faces_of(
   if shape.content is :figure(figure)
       and faces_of(shape, figure.loops(grading.tolerance()), grading) returns faces {
     match shape.direction {
-      :raised =>
-        are_trimmed(layer.face, removed, shape, faces, layer.room, job.smallest_lug_pixels())
+      :raised => are_trimmed(layer.face, removed, shape, faces, layer.room, job.lug_limits())
       :sunken => every x: Int, y: Int {
         layer.face.has(x, y) == (layer.room.has(x, y) and any face in faces { face.has(x, y) })
       }
@@ -230,12 +229,12 @@ spec fn are_trimmed(
   shape: Shape,
   tops: [Region],
   room: Region,
-  smallest: Int,
+  limits: Limits,
 ) -> Bool {
   tops.size == shape.places.size
     and (every i, top in tops {
-      lugs.trim(top, room, smallest) returns _
-        and every remains in lugs.trim(top, room, smallest).removed {
+      lugs.trim(top, room, limits) returns _
+        and every remains in lugs.trim(top, room, limits).removed {
           any lug in removed {
             lug.remains == remains and lug.name == shape.name_at(shape.places[i])
           }
@@ -243,8 +242,8 @@ spec fn are_trimmed(
     })
     and every x: Int, y: Int {
       face.has(x, y) == any top in tops {
-        lugs.trim(top, room, smallest) returns _
-          and any piece in lugs.trim(top, room, smallest).kept { piece.has(x, y) }
+        lugs.trim(top, room, limits) returns _
+          and any piece in lugs.trim(top, room, limits).kept { piece.has(x, y) }
       }
     }
 }
@@ -293,16 +292,16 @@ fn over_lugs(take room: Region, shapes: [Shape], layers: [Layer], top: Size) -> 
 }
 
 // Returns the tops of the shape's lugs that are kept, and lists the rest.
-fn Plan.trim_lugs(edit self, shape: Shape, tops: [Region], room: Region, smallest: Int) -> Region {
+fn Plan.trim_lugs(edit self, shape: Shape, tops: [Region], room: Region, limits: Limits) -> Region {
   proved require tops.size == shape.places.size
   claim identical(self, Plan { ..old self, removed: @removed })
     and (old @removed).is_prefix_of(@removed)
-  claim are_trimmed(result, @removed, shape, tops, room, smallest) and room.has_all(result)
+  claim are_trimmed(result, @removed, shape, tops, room, limits) and room.has_all(result)
 
   var kept = List<Region>()
-  all = parallel.map(tops, top => lugs.trim(top, room, smallest))
+  all = parallel.map(tops, top => lugs.trim(top, room, limits))
   prove every i, top in tops {
-    lugs.trim(top, room, smallest) returns _ and all[i] == lugs.trim(top, room, smallest)
+    lugs.trim(top, room, limits) returns _ and all[i] == lugs.trim(top, room, limits)
   }
 
   for i, trimmed in all {

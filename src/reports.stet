@@ -45,9 +45,13 @@ pub fn Report.new(job: Job, size: ShoeSize, plan: Plan, pair: Pair) -> Report {
   Report { summary, details }
 }
 
-fn removal_text(lug: RemovedLug, job: Job) -> Text { "{lug.name}: {region_text(lug.remains, job)}" }
+// A piece that has the area can only have been removed for its width.
+fn removal_text(lug: RemovedLug, job: Job) -> Text {
+  has_area = not lug.remains.spans.is_empty() and lug.remains.area() >= job.lug_limits().area
+  "{lug.name}: {region_text(lug.remains, job)}{if has_area { ", too narrow" } else { "" }}"
+}
 
-// The area is rounded down, so that a removed lug never looks large enough.
+// The area is rounded down, so that a lug that's too small never looks large enough.
 fn region_text(region: Region, job: Job) -> Text {
   some((x, y)) = region.landmark() else return "nothing left"
   "{thousandths(region.area() * job.pixel * job.pixel / 1000)} mm2 at pixel {x},{y}"
