@@ -296,6 +296,47 @@ pub fn Sweep.run(self) -> (Position, [Gap]) {
   (@row.start, @row.gaps[@row.start + margin..@row.end + margin])
 }
 
+// Returns the pixels where the wall around a face is still less than `height` from its level.
+pub fn footprint(face: Region, grid: Grid, steps: Steps, height: u16) -> Region {
+  claim every x: Int, y: Int {
+    result.has(x, y) == (grid.has(x, y) and wall_gap(face, grid, steps, x, y) < height)
+  }
+
+  down = swept_spans(Sweep(face, grid, steps, :down, height))
+  up = swept_spans(Sweep(face, grid, steps, :up, height))
+  Region.of(down + up)
+}
+
+// Returns the pixels ahead of the sweep whose gaps are under its limit.
+fn swept_spans(take sweep: Sweep) -> List<Span> {
+  var spans = List<Span>()
+  while sweep.advance() {
+    (first, gaps) = sweep.run()
+    var end = 0
+    loop {
+      start = run_end(gaps, end, sweep.limit, false)
+      if start == gaps.size { break }
+      end = run_end(gaps, start, sweep.limit, true)
+      spans.push(Span { y: sweep.y, start: first + start, end: first + end })
+    }
+  }
+
+  spans
+}
+
+// Returns where the run of gaps that are all under the limit, or all at it, ends.
+simd fn run_end(gaps: [Gap], from: Size, limit: Gap, is_under: Bool) -> Size {
+  claim from <= result <= gaps.size
+  claim every x in from..result { (gaps[x] < limit) == is_under }
+  claim result == gaps.size or (gaps[result] < limit) != is_under
+
+  for i, gap in gaps[from..] {
+    if (gap < limit) != is_under { return from + i }
+  }
+
+  gaps.size
+}
+
 // A knight's step reaches this far past either end of a row.
 const margin = 2
 

@@ -1,5 +1,5 @@
 import ./plain { path_cost }
-import ./sketches { Patch, region_of, sketch, small_grid }
+import ./sketches { Patch, region_of, region_where, sketch, small_grid }
 
 fn gaps_around(face: Region, grid: Grid, steps: Steps, height: u16) -> List<List<Int>> {
   var rows = List.filled(grid.height, List.filled(grid.width, Int(height) * 16384))
@@ -42,6 +42,28 @@ test "each gap is that of the nearest pixel of the face" (
       expect gap == nearest
     }
   }
+}
+
+test "a footprint ends where the wall has exactly its height" {
+  steps = Steps { straight: 5 * 16384, diagonal: 7 * 16384, knight: 11 * 16384 }
+  (face, grid) = (sketch("..... .#... ....."), Grid { width: 5, height: 4 })
+  expect footprint(face, grid, steps, 10) == sketch("###.. ###.. ###.. .....")
+  expect footprint(face, grid, steps, 11) == sketch("###.. ####. ###.. .#...")
+  expect footprint(face, grid, steps, 5) == face
+}
+
+test "a footprint has the pixels that some pixel of the face is too near" (
+  patches: List<Patch>,
+  degrees: Degrees,
+  height: u8,
+) {
+  face = region_of(patches.first_items(4))
+  steps = Steps(F64(degrees), 50)
+  expect footprint(face, small_grid, steps, height) == region_where(small_grid, (x, y) => {
+    face.spans.any(span => {
+      path_cost(x - x.clamp(span.start, span.end - 1), y - span.y, steps) < Int(height) * 16384
+    })
+  })
 }
 
 test "in every direction, a wall is at most 3% gentler than its slope, and never steeper" {
