@@ -1,4 +1,4 @@
-// Generates small jobs for tests, with every kind of shape, repeats and `on`.
+// Generates small jobs for tests, with every kind of shape, repeats, `on` and channels.
 //
 // A design is in pixels. Its round edges pass well clear of the pixels' centers, so that plain
 // geometry says just which pixels each shape covers.
@@ -31,7 +31,10 @@ pub data DesignShape {
   slope: Int,
   form: Form,
   repeats: List<Repeat>,
+  channels: List<DesignStencil> = [],
 }
+
+pub data DesignStencil { form: Form, repeats: List<Repeat> }
 
 pub type Form =
   | polygon(List<Point>)
@@ -48,7 +51,7 @@ pub fn Design.new(seed: u64) -> Design {
   // The notch can cut a lug in two.
   notch = rng.between(5, 20)
   corners = [(0, 0), (26, 2), (25, 22), (notch + 2, 22), (notch, 14), (notch - 2, 22), (1, 20)]
-  Design {
+  var design = Design {
     pixel: pick(edit rng, [250, 500, 1000]),
     smallest_lug: pick(edit rng, [0, 4, 12, 30]),
     outline: corners.map(((x, y)) => Point { x: F64(x), y: F64(y) }),
@@ -56,6 +59,13 @@ pub fn Design.new(seed: u64) -> Design {
     narrowest_lug: if rng.chance(0.7) { pick(edit rng, [500, 1100, 2000, 3000]) } else { none },
     shapes,
   }
+
+  for edit shape in design.shapes {
+    if shape.form is :text(_, _, _) { continue }
+    shape.channels = List.filled_by(pick(edit rng, [0, 0, 0, 1, 2]), _ => random_stencil(edit rng))
+  }
+
+  design
 }
 
 pub fn pick<T: Copy>(edit rng: Rng, choices: [T]) -> T { choices[rng.below(choices.size)] }
@@ -70,10 +80,23 @@ fn random_shape(edit rng: Rng, earlier: [DesignShape]) -> DesignShape {
     parent: if can_stand_on { parent } else { none },
     slope: pick(edit rng, [1, 6, 15, 35, 60]),
     form: random_form(edit rng),
-    repeats: List.filled_by(pick(edit rng, [0, 0, 1, 2]), _ => {
-      Repeat { count: rng.between(1, 3), step: near(edit rng, Point { x: 0.0, y: 0.0 }, 9) }
-    }),
+    repeats: random_repeats(edit rng),
   }
+}
+
+fn random_stencil(edit rng: Rng) -> DesignStencil {
+  loop {
+    form = random_form(edit rng)
+    if form is not :text(_, _, _) {
+      return DesignStencil { form, repeats: random_repeats(edit rng) }
+    }
+  }
+}
+
+fn random_repeats(edit rng: Rng) -> List<Repeat> {
+  List.filled_by(pick(edit rng, [0, 0, 1, 2]), _ => {
+    Repeat { count: rng.between(1, 3), step: near(edit rng, Point { x: 0.0, y: 0.0 }, 9) }
+  })
 }
 
 fn random_form(edit rng: Rng) -> Form {
@@ -119,17 +142,22 @@ fn shape_text(shape: DesignShape, shapes: [DesignShape]) -> Text {
   var text = "{if shape.is_raised { "raised" } else { "sunken" }} {shape.name}"
   text.add(" depth {millimeters(shape.depth)}")
   if shape.parent is some(parent) { text.add(" on {shapes[parent].name}") }
-  text.add(" slope {shape.slope} ")
-  text.add(match shape.form {
+  text.add(" slope {shape.slope} {form_text(shape.form, shape.repeats)}")
+  for channel in shape.channels { text.add(" less {form_text(channel.form, channel.repeats)}") }
+  text
+}
+
+fn form_text(form: Form, repeats: [Repeat]) -> Text {
+  var text = match form {
     :polygon(points) => "polygon {points_text(points)}"
     :line(width, from, to) => "line {width} {points_text([from, to])}"
     :circle(diameter, center) => "circle {diameter} at {points_text([center])}"
     :text(letters, center, quarter_turns) => {
       "text \"{letters}\" height 7 at {points_text([center])} turn {90 * quarter_turns}"
     }
-  })
+  }
 
-  for repeat in shape.repeats {
+  for repeat in repeats {
     text.add(" repeat {repeat.count} by {points_text([repeat.step])}")
   }
 

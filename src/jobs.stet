@@ -47,12 +47,20 @@ pub data Shape {
   name: Text,
   direction: Direction,
   level: u16,     // the sole's thickness at the shape's face
+  from: u16,      // the level that its depth is measured from
   is_held: Bool,  // whether the minimum thickness keeps it from its full depth
   parent: Size?,  // the earlier shape that its depth is measured from, which isn't lettering
   slope: Slope,
   content: Content,
   places: List<Place>,
+  channels: List<Stencil>,
 }
+
+// Returns the depth that it really gets, which is less than was asked if it's held.
+pub fn Shape.depth(self) -> u16 { max(@level, @from) - min(@level, @from) }
+
+// A channel: the pixels that any copy of a figure covers.
+pub data Stencil { figure: Figure, places: List<Place> }
 
 pub type Content = figure(Figure) | lettering(Lettering)
 

@@ -125,6 +125,63 @@ test "a lug with nothing left isn't called too narrow" with scenarios {
   })
 }
 
+test "channels cut a pad into blocks, and the small ones are removed and listed" with scenarios {
+  with_tool(() => {
+    job = square_job("smallest-lug 25") + """
+      raised pad depth 4 slope 0.1 polygon 0,0 40,0 40,25 0,25
+        less line 2 12,-5 12,45 repeat 3 by 13,0
+        less line 2 -5,21 45,21
+      """
+
+    summary = "size 9: right 11.036 cm3, left 11.036 cm3, lugs removed 2, thin spots 0 and 0"
+    expect removed_by(job, summary)
+      == ["pad: 3.000 mm2 at pixel 40,17", "pad: 20.000 mm2 at pixel 40,31"]
+  })
+}
+
+test "walls end before a channel, but not before one that's off the sole" with scenarios {
+  with_tool(() => {
+    job = square_job("smallest-lug 25") + """
+      raised pad depth 3 slope 45 polygon -5,-5 45,-5 45,45 -5,45
+        less line 4 20,-5 20,45
+        less line 2 -1,-5 -1,45
+      """
+
+    summary = "size 9: right 11.853 cm3, left 11.853 cm3, lugs removed 0, thin spots 0 and 0"
+    expect removed_by(job, summary) == []
+  })
+}
+
+test "what's raised on a pad stands only on the blocks that are kept" with scenarios {
+  with_tool(() => {
+    job = square_job("smallest-lug 25") + """
+      raised pad depth 3 slope 0.1 polygon 5,5 35,5 35,10 5,10
+        less line 2 30,-5 30,45
+      raised pip depth 1 on pad slope 0.1 polygon 8,6 10,6 10,8 8,8 repeat 3 by 12,0
+      """
+
+    summary = "size 9: right 8.368 cm3, left 8.368 cm3, lugs removed 2, thin spots 0 and 0"
+    expect removed_by(job, summary) == ["pad: 20.000 mm2 at pixel 33,33", "pip[3]: nothing left"]
+  })
+}
+
+test "a wider size stretches a channel, and keeps the narrowest lug" with scenarios {
+  with_tool(() => {
+    job = square_job("smallest-lug 25 narrowest-lug 4") + """
+      size 9W length 40 width 80
+      raised pad depth 2 slope 0.1 polygon 10,10 30,10 30,30 10,30
+        less line 2 13,-5 13,45
+      """
+
+    summary = """
+      size 9: right 8.640 cm3, left 8.640 cm3, lugs removed 1, thin spots 0 and 0
+      size 9W: right 17.440 cm3, left 17.440 cm3, lugs removed 0, thin spots 0 and 0
+      """
+
+    expect removed_by(job, summary) == ["pad: 40.000 mm2 at pixel 11,21, too narrow"]
+  })
+}
+
 test "--size draws only the sizes that it names" with scenarios {
   with_tool(() => {
     expect run_command("job out --size 6").stdout.starts_with("size 6:")

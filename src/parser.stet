@@ -1,7 +1,9 @@
 // Reads a job file. README.md describes the format.
 import ./figures { Bounds, Course, Figure }
 import ./font
-import ./jobs { Content, Direction, Job, Lettering, Micrometers, Outline, Place, Shape, ShoeSize }
+import ./jobs {
+  Content, Direction, Job, Lettering, Micrometers, Outline, Place, Shape, ShoeSize, Stencil,
+}
 import ./region { Grid, Position, max_side }
 import ./walls { Slope }
 import ./words { Words }
@@ -133,19 +135,21 @@ fn parse_shape(edit words: Words, job: Job, positions: Map<Text, Size>) -> Shape
   content: Content = if words.accept("text") {
     :lettering(parse_lettering(edit words))
   } else {
-    :figure(parse_figure(edit words))
+    :figure(parse_figure(edit words, "`polygon`, `line`, `circle` or `text`"))
   }
 
-  Shape {
-    name,
-    direction,
-    level,
-    is_held,
-    parent,
-    slope,
-    content,
-    places: parse_repeats(edit words),
-  }
+  places = parse_repeats(edit words)
+  var channels = List<Stencil>()
+  while words.accept("less") { channels.push(parse_stencil(edit words, content)) }
+  Shape { name, direction, level, from, is_held, parent, slope, content, places, channels }
+}
+
+// `owner` is what the shape that it belongs to draws.
+fn parse_stencil(edit words: Words, owner: Content) -> Stencil {
+  if owner is :lettering(_) { fail words.mistake("lettering can't have a channel") }
+  if words.accept("text") { fail words.mistake("lettering can't be a channel") }
+  figure = parse_figure(edit words, "`polygon`, `line` or `circle`")
+  Stencil { figure, places: parse_repeats(edit words) }
 }
 
 // Lettering differs between the feet, so a shape that stood on it would break the mirror.
@@ -176,14 +180,15 @@ fn parse_repeats(edit words: Words) -> List<Place> {
   places
 }
 
-fn parse_figure(edit words: Words) -> Figure {
+// `choices` words what may come next, in case none of it does.
+fn parse_figure(edit words: Words, choices: Str) -> Figure {
   if words.accept("polygon") { return :polygon(parse_course(edit words, 3)) }
   if words.accept("line") {
     width = words.length()
     return :line(width, parse_course(edit words, 2))
   }
 
-  if not words.accept("circle") { fail words.expected("`polygon`, `line`, `circle` or `text`") }
+  if not words.accept("circle") { fail words.expected(choices) }
   diameter = words.length()
   words.keyword("at")
   :circle(diameter, words.point())

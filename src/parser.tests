@@ -85,6 +85,28 @@ test "repeats multiply" {
     == "8: expected a count from 1 to 10000, but found `10001`"
 }
 
+test "channels follow a shape's repeats, and each has its own" {
+  dimple = parse("""
+    {sample} repeat 2 by 3,0
+    less line 1 0,0 9,9 repeat 100 by 1,0 repeat 1000 by 0,1
+    less polygon 0,0 1,0 1,1
+    """).shapes[2]
+
+  expect dimple.places.size == 2
+  expect dimple.channels.map(channel => channel.places.size) == [100_000, 1]
+  expect mistake_with("5,20", "5,20 less circle 1 at 0,0 repeat 100001 by 0,1")
+    == "8: expected a count from 1 to 100000, but found `100001`"
+  expect mistake_with("5,20", "5,20 less")
+    == "8: expected `polygon`, `line` or `circle`, but the file ends"
+}
+
+test "lettering can't have a channel, or be one" {
+  expect mistake_with("circle 3 at 5,20", `text "A" height 3 at 5,20 less circle 3 at 5,20`)
+    == "8: lettering can't have a channel"
+  expect mistake_with("5,20", `5,20 less text "A" height 3 at 5,20`)
+    == "8: lettering can't be a channel"
+}
+
 test "lettering may have spaces and the size's name, but only what the font has" {
   job = parse(sample + ` raised mark depth 1 slope 9 text "EU {size}" height 4 at 1,2 turn -90`)
   :lettering(mark) = job.shapes[3].content else panic("it isn't lettering")

@@ -2,7 +2,9 @@
 // pixel at a time, and draws the left sole directly, with its lettering the right way around.
 //
 // All that it takes from the program is what each step of a wall costs, which walls.tests checks.
-import ./designs { Design, DesignShape, Form, base, minimum, sole_length, sole_width }
+import ./designs {
+  Design, DesignShape, DesignStencil, Form, Repeat, base, minimum, sole_length, sole_width,
+}
 import ./figures { Point }
 import ./jobs { Foot }
 import ./walls { Steps }
@@ -40,6 +42,11 @@ pub fn plain_sole(design: Design, foot: Foot) -> PlainSole {
       }
     }
 
+    steps = Steps(F64(shape.slope), u16(design.pixel))
+    clear = clear_ground(shape, inside, foot)
+    depth = (level - level_under(shape, design)).abs()
+    room.retain(pixel => not clear.has(pixel) and gap(clear, pixel, steps) >= depth)
+
     is_lug = shape.is_raised and shape.form is not :text(_, _, _)
     for whole in copies(shape, foot) {
       trimmed = whole.pixels.filter(pixel => room.has(pixel))
@@ -58,7 +65,6 @@ pub fn plain_sole(design: Design, foot: Foot) -> PlainSole {
       }
     }
 
-    steps = Steps(F64(shape.slope), u16(design.pixel))
     rows = image(((x, y)) => {
       wall = gap(face, (x, y), steps)
       if shape.is_raised { max(rows[y][x], level - wall) } else { min(rows[y][x], level + wall) }
@@ -69,6 +75,15 @@ pub fn plain_sole(design: Design, foot: Foot) -> PlainSole {
 
   cut = image(((x, y)) => if inside.has((x, y)) { min(rows[y][x], ceiling[y][x]) } else { 0 })
   PlainSole { rows: cut.map(row => row.map(thickness => u16(thickness))), removed }
+}
+
+pub fn clear_ground(shape: DesignShape, inside: [Pixel], foot: Foot) -> List<Pixel> {
+  channels = Set.of(shape.channels.flat_map(channel => under(channel, foot)))
+  inside.filter(pixel => channels.has(pixel))
+}
+
+fn under(stencil: DesignStencil, foot: Foot) -> List<Pixel> {
+  places_of(stencil.repeats).flat_map(((_, offset)) => covered(stencil.form, offset, foot))
 }
 
 // Names each copy of the lettering that isn't all at its level, or touches something else that is.
@@ -91,8 +106,12 @@ pub fn spoiled_lettering(
 fn level_of(shape: DesignShape, design: Design) -> Int { max(level_asked(shape, design), minimum) }
 
 pub fn level_asked(shape: DesignShape, design: Design) -> Int {
-  from = if shape.parent is some(parent) { level_of(design.shapes[parent], design) } else { base }
-  if shape.is_raised { from + shape.depth } else { from - shape.depth }
+  level_under(shape, design) + if shape.is_raised { shape.depth } else { -shape.depth }
+}
+
+// Returns the level that its depth is measured from.
+pub fn level_under(shape: DesignShape, design: Design) -> Int {
+  if shape.parent is some(parent) { level_of(design.shapes[parent], design) } else { base }
 }
 
 fn image(thickness: fn(Pixel) -> Int) -> List<List<Int>> {
@@ -157,18 +176,23 @@ pub fn has_width(pixels: [Pixel], across: Int) -> Bool {
 
 // Returns each copy of the shape, before it's trimmed.
 fn copies(shape: DesignShape, foot: Foot) -> List<Piece> {
+  places_of(shape.repeats).map(((numbers, offset)) => Piece {
+    name: if numbers.is_empty() { shape.name } else { "{shape.name}[{numbers.join(",")}]" },
+    pixels: covered(shape.form, offset, foot),
+  })
+}
+
+// Returns each copy's numbers, and how far it's moved.
+fn places_of(repeats: [Repeat]) -> List<(List<Text>, Point)> {
   var places: List<(List<Text>, Point)> = [([], Point { x: 0.0, y: 0.0 })]
-  for repeat in shape.repeats {
+  for repeat in repeats {
     places = places.flat_map(((numbers, at)) => List.filled_by(repeat.count, i => {
       x = at.x + F64(i) * repeat.step.x
       (numbers + ["{i + 1}"], Point { x, y: at.y + F64(i) * repeat.step.y })
     }))
   }
 
-  places.map(((numbers, offset)) => Piece {
-    name: if numbers.is_empty() { shape.name } else { "{shape.name}[{numbers.join(",")}]" },
-    pixels: covered(shape.form, offset, foot),
-  })
+  places
 }
 
 // Returns where a pixel's center is in the design.

@@ -3,6 +3,7 @@ import parallel
 import ./figures { Point }
 import ./font
 import ./grading { Grading }
+import ./grounds { Ground }
 import ./jobs { Direction, Foot, Job, Lettering, Shape, ShoeSize }
 import ./lettering
 import ./lugs { Limits }
@@ -18,6 +19,7 @@ pub data Layer {
   face: Region,
   left_face: Region? = none,  // Only lettering has one. It's drawn before the left is mirrored.
   room: ProofOnly<Region> = proof_only(Region.empty()),  // what its faces were trimmed to
+  ground: ProofOnly<Ground> = proof_only(Ground {}),
 }
 
 pub spec fn Layer.face_on(self, foot: Foot) -> Region {
@@ -72,7 +74,7 @@ pub fn Plan.new(job: Job, size: ShoeSize) -> Plan {
 
   claim if succeeds {
     every i, shape in job.shapes {
-      is_room_for(result.layers[i].room, shape, job, result.grid, result.edge, result.layers[..i])
+      has_room_for(result.layers[i], shape, job, result.grid, result.edge, result.layers[..i])
     }
   }
 
@@ -99,7 +101,7 @@ pub fn Plan.new(job: Job, size: ShoeSize) -> Plan {
     invariant plan.grid == size.grid and plan.edge == first.edge and plan.layers.size == at
     invariant every i in 0..at { is_layer_for(plan.layers[i], job.shapes[i], job) }
     invariant every i in 0..at {
-      is_room_for(plan.layers[i].room, job.shapes[i], job, size.grid, plan.edge, plan.layers[..i])
+      has_room_for(plan.layers[i], job.shapes[i], job, size.grid, plan.edge, plan.layers[..i])
     }
 
     invariant every i in 0..at {
@@ -109,19 +111,25 @@ pub fn Plan.new(job: Job, size: ShoeSize) -> Plan {
     inset = rooms.get(shape.level) else panic("every shape's level has a room")
 
     // What stands on another shape can't overhang it, or stay as a spike once it has been removed.
-    room = if shape.direction is :raised and shape.parent is some(parent) {
+    supported = if shape.direction is :raised and shape.parent is some(parent) {
       over_lugs(plan.layers[parent].face.intersection(inset), job.shapes, plan.layers, parent)
     } else {
       copy inset
     }
 
     steps = Steps(shape.slope, job.pixel)
+    ground = Ground(shape, inside, grading) catch _ {
+      fail Undrawable.too_far("a channel of {shape.name}")
+    }
+
+    room = ground.set_back(supported, size.grid, steps, shape.depth())
     var layer = Layer {
       direction: shape.direction,
       level: shape.level,
       steps,
       face: Region.empty(),
       room: proof_only(room),
+      ground: proof_only(ground),
     }
 
     match shape.content {
@@ -163,9 +171,10 @@ spec fn is_layer_for(layer: Layer, shape: Shape, job: Job) -> Bool {
 }
 
 // A shape has room inside the outline, wherever the edge's wall is as high as its level. One that's
-// raised on another has room only on that one's face, and over every lug that's under that.
-spec fn is_room_for(
-  room: Region,
+// raised on another has room only on that one's face, and over every lug that's under that. Its own
+// walls have to end before its clear ground.
+spec fn has_room_for(
+  layer: Layer,
   shape: Shape,
   job: Job,
   grid: Grid,
@@ -181,10 +190,11 @@ spec fn is_room_for(
       true
     }
 
-    room.has(x, y)
+    layer.room.has(x, y)
       == (grid.has(x, y)
         and not edge.face.has(x, y)
         and is_supported
+        and layer.ground.has_room(grid, layer.steps, (Int(shape.level) - shape.from).abs(), x, y)
         and shape.level <= job.base + wall_gap(edge.face, grid, edge.steps, x, y))
   }
 }

@@ -120,6 +120,39 @@ test "a shape that stands in a groove in a lug is trimmed to that lug, and goes 
   expect pair_for(job.replace("AREA", "12")).right.shown() == "888855 676655 888855"
 }
 
+test "a wall ends before a channel, and exactly enough room will do" {
+  // At this slope, a wall climbs 973 micrometers in one pixel, and 1946 in two.
+  job = """
+    pixel 1 {settings} outline slope 0.1 0,0 9,0 9,1 0,1 size 1 length 1
+    raised pad depth DEPTH slope 45 polygon -1,-1 10,-1 10,2 -1,2 less line 1 4.5,-9 4.5,9
+    """
+
+  expect pair_for(job.replace("DEPTH", "1.946")).right.rows[1][3..8]
+    == [6946, 5973, 5000, 5973, 6946]
+  expect pair_for(job.replace("DEPTH", "1.947")).right.rows[1][3..8]
+    == [5974, 5001, 5000, 5001, 5974]
+}
+
+test "a channel that's narrower than a pixel still cuts, and only its own shape" {
+  pair = pair_for("""
+    {coarse} size 4 length 4
+    raised pad depth 3 slope 1 polygon 0,0 6,0 6,1 0,1 repeat 2 by 1,2 less line 0.1 2.2,-9 2.2,9
+    raised bar depth 1 slope 1 polygon 0,3 6,3 6,4 0,4
+    """)
+
+  expect pair.right.shown() == "666666 585888 555555 885888"
+}
+
+test "a groove with no depth left still keeps out of its channel" {
+  pair = pair_for("""
+    {coarse} size 4 length 4
+    sunken pit depth 9 slope 1 circle 1 at 0.5,0.5
+    sunken slot depth 1 on pit slope 1 line 1 -1,2.5 7,2.5 less line 2 3,-9 3,9
+    """)
+
+  expect pair.right.shown() == "555555 225522 555555 255555"
+}
+
 // At this height, the font's grid is the pixels'.
 const lettered = """
   pixel 1 {settings} outline slope 1 0,0 9,0 9,7 0,7 size F length 7
@@ -217,6 +250,9 @@ test "a job that can't be drawn says why" {
   expect pair_for(
     "{coarse} size 4 length 4 raised far depth 1 slope 1 circle 1e300 at 0,0"
   ) fails plans.Undrawable.too_far("far")
+  expect pair_for(
+    "{coarse} size 4 length 4 raised pad depth 1 slope 1 circle 1 at 0,0 less circle 1 at 1e9,0"
+  ) fails plans.Undrawable.too_far("a channel of pad")
   expect pair_for("{coarse} size 0 length 0.0001") fails plans.Undrawable.no_sole
 }
 
@@ -337,6 +373,30 @@ test "both soles of 200 fixed designs are those of the plain version" {
   expect_plain_soles(Design(u64(each(0..200))))
 }
 
+// Returns the design's soles with no shapes, and then with one more each time.
+fn stages_of(design: Design) -> List<Pair> {
+  List.filled_by(design.shapes.size + 1, count => {
+    pair_for(Design { ..design, shapes: copy design.shapes[..count] }.source())
+  })
+}
+
+test "on its clear ground, no shape goes past the level that its depth is measured from" (
+  seed: u64,
+) {
+  design = Design(seed)
+  stages = stages_of(design)
+  for foot in Foot.all {
+    inside = pixels_where(((x, y)) => stages[0].sole(foot).rows[y][x] > 0)
+    for i, shape in design.shapes {
+      from = plain.level_under(shape, design)
+      for (x, y) in plain.clear_ground(shape, inside, foot) {
+        before = Int(stages[i].sole(foot).rows[y][x])
+        expect min(before, from) <= stages[i + 1].sole(foot).rows[y][x] <= max(before, from)
+      }
+    }
+  }
+}
+
 // Returns how far a wall with this slope may climb between two pixels, in micrometers.
 fn climb(slope: Int, a: Pixel, b: Pixel, design: Design) -> F64 {
   F64(a.0 - b.0).hypot(F64(a.1 - b.1)) * F64(design.pixel) / F64(slope).to_radians().tan()
@@ -346,10 +406,7 @@ test "each shape adds no wall that's steeper than its own, except where the outl
   seed: u64,
 ) {
   design = Design(seed)
-  stages = List.filled_by(design.shapes.size + 1, count => {
-    pair_for(Design { ..design, shapes: copy design.shapes[..count] }.source())
-  })
-
+  stages = stages_of(design)
   for foot in Foot.all {
     bare = stages[0].sole(foot).rows
     outside = pixels_where(((x, y)) => bare[y][x] == 0)

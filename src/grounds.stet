@@ -1,0 +1,42 @@
+// Works out the ground that a shape has to leave clear, and keeps its face far enough from it.
+import parallel
+import ./grading { Grading }
+import ./jobs { Shape, Stencil }
+import ./region { Grid, Region }
+import ./walls { Steps, wall_gap }
+
+// The parts of the sole that hold one shape back.
+pub data Ground {
+  clear: Region = Region.empty(),  // what's in any of its channels
+}
+
+// `inside` is the sole. Ground that's off it doesn't count.
+pub fn Ground.new(shape: Shape, inside: Region, grading: Grading) -> Ground {
+  channels = Region.union(shape.channels.map(channel => covered_by(channel, grading)))
+  Ground { clear: channels.intersection(inside) }
+}
+
+fn covered_by(stencil: Stencil, grading: Grading) -> Region {
+  loops = stencil.figure.loops(grading.tolerance())
+  Region.union(parallel.map(stencil.places, place => grading.fill_unbroken(loops, place.offset)))
+}
+
+// A wall from this pixel covers the whole depth by the time it reaches clear ground.
+pub spec fn Ground.has_room(self, grid: Grid, steps: Steps, depth: Int, x: Int, y: Int) -> Bool {
+  not @clear.has(x, y) and wall_gap(@clear, grid, steps, x, y) >= depth
+}
+
+// Trims a face's room to where its walls end before clear ground.
+pub fn Ground.set_back(self, take room: Region, grid: Grid, steps: Steps, depth: u16) -> Region {
+  claim every x: Int, y: Int {
+    if grid.has(x, y) {
+      result.has(x, y) == ((old room).has(x, y) and @has_room(grid, steps, depth, x, y))
+    }
+  }
+
+  if @clear.spans.is_empty() { return room }
+
+  // A groove that's measured from the minimum has no depth, but its floor would still cut lugs.
+  too_near = if depth == 0 { @clear } else { walls.footprint(@clear, grid, steps, depth) }
+  room.intersection(too_near.complement(grid))
+}
