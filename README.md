@@ -45,6 +45,7 @@ Each size stretches the outline and the shapes together, and keeps their depths 
 drawn in order, and each is written as:
 
     raised|sunken NAME depth MM [on NAME] slope DEGREES FIGURE [repeat COUNT by X,Y]...
+      [within FIGURE [repeat COUNT by X,Y]...] [less FIGURE [repeat COUNT by X,Y]...]...
 
 - **The figure** is the shape's flat face, and its walls spread outward from there. It's one of
   `polygon [smooth] POINTS`, `line WIDTH [smooth] POINTS`, `circle DIAMETER at X,Y` and
@@ -54,13 +55,21 @@ drawn in order, and each is written as:
   gentler than that. The outline's slope is for the lugs that it cuts through.
 - **Text** is centered on its point, and may have capitals, digits, spaces, `. - + /` and `{size}`.
 - **A lug** is any raised figure but text. The report numbers its copies from 1, as in `stud[2,5]`.
+- **A zone,** after `within`, keeps the shape to one part of the sole, and **a channel,** after `less`, is
+  left out of it. Each is a polygon, a line or a circle with repeats of its own, and holds back only that
+  shape. Lettering can't have one, or be one.
 
-A lug that's trimmed has each of its pieces judged by itself, and one that's too small or too narrow is
-removed from both feet and listed. `narrowest-lug` is from 0.001 to 65.535, is the same in every size, and
-is rounded up to whole pixels. A piece that has the area but not the width has `, too narrow` at the end of
-its line in the report. A lug that nothing trims is always kept. The judging has two limits:
+The sole outside a shape's zone, or in its channels, is its *clear ground*. The face is set back so that
+its walls have covered their whole depth by there, and so a channel's drawn width is its floor. A copy that
+covers none of the sole inside its zone is left out, and isn't listed.
+
+A lug may be trimmed by the outline, by its clear ground or by a shape that it's `on`. Each piece is then
+judged by itself, and one that's too small or too narrow is removed from both feet and listed.
+`narrowest-lug` is from 0.001 to 65.535, is the same in every size, and is rounded up to whole pixels. A
+piece that has the area but not the width has `, too narrow` at the end of its line in the report. A lug
+that nothing trims is always kept. The judging has two limits:
 - Pieces are judged whole, so a thin tail on a sound block stays.
-- Sunken shapes don't divide a lug, so the slivers between grooves aren't judged.
+- Sunken shapes don't divide a lug, so the slivers between grooves aren't judged. Cut blocks with channels.
 
 Two things may surprise you:
 - A repeated point in a `smooth` curve makes a corner. Many exports end an outline with its first point

@@ -1,4 +1,4 @@
-// Generates small jobs for tests, with every kind of shape, repeats, `on` and channels.
+// Generates small jobs for tests, with every kind of shape, repeats, `on`, zones and channels.
 //
 // A design is in pixels. Its round edges pass well clear of the pixels' centers, so that plain
 // geometry says just which pixels each shape covers.
@@ -31,6 +31,7 @@ pub data DesignShape {
   slope: Int,
   form: Form,
   repeats: List<Repeat>,
+  zone: DesignStencil? = none,
   channels: List<DesignStencil> = [],
 }
 
@@ -63,6 +64,7 @@ pub fn Design.new(seed: u64) -> Design {
   for edit shape in design.shapes {
     if shape.form is :text(_, _, _) { continue }
     shape.channels = List.filled_by(pick(edit rng, [0, 0, 0, 1, 2]), _ => random_stencil(edit rng))
+    if rng.chance(0.25) { shape.zone = random_stencil(edit rng) }
   }
 
   design
@@ -143,6 +145,7 @@ fn shape_text(shape: DesignShape, shapes: [DesignShape]) -> Text {
   text.add(" depth {millimeters(shape.depth)}")
   if shape.parent is some(parent) { text.add(" on {shapes[parent].name}") }
   text.add(" slope {shape.slope} {form_text(shape.form, shape.repeats)}")
+  if shape.zone is some(zone) { text.add(" within {form_text(zone.form, zone.repeats)}") }
   for channel in shape.channels { text.add(" less {form_text(channel.form, channel.repeats)}") }
   text
 }

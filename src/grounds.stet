@@ -7,18 +7,27 @@ import ./walls { Steps, wall_gap }
 
 // The parts of the sole that hold one shape back.
 pub data Ground {
-  clear: Region = Region.empty(),  // what's in any of its channels
+  zone: Region? = none,
+  clear: Region = Region.empty(),  // what's outside its zone, or in any of its channels
 }
 
 // `inside` is the sole. Ground that's off it doesn't count.
 pub fn Ground.new(shape: Shape, inside: Region, grading: Grading) -> Ground {
-  channels = Region.union(shape.channels.map(channel => covered_by(channel, grading)))
-  Ground { clear: channels.intersection(inside) }
+  zone = shape.zone.map(stencil => covered_by(stencil, grading).intersection(inside))
+  var barred = shape.channels.map(channel => covered_by(channel, grading))
+  if zone is some(allowed) { barred.push(allowed.complement(grading.grid)) }
+  Ground { zone, clear: Region.union(barred).intersection(inside) }
 }
 
 fn covered_by(stencil: Stencil, grading: Grading) -> Region {
   loops = stencil.figure.loops(grading.tolerance())
   Region.union(parallel.map(stencil.places, place => grading.fill_unbroken(loops, place.offset)))
+}
+
+// A copy that covers no pixel of the sole inside its zone is no part of the pattern.
+pub fn Ground.is_in_pattern(self, face: Region) -> Bool {
+  zone = @zone else return true
+  not face.intersection(zone).spans.is_empty()
 }
 
 // A wall from this pixel covers the whole depth by the time it reaches clear ground.

@@ -53,13 +53,14 @@ pub data Shape {
   slope: Slope,
   content: Content,
   places: List<Place>,
+  zone: Stencil?,
   channels: List<Stencil>,
 }
 
 // Returns the depth that it really gets, which is less than was asked if it's held.
 pub fn Shape.depth(self) -> u16 { max(@level, @from) - min(@level, @from) }
 
-// A channel: the pixels that any copy of a figure covers.
+// A zone or a channel: the pixels that any copy of a figure covers.
 pub data Stencil { figure: Figure, places: List<Place> }
 
 pub type Content = figure(Figure) | lettering(Lettering)

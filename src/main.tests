@@ -182,6 +182,66 @@ test "a wider size stretches a channel, and keeps the narrowest lug" with scenar
   })
 }
 
+test "studs are kept to their zone, and those outside it aren't listed" with scenarios {
+  with_tool(() => {
+    job = square_job("smallest-lug 20") + """
+      raised stud depth 3 slope 0.1 polygon 2,2 8,2 8,8 2,8
+        repeat 6 by 10,0 repeat 6 by 0,10
+        within polygon -5,-5 24,-5 24,26 -5,26
+        less polygon 1,1 9,1 9,9 1,9
+      """
+
+    summary = "size 9: right 8.468 cm3, left 8.468 cm3, lugs removed 4, thin spots 0 and 0"
+    expect removed_by(job, summary) == [
+      "stud[1,1]: nothing left",
+      "stud[3,1]: 12.000 mm2 at pixel 23,36",
+      "stud[3,2]: 12.000 mm2 at pixel 23,26",
+      "stud[3,3]: 8.000 mm2 at pixel 23,17",
+    ]
+  })
+}
+
+test "a copy with nothing left is listed unless it misses the sole inside its zone" with scenarios {
+  with_tool(() => {
+    // The first copy is off the sole, and the second is too near the zone's edge for its wall.
+    studs = square_job("smallest-lug 0")
+      + "raised stud depth 3 slope 45 circle 2 at -9,20 repeat 2 by 28,0"
+    summary = "size 9: right 8.000 cm3, left 8.000 cm3, lugs removed N, thin spots 0 and 0"
+    expect removed_by("{studs} within polygon -20,0 20,0 20,40 -20,40", summary.replace("N", "1"))
+      == ["stud[2]: nothing left"]
+    expect removed_by("{studs} less line 2 21,0 21,40", summary.replace("N", "2"))
+      == ["stud[1]: nothing left", "stud[2]: nothing left"]
+    expect removed_by("{studs} within circle 9 at -9,20", summary.replace("N", "0")) == []
+  })
+}
+
+test "a groove that's held at the minimum needs room for just the depth it gets" with scenarios {
+  with_tool(() => {
+    job = square_job("smallest-lug 25") + """
+      sunken hinge depth 9 slope 45 line 2 -5,20 45,20
+        within polygon 4,-5 19,-5 19,45 4,45 repeat 2 by 17,0
+      """
+
+    summary = "size 9: right 7.725 cm3, left 7.725 cm3, lugs removed 0, thin spots 2 and 2"
+    expect removed_by(job, summary) == []
+  })
+}
+
+test "lettering with a zone is a mistake in the job" with scenarios {
+  with_tool(() => {
+    write_file(
+      "marked",
+      square_job("smallest-lug 25") + """
+        raised mark depth 1 slope 15 text "A" height 10 at 20,20
+          within circle 30 at 20,20
+        """,
+    )
+
+    expect run_command("marked out")
+      == failure(1, "line 5: lettering can't have a zone or a channel")
+  })
+}
+
 test "--size draws only the sizes that it names" with scenarios {
   with_tool(() => {
     expect run_command("job out --size 6").stdout.starts_with("size 6:")

@@ -139,15 +139,19 @@ fn parse_shape(edit words: Words, job: Job, positions: Map<Text, Size>) -> Shape
   }
 
   places = parse_repeats(edit words)
+  zone = if words.accept("within") { parse_stencil(edit words, content) } else { none }
   var channels = List<Stencil>()
   while words.accept("less") { channels.push(parse_stencil(edit words, content)) }
-  Shape { name, direction, level, from, is_held, parent, slope, content, places, channels }
+  Shape { name, direction, level, from, is_held, parent, slope, content, places, zone, channels }
 }
 
 // `owner` is what the shape that it belongs to draws.
 fn parse_stencil(edit words: Words, owner: Content) -> Stencil {
-  if owner is :lettering(_) { fail words.mistake("lettering can't have a channel") }
-  if words.accept("text") { fail words.mistake("lettering can't be a channel") }
+  if owner is :lettering(_) {
+    fail words.mistake("lettering can't have a zone or a channel")
+  }
+
+  if words.accept("text") { fail words.mistake("lettering can't be a zone or a channel") }
   figure = parse_figure(edit words, "`polygon`, `line` or `circle`")
   Stencil { figure, places: parse_repeats(edit words) }
 }

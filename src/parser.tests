@@ -100,11 +100,23 @@ test "channels follow a shape's repeats, and each has its own" {
     == "8: expected `polygon`, `line` or `circle`, but the file ends"
 }
 
-test "lettering can't have a channel, or be one" {
-  expect mistake_with("circle 3 at 5,20", `text "A" height 3 at 5,20 less circle 3 at 5,20`)
-    == "8: lettering can't have a channel"
-  expect mistake_with("5,20", `5,20 less text "A" height 3 at 5,20`)
-    == "8: lettering can't be a channel"
+test "a shape may have one zone, before its channels" {
+  zone = "within circle 9 at 5,20 repeat 3 by 1,0"
+  dimple = parse("{sample} repeat 2 by 3,0 {zone} less circle 1 at 5,20").shapes[2]
+  expect (dimple.places.size, dimple.zone?.places.size, dimple.channels.size) == (2, 3, 1)
+  for before in [zone, "less circle 1 at 5,20"] {
+    expect mistake_with("at 5,20", "at 5,20 {before} {zone}")
+      == "8: expected `raised` or `sunken`, but found `within`"
+  }
+}
+
+test "lettering can't have a zone or a channel, or be one" {
+  keyword = each("within", "less")
+  mark = `text "A" height 3 at 5,20 turn 9 repeat 2 by 0,4`
+  expect mistake_with("circle 3 at 5,20", "{mark} {keyword} circle 3 at 5,20")
+    == "8: lettering can't have a zone or a channel"
+  expect mistake_with("5,20", "5,20 {keyword} {mark}")
+    == "8: lettering can't be a zone or a channel"
 }
 
 test "lettering may have spaces and the size's name, but only what the font has" {

@@ -48,7 +48,9 @@ pub fn plain_sole(design: Design, foot: Foot) -> PlainSole {
     room.retain(pixel => not clear.has(pixel) and gap(clear, pixel, steps) >= depth)
 
     is_lug = shape.is_raised and shape.form is not :text(_, _, _)
+    zone = shape.zone.map(stencil => under(stencil, foot).filter(pixel => inside.has(pixel)))
     for whole in copies(shape, foot) {
+      if zone is some(zoned) and not whole.pixels.any(pixel => zoned.has(pixel)) { continue }
       trimmed = whole.pixels.filter(pixel => room.has(pixel))
       if is_lug and trimmed.is_empty() { removed.push(Piece { name: whole.name, pixels: [] }) }
       for piece in connected(trimmed) {
@@ -79,7 +81,8 @@ pub fn plain_sole(design: Design, foot: Foot) -> PlainSole {
 
 pub fn clear_ground(shape: DesignShape, inside: [Pixel], foot: Foot) -> List<Pixel> {
   channels = Set.of(shape.channels.flat_map(channel => under(channel, foot)))
-  inside.filter(pixel => channels.has(pixel))
+  zone = Set.of(shape.zone.map(stencil => under(stencil, foot)) else copy inside)
+  inside.filter(pixel => channels.has(pixel) or not zone.has(pixel))
 }
 
 fn under(stencil: DesignStencil, foot: Foot) -> List<Pixel> {

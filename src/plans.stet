@@ -119,7 +119,7 @@ pub fn Plan.new(job: Job, size: ShoeSize) -> Plan {
 
     steps = Steps(shape.slope, job.pixel)
     ground = Ground(shape, inside, grading) catch _ {
-      fail Undrawable.too_far("a channel of {shape.name}")
+      fail Undrawable.too_far("a zone or a channel of {shape.name}")
     }
 
     room = ground.set_back(supported, size.grid, steps, shape.depth())
@@ -136,7 +136,7 @@ pub fn Plan.new(job: Job, size: ShoeSize) -> Plan {
       :figure(figure) => {
         faces = faces_of(shape, figure.loops(grading.tolerance()), grading)
         layer.face = match shape.direction {
-          :raised => plan.trim_lugs(shape, faces, room, job.lug_limits())
+          :raised => plan.trim_lugs(shape, faces, room, ground, job.lug_limits())
           :sunken => Region.union(faces).intersection(room)
         }
       }
@@ -221,7 +221,8 @@ spec fn has_faces_of(
   if shape.content is :figure(figure)
       and faces_of(shape, figure.loops(grading.tolerance()), grading) returns faces {
     match shape.direction {
-      :raised => are_trimmed(layer.face, removed, shape, faces, layer.room, job.lug_limits())
+      :raised =>
+        are_trimmed(layer.face, removed, shape, faces, layer.room, layer.ground, job.lug_limits())
       :sunken => every x: Int, y: Int {
         layer.face.has(x, y) == (layer.room.has(x, y) and any face in faces { face.has(x, y) })
       }
@@ -232,20 +233,21 @@ spec fn has_faces_of(
 }
 
 // The face has just the pieces that the rule for lugs keeps, and each of the others is listed under
-// its own copy's name.
+// its own copy's name, if that copy is part of the pattern.
 spec fn are_trimmed(
   face: Region,
   removed: [RemovedLug],
   shape: Shape,
   tops: [Region],
   room: Region,
+  ground: Ground,
   limits: Limits,
 ) -> Bool {
   tops.size == shape.places.size
     and (every i, top in tops {
       lugs.trim(top, room, limits) returns _
         and every remains in lugs.trim(top, room, limits).removed {
-          any lug in removed {
+          not ground.is_in_pattern(top) or any lug in removed {
             lug.remains == remains and lug.name == shape.name_at(shape.places[i])
           }
         }
@@ -301,12 +303,19 @@ fn over_lugs(take room: Region, shapes: [Shape], layers: [Layer], top: Size) -> 
   room
 }
 
-// Returns the tops of the shape's lugs that are kept, and lists the rest.
-fn Plan.trim_lugs(edit self, shape: Shape, tops: [Region], room: Region, limits: Limits) -> Region {
+// Returns the tops of the shape's lugs that are kept, and lists the rest of its pattern.
+fn Plan.trim_lugs(
+  edit self,
+  shape: Shape,
+  tops: [Region],
+  room: Region,
+  ground: Ground,
+  limits: Limits,
+) -> Region {
   proved require tops.size == shape.places.size
   claim identical(self, Plan { ..old self, removed: @removed })
     and (old @removed).is_prefix_of(@removed)
-  claim are_trimmed(result, @removed, shape, tops, room, limits) and room.has_all(result)
+  claim are_trimmed(result, @removed, shape, tops, room, ground, limits) and room.has_all(result)
 
   var kept = List<Region>()
   all = parallel.map(tops, top => lugs.trim(top, room, limits))
@@ -324,6 +333,7 @@ fn Plan.trim_lugs(edit self, shape: Shape, tops: [Region], room: Region, limits:
     }
 
     kept.extend(trimmed.kept)
+    if trimmed.removed.is_empty() or not ground.is_in_pattern(tops[i]) { continue }
     for remains in trimmed.removed {
       @removed.push(RemovedLug { name: shape.name_at(shape.places[i]), remains })
     }

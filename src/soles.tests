@@ -252,7 +252,7 @@ test "a job that can't be drawn says why" {
   ) fails plans.Undrawable.too_far("far")
   expect pair_for(
     "{coarse} size 4 length 4 raised pad depth 1 slope 1 circle 1 at 0,0 less circle 1 at 1e9,0"
-  ) fails plans.Undrawable.too_far("a channel of pad")
+  ) fails plans.Undrawable.too_far("a zone or a channel of pad")
   expect pair_for("{coarse} size 0 length 0.0001") fails plans.Undrawable.no_sole
 }
 
