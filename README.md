@@ -6,6 +6,7 @@ the sole can leave its mold. One design gives a right and a left sole in every s
     stet build -o tmp/tread
     tmp/tread examples/trail.tread tmp/soles
     tmp/tread examples/trail.tread tmp/soles --size 42
+    tmp/tread examples/blocks.tread tmp/boots    # pads cut into blocks, and a zone of studs
 
 It prints a line for each size, and writes these files. Soles are seen from below, toe up.
 

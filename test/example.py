@@ -1,8 +1,10 @@
 #!/usr/bin/env python3
-"""Runs the example, and checks the rules on the files that it writes, decoded by Python's zlib."""
-import array, math, os, pathlib, re, struct, subprocess, sys, zlib
+"""Runs the examples, and checks the rules on the files that they write, decoded by Python's zlib."""
+import array, itertools, math, os, pathlib, re, struct, subprocess, sys, zlib
 
-EXAMPLE = (pathlib.Path(__file__).resolve().parent.parent / "examples/trail.tread").read_text()
+EXAMPLES = pathlib.Path(__file__).resolve().parent.parent / "examples"
+EXAMPLE = (EXAMPLES / "trail.tread").read_text()
+BLOCKS = (EXAMPLES / "blocks.tread").read_text()
 
 
 def run(job, out, size):
@@ -72,4 +74,32 @@ fine_report = run(finest, "finest", "42")
 assert "1502 x 40000 pixels" in fine_report
 coarse_report = run(finest.replace("pixel 0.01", "pixel 0.02"), "coarser", "42")
 fine, coarse = (float(re.search(r"right volume: (\S+)", r)[1]) for r in (fine_report, coarse_report))
+assert abs(fine / coarse - 1) < 0.005, (fine, coarse)
+
+# The sole with blocks lists only the pieces that have the area as too narrow, and leaves none behind.
+report = run(BLOCKS, "blocks", "42")
+rows = read_png("blocks/size-42-right-height.png")
+check_walls(rows, math.ceil(100 / math.tan(math.radians(6))))
+removed = re.findall(r"([\d.]+) mm2 at pixel (\d+),(\d+)(, too narrow)?\n", report)
+assert {bool(narrow) for *_, narrow in removed} == {False, True}
+for area, x, y, narrow in removed:
+    assert (float(area) >= 25) == bool(narrow) and rows[int(y)][int(x)] == 5000
+
+
+def row_at(ahead):
+    return rows[round((280.1 - ahead) * 10)]
+
+
+# Across the heel, each channel's floor is the 3 mm that was drawn. The wall beside it may end a pixel early.
+floors = [len(list(same)) for thickness, same in itertools.groupby(row_at(31)) if thickness == 5000]
+assert len(floors) == 2 and all(30 <= floor <= 32 for floor in floors), floors
+
+# The studs' grid covers the sole, but they stand only in the arch.
+assert 7500 in row_at(113)
+assert all(max(row_at(ahead)) == 5000 for ahead in (20, 42, 69, 80, 146))
+
+# In the tallest image, it too comes out with nearly the volume of a coarser one.
+finest = BLOCKS.replace("pixel 0.1", "pixel 0.01").replace("length 280", "length 399.98 width 40")
+reports = [run(finest.replace("pixel 0.01", f"pixel {pixel}"), "tall", "42") for pixel in (0.01, 0.02)]
+fine, coarse = (float(re.search(r"right volume: (\S+)", r)[1]) for r in reports)
 assert abs(fine / coarse - 1) < 0.005, (fine, coarse)
