@@ -1,7 +1,8 @@
 // Works out the ground that a shape has to leave clear, and keeps its face far enough from it.
 import parallel
+import ./figures { Point }
 import ./grading { Grading }
-import ./jobs { Shape, Stencil }
+import ./jobs { Place, Shape, Stencil }
 import ./region { Grid, Region }
 import ./walls { Steps, wall_gap }
 
@@ -19,9 +20,20 @@ pub fn Ground.new(shape: Shape, inside: Region, grading: Grading) -> Ground {
   Ground { zone, clear: Region.union(barred).intersection(inside) }
 }
 
+// Copies are joined this many at a time, so that long ones that overlap don't fill the memory.
+const batch_size = 256
+
 fn covered_by(stencil: Stencil, grading: Grading) -> Region {
   loops = stencil.figure.loops(grading.tolerance())
-  Region.union(parallel.map(stencil.places, place => grading.fill_unbroken(loops, place.offset)))
+  places = stencil.places
+  Region.union(parallel.filled_by(places.size.ceil_div(batch_size), batch => {
+    start = batch * batch_size
+    joined(loops, places[start..min(start + batch_size, places.size)], grading)
+  }))
+}
+
+fn joined(loops: [List<Point>], places: [Place], grading: Grading) -> Region {
+  Region.union(places.map(place => grading.fill_unbroken(loops, place.offset)))
 }
 
 // A copy that covers no pixel of the sole inside its zone is no part of the pattern.
