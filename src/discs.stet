@@ -1,4 +1,6 @@
 // Finds whether a disc fits anywhere on a region, which is how a lug's width is judged.
+part proofs/discs
+
 import ./region { Region, Span }
 
 // A disc's width, in pixels.
@@ -12,7 +14,11 @@ spec fn is_in_disc(width: Int, column: Int, row: Int) -> Bool {
 
 // The region has all of the disc whose square has its first pixel at `left`, `top`.
 spec fn is_disc_at(region: Region, width: Int, left: Int, top: Int) -> Bool {
-  every x: Int, y: Int { region.has(x, y) or not is_in_disc(width, x - left, y - top) }
+  every row in 0..width {
+    every column in 0..width {
+      region.has(left + column, top + row) or not is_in_disc(width, column, row)
+    }
+  }
 }
 
 pub spec fn has_disc(region: Region, width: Int) -> Bool {
@@ -22,17 +28,40 @@ pub spec fn has_disc(region: Region, width: Int) -> Bool {
 pub fn fits(region: Region, width: Width) -> Bool {
   claim result == has_disc(region, width)
 
+  prove every left: Int, top: Int {
+    is_disc_at(region, width, left, top) == are_rows_at(region, width, left, top, width)
+      and if is_disc_at(region, width, left, top) { region.has_run(left, top + width / 2, width) }
+  } by {
+    disc_is_its_rows(region, width, left, top)
+  }
+
   region.spans.any(span => fits_along(region, width, span))
 }
 
 // Slides the disc to the right, with its middle row on the span. Each of its rows in turn pushes it
 // on to where that row fits, until none has to.
 fn fits_along(region: Region, width: Width, span: Span) -> Bool {
+  claim result == any left in span.start..=span.end - width {
+    are_rows_at(region, width, left, span.y - width / 2, width)
+  }
+
   top = span.y - width / 2
   var left: Int = span.start
   while left + width <= span.end {
+    invariant left >= span.start
+    invariant every passed in span.start..left {
+      not are_rows_at(region, width, passed, top, width)
+    }
+
     tried = left
     for row in 0..width {
+      invariant tried <= left <= span.end - width
+      invariant every passed in span.start..left {
+        not are_rows_at(region, width, passed, top, width)
+      }
+
+      invariant left > tried or are_rows_at(region, width, left, top, row)
+
       inset = inset_of(width, row)
       start = region.find_run(left + inset, top + row, width - 2 * inset) else return false
       left = start - inset
@@ -48,6 +77,7 @@ fn fits_along(region: Region, width: Width, span: Span) -> Bool {
 // Returns how many pixels at each end of the square's row aren't in the disc.
 fn inset_of(width: Width, row: Int) -> Int {
   require 0 <= row < width
+  claim result == exact_inset(width, row)
 
   down = 2 * row + 1 - width
   (width - (width * width - down * down).isqrt()) / 2

@@ -60,7 +60,11 @@ pub fn trim(top: Region, room: Region, limits: Limits) -> Trimmed {
   prove remains.has(remains.spans[0].start, remains.spans[0].y)
   prove pieces.size > 0 and not pieces[0].spans.is_empty()
   var trimmed = Trimmed { kept: [], removed: [] }
-  for piece in pieces {
+  for at, piece in pieces {
+    invariant every kept in trimmed.kept { pieces.has(kept) and is_sound(kept, limits) }
+    invariant every lost in trimmed.removed { pieces.has(lost) and not is_sound(lost, limits) }
+    invariant every done in pieces[..at] { trimmed.kept.has(done) or trimmed.removed.has(done) }
+
     if limits.allow(piece) { trimmed.kept.push(piece) } else { trimmed.removed.push(piece) }
   }
 

@@ -49,6 +49,11 @@ pub spec fn Region.has_all(self, other: Region) -> Bool {
   every x: Int, y: Int { @has(x, y) or not other.has(x, y) }
 }
 
+// One of its spans has `length` pixels side by side, from this one on.
+pub spec fn Region.has_run(self, x: Int, y: Int, length: Int) -> Bool {
+  any span in @spans { span.y == y and span.start <= x and x + length <= span.end }
+}
+
 pub fn Region.empty() -> Region { Region {} }
 
 // Returns the pixels that any of the spans covers. They may overlap, and come in any order.
@@ -143,6 +148,12 @@ pub fn Region.contains(self, x: Int, y: Int) -> Bool {
 
 // Returns the first column of the row, from x on, that starts `length` of its pixels side by side.
 pub fn Region.find_run(self, x: Int, y: Int, length: Int) -> Int? {
+  require length > 0
+  claim if result is some(start) { start >= x and @has_run(start, y, length) }
+  claim every earlier: Int {
+    if earlier >= x and @has_run(earlier, y, length) { result is some(start) and start <= earlier }
+  }
+
   first = @spans.partition_point(span => span.y < y or (span.y == y and span.end <= x))
   for span in @spans[first..] {
     if span.y != y { break }

@@ -7,7 +7,7 @@
 // depends on another, so it's vectorized.
 part proofs/walls
 
-import ./region { Grid, Position, Region, Span }
+import ./region { Grid, Position, Region, Span, is_covered }
 
 // Gaps are in 16,384ths of a micrometer, so that small steps don't lose their size to rounding.
 const fraction_bits = 14
@@ -309,19 +309,61 @@ pub fn footprint(face: Region, grid: Grid, steps: Steps, height: u16) -> Region 
 
 // Returns the pixels ahead of the sweep whose gaps are under its limit.
 fn swept_spans(take sweep: Sweep) -> List<Span> {
+  claim every x: Int, y: Int {
+    is_covered(result, x, y)
+      == (is_ahead(y, (old sweep).y, (old sweep).heading) and (old sweep).is_under_limit(x, y))
+  }
+
   var spans = List<Span>()
+  spec first = sweep
   while sweep.advance() {
-    (first, gaps) = sweep.run()
-    var end = 0
-    loop {
-      start = run_end(gaps, end, sweep.limit, false)
-      if start == gaps.size { break }
-      end = run_end(gaps, start, sweep.limit, true)
-      spans.push(Span { y: sweep.y, start: first + start, end: first + end })
+    invariant sweep.continues(first)
+    invariant every x: Int, y: Int {
+      is_covered(spans, x, y)
+        == (is_ahead(y, first.y, first.heading)
+          and not is_ahead(y, sweep.y, first.heading)
+          and first.is_under_limit(x, y))
     }
+
+    (column, gaps) = sweep.run()
+    add_spans_under(sweep.limit, gaps, column, sweep.y, edit spans)
   }
 
   spans
+}
+
+spec fn Sweep.is_under_limit(self, x: Int, y: Int) -> Bool {
+  @grid.has(x, y) and swept_gap(@face, @grid, @steps, @heading, x, y) < @limit
+}
+
+// `gaps` are those of one row, from `column` on.
+fn add_spans_under(
+  limit: Gap,
+  gaps: [Gap],
+  column: Position,
+  row: Position,
+  edit spans: List<Span>,
+) {
+  claim every x: Int, y: Int {
+    is_covered(spans, x, y)
+      == (is_covered(old spans, x, y)
+        or (y == row and 0 <= x - column < gaps.size and gaps[x - column] < limit))
+  }
+
+  var end = 0
+  loop {
+    invariant 0 <= end <= gaps.size
+    invariant every x: Int, y: Int {
+      is_covered(spans, x, y)
+        == (is_covered(old spans, x, y)
+          or (y == row and 0 <= x - column < end and gaps[x - column] < limit))
+    }
+
+    start = run_end(gaps, end, limit, false)
+    if start == gaps.size { return }
+    end = run_end(gaps, start, limit, true)
+    spans.push(Span { y: row, start: column + start, end: column + end })
+  }
 }
 
 // Returns where the run of gaps that are all under the limit, or all at it, ends.

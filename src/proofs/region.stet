@@ -22,3 +22,14 @@ pub proof fn same_pixels(a: [Span], b: [Span]) {
     }
   }
 }
+
+// Spans don't touch, so pixels that are side by side are all in one.
+pub proof fn in_one_span(region: Region, x: Int, y: Int, length: Int) {
+  require length > 0
+  claim region.has_run(x, y, length) == every i in x..x + length { region.has(i, y) }
+
+  if every i in x..x + length { region.has(i, y) } {
+    prove region.has(x, y)
+    prove every span in region.spans { not region.has(span.end, span.y) }
+  }
+}
