@@ -99,12 +99,17 @@ climbs in a pixel. Working those out is only tested, and so is reading the job.
 - **Faces.** Every face, and lettering on both feet, stays where the outline's slope leaves room for
   it. One that's raised on another shape stays on that one's face, and on what's kept of every lug
   under that. All of a face reaches its level when it's drawn, though a later shape may change it.
-- **Lugs.** A lug is kept if neither the outline nor a shape that it stands on trims it. Of a trimmed
-  one, just the pieces that have the smallest area or more are kept. The report names every other piece,
-  and every lug with nothing left. Nothing is thicker than the plain sole beyond the reach of the walls
-  of the raised faces that were kept. The pieces make up all of the trimmed top and don't overlap, but
-  that they're its connected parts is only tested, and so are their areas and the wording of the
-  report's lines.
+- **Clear ground.** It's just the pixels of the sole that are outside every copy of a shape's zone, or in
+  a copy of one of its channels. There, a raised shape lifts nothing above the level that its depth is
+  measured from, and a sunken one cuts nothing below it. A face loses to it only the pixels that are on
+  it, or too near it for the shape's wall. Those two levels come from reading the job.
+- **Lugs.** A lug is kept if nothing trims it. Of a trimmed one, just the pieces that have the smallest
+  area or more, and room for the disc of any `narrowest-lug`, are kept. The report names every other
+  piece, and every lug with nothing left, unless that copy covers none of the sole inside its zone.
+  Nothing is thicker than the plain sole beyond the reach of the walls of the raised faces that were
+  kept. The pieces make up all of the trimmed top and don't overlap, but that they're its connected parts
+  is only tested. So are their areas, that nothing else is listed, and the wording of the report's lines,
+  including `too narrow`.
 - **The volume,** before it's rounded for the report, is the sum of the image's pixels times a pixel's area.
 - **Thin spots** cover just the pixels that are above 0 and under `thin`, and the map's rule marks just
   those thicknesses. Listing the spots and painting the map is only tested.
@@ -112,7 +117,8 @@ climbs in a pixel. Working those out is only tested, and so is reading the job.
 ## What's only tested
 - On generated jobs, both height images, the thin maps and the report's findings agree with a plain
   version that works a pixel at a time (src/plain.tests). The jobs are small, and have polygons,
-  straight lines, circles, lettering, repeats and `on`, but no smooth curves or uneven stretching.
+  straight lines, circles, lettering, repeats, `on`, zones, channels and a narrowest lug, but no smooth
+  curves or uneven stretching.
 - On those jobs, no shape adds a wall that's steeper than its own in degrees, between any pixels up to two
   rows and columns apart, except where the outline's slope cuts it.
 - Each glyph matches a picture of its character. On generated jobs with any characters, angle and
@@ -121,7 +127,7 @@ climbs in a pixel. Working those out is only tested, and so is reading the job.
   strays less than a pixel from the figure, and a narrow tip ends less than three pixels short.
 - Scan conversion, and the distances that walls are made from, agree with plain versions.
 - Reading the job, curves, grading, the relief picture, the PNG files and the order in which files are
-  written. test/example.py decodes the example's files with Python's zlib, and checks the rules on them.
+  written. test/example.py decodes the examples' files with Python's zlib, and checks the rules on them.
 - Two runs into one folder don't mix their files, and 100,000 separate shapes take time in proportion.
 
 ## What's checked as it runs

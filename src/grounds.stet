@@ -13,7 +13,33 @@ pub data Ground {
 }
 
 // `inside` is the sole. Ground that's off it doesn't count.
+pub spec fn Ground.is_for(self, shape: Shape, inside: Region, grading: Grading) -> Bool {
+  (@zone is none) == (shape.zone is none) and every x: Int, y: Int {
+    is_in_zone = if shape.zone is some(zone) { covers(zone, grading, x, y) } else { true }
+    is_in_channel = any channel in shape.channels { covers(channel, grading, x, y) }
+    @clear.has(x, y) == (inside.has(x, y) and (is_in_channel or not is_in_zone))
+      and if @zone is some(zoned) {
+        zoned.has(x, y) == (inside.has(x, y) and is_in_zone)
+      } else {
+        true
+      }
+  }
+}
+
+spec fn covers(stencil: Stencil, grading: Grading, x: Int, y: Int) -> Bool {
+  stencil.figure.loops(grading.tolerance()) returns _ and any place in stencil.places {
+    copy_covers(stencil.figure.loops(grading.tolerance()), place, grading, x, y)
+  }
+}
+
+spec fn copy_covers(loops: [List<Point>], place: Place, grading: Grading, x: Int, y: Int) -> Bool {
+  grading.fill_unbroken(loops, place.offset) returns face and face.has(x, y)
+}
+
 pub fn Ground.new(shape: Shape, inside: Region, grading: Grading) -> Ground {
+  proved require inside.is_within(grading.grid)
+  claim if succeeds { result.is_for(shape, inside, grading) }
+
   zone = shape.zone.map(stencil => covered_by(stencil, grading).intersection(inside))
   var barred = shape.channels.map(channel => covered_by(channel, grading))
   if zone is some(allowed) { barred.push(allowed.complement(grading.grid)) }
@@ -24,22 +50,69 @@ pub fn Ground.new(shape: Shape, inside: Region, grading: Grading) -> Ground {
 const batch_size = 256
 
 fn covered_by(stencil: Stencil, grading: Grading) -> Region {
+  claim if succeeds {
+    every x: Int, y: Int { result.has(x, y) == covers(stencil, grading, x, y) }
+  }
+
   loops = stencil.figure.loops(grading.tolerance())
   places = stencil.places
-  Region.union(parallel.filled_by(places.size.ceil_div(batch_size), batch => {
-    start = batch * batch_size
-    joined(loops, places[start..min(start + batch_size, places.size)], grading)
-  }))
+  batches = parallel.filled_by(places.size.ceil_div(batch_size), batch => {
+    joined(loops, places, batch, grading)
+  })
+
+  prove every batch, region in batches {
+    every x: Int, y: Int {
+      region.has(x, y) == batch_covers(loops, places, batch, grading, x, y)
+    }
+  }
+
+  prove every i, place in places {
+    every x: Int, y: Int {
+      if copy_covers(loops, place, grading, x, y) { batches[i / batch_size].has(x, y) }
+    }
+  }
+
+  Region.union(batches)
 }
 
-fn joined(loops: [List<Point>], places: [Place], grading: Grading) -> Region {
-  Region.union(places.map(place => grading.fill_unbroken(loops, place.offset)))
+spec fn batch_covers(
+  loops: [List<Point>],
+  places: [Place],
+  batch: Int,
+  grading: Grading,
+  x: Int,
+  y: Int,
+) -> Bool {
+  any i, place in places {
+    i / batch_size == batch and copy_covers(loops, place, grading, x, y)
+  }
+}
+
+fn joined(loops: [List<Point>], places: [Place], batch: Int, grading: Grading) -> Region {
+  claim if succeeds {
+    every x: Int, y: Int {
+      result.has(x, y) == batch_covers(loops, places, batch, grading, x, y)
+    }
+  }
+
+  start = batch * batch_size
+  some_places = places[start..min(start + batch_size, places.size)]
+  Region.union(some_places.map(place => grading.fill_unbroken(loops, place.offset)))
 }
 
 // A copy that covers no pixel of the sole inside its zone is no part of the pattern.
 pub fn Ground.is_in_pattern(self, face: Region) -> Bool {
+  claim result
+    == if @zone is some(zoned) {
+      any x: Int, y: Int { face.has(x, y) and zoned.has(x, y) }
+    } else {
+      true
+    }
+
   zone = @zone else return true
-  not face.intersection(zone).spans.is_empty()
+  both = face.intersection(zone)
+  prove if both.spans.first() is some(span) { both.has(span.start, span.y) }
+  not both.spans.is_empty()
 }
 
 // A wall from this pixel covers the whole depth by the time it reaches clear ground.

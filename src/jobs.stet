@@ -21,6 +21,11 @@ pub data Job {
 
 // Returns what a trimmed lug's top needs, rounded up to whole pixels.
 pub fn Job.lug_limits(self) -> Limits {
+  claim (result.width is none) == (@narrowest_lug is none)
+  claim if result.width is some(pixels) and @narrowest_lug is some(narrowest) {
+    (pixels - 1) * @pixel < narrowest <= pixels * @pixel
+  }
+
   Limits {
     area: @smallest_lug.ceil_div(Int(@pixel) * @pixel),
     width: @narrowest_lug.map(width => Int(width).ceil_div(@pixel)),

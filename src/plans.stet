@@ -84,6 +84,18 @@ pub fn Plan.new(job: Job, size: ShoeSize) -> Plan {
     }
   }
 
+  claim if succeeds and Grading(job, size).fill([job.outline.points]) returns outlined {
+    every i, shape in job.shapes {
+      result.layers[i].ground.is_for(shape, outlined, Grading(job, size))
+    }
+  }
+
+  claim if succeeds {
+    every i, shape in job.shapes { leaves_ground_clear(result.layers[i], shape, result.grid) }
+  } by {
+    walls_end_in_time(result.layers[i], shape, result.grid)
+  }
+
   grading = Grading(job, size)
   inside = grading.fill([job.outline.points]) catch _ { fail Undrawable.too_far("the outline") }
   if inside.spans.is_empty() { fail Undrawable.no_sole }
@@ -107,6 +119,8 @@ pub fn Plan.new(job: Job, size: ShoeSize) -> Plan {
     invariant every i in 0..at {
       has_faces_of(plan.layers[i], job.shapes[i], job, grading, plan.removed)
     }
+
+    invariant every i in 0..at { plan.layers[i].ground.is_for(job.shapes[i], inside, grading) }
 
     inset = rooms.get(shape.level) else panic("every shape's level has a room")
 
@@ -196,6 +210,41 @@ spec fn has_room_for(
         and is_supported
         and layer.ground.has_room(grid, layer.steps, (Int(shape.level) - shape.from).abs(), x, y)
         and shape.level <= job.base + wall_gap(edge.face, grid, edge.steps, x, y))
+  }
+}
+
+// On its clear ground, a raised shape's wall is no higher than the level that its depth is measured
+// from, and a sunken one's is no lower.
+spec fn leaves_ground_clear(layer: Layer, shape: Shape, grid: Grid) -> Bool {
+  every x: Int, y: Int, foot: Foot {
+    gap = wall_gap(layer.face_on(foot), grid, layer.steps, x, y)
+    if layer.ground.clear.has(x, y) {
+      match layer.direction {
+        :raised => layer.level - gap <= shape.from
+        :sunken => layer.level + gap >= shape.from
+      }
+    }
+  }
+}
+
+proof fn walls_end_in_time(layer: Layer, shape: Shape, grid: Grid) {
+  require layer.level == shape.level
+  require layer.room.has_all(layer.face_on(:right)), layer.room.has_all(layer.face_on(:left))
+  require every x: Int, y: Int {
+    not layer.room.has(x, y)
+      or (grid.has(x, y)
+        and layer.ground.has_room(grid, layer.steps, (Int(shape.level) - shape.from).abs(), x, y))
+  }
+
+  claim leaves_ground_clear(layer, shape, grid)
+
+  depth = (Int(shape.level) - shape.from).abs()
+  prove every x: Int, y: Int, foot: Foot {
+    if layer.ground.clear.has(x, y) {
+      wall_gap(layer.face_on(foot), grid, layer.steps, x, y) >= depth
+    }
+  } by {
+    walls.is_as_far_back(layer.face_on(foot), layer.ground.clear, grid, layer.steps, depth, x, y)
   }
 }
 

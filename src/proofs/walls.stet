@@ -206,3 +206,117 @@ proof fn step_back(
   straight_step(face, grid, steps, heading, x - 1, y)
   straight_step(face, grid, steps, heading, x + 1, y)
 }
+
+// A path costs the same both ways. So if a wall around the ground would have this height all over
+// the face, the face's wall has it all over the ground.
+pub proof fn is_as_far_back(
+  face: Region,
+  ground: Region,
+  grid: Grid,
+  steps: Steps,
+  height: Int,
+  x: Int,
+  y: Int,
+) {
+  require 0 <= height <= 65_535, ground.has(x, y)
+  require every i: Int, j: Int {
+    not face.has(i, j) or (grid.has(i, j) and wall_gap(ground, grid, steps, i, j) >= height)
+  }
+
+  claim wall_gap(face, grid, steps, x, y) >= height
+
+  gaps_add_up(face, ground, grid, steps, :down, :up, height << fraction_bits, x, y)
+  gaps_add_up(face, ground, grid, steps, :up, :down, height << fraction_bits, x, y)
+}
+
+// A path from the face to the pixel, and one from the ground to it the other way, join the two.
+proof fn gaps_add_up(
+  face: Region,
+  ground: Region,
+  grid: Grid,
+  steps: Steps,
+  heading: Heading,
+  opposite: Heading,
+  least: Int,
+  x: Int,
+  y: Int,
+) {
+  require heading != opposite, least <= max_gap
+  require every i: Int, j: Int {
+    not face.has(i, j)
+      or (grid.has(i, j) and swept_gap(ground, grid, steps, opposite, i, j) >= least)
+  }
+
+  decreases rows_behind(grid, heading, y)
+  claim swept_gap(face, grid, steps, heading, x, y) + swept_gap(ground, grid, steps, opposite, x, y)
+    >= least
+
+  if grid.has(x, y) {
+    rest = swept_gap(ground, grid, steps, opposite, x, y)
+    prove every span in face.spans {
+      if span.y == y { gap_from(span, steps.straight, x) + rest >= least }
+    } by {
+      nearest = x.clamp(span.start, span.end - 1)
+      prove face.has(nearest, y)
+      steps_along_row(ground, grid, steps, opposite, x, nearest, y)
+    }
+
+    (previous, earlier) = (y - heading.dy, y - 2 * heading.dy)
+    prove every i in x - 2..=x + 2 {
+      swept_gap(face, grid, steps, heading, i, previous)
+          + swept_gap(ground, grid, steps, opposite, i, previous)
+        >= least
+    } by {
+      gaps_add_up(face, ground, grid, steps, heading, opposite, least, i, previous)
+    }
+
+    gaps_add_up(face, ground, grid, steps, heading, opposite, least, x - 1, earlier)
+    gaps_add_up(face, ground, grid, steps, heading, opposite, least, x + 1, earlier)
+    steps_onward(ground, grid, steps, opposite, x, y)
+  }
+}
+
+// A sweep takes each kind of step from a pixel to the rows ahead of it.
+proof fn steps_onward(face: Region, grid: Grid, steps: Steps, heading: Heading, x: Int, y: Int) {
+  claim every dx in -2..=2 {
+    cost = if dx == 0 {
+      steps.straight
+    } else if dx.abs() == 1 {
+      steps.diagonal
+    } else {
+      steps.knight
+    }
+
+    if grid.has(x + dx, y + heading.dy) {
+      swept_gap(face, grid, steps, heading, x + dx, y + heading.dy)
+        <= swept_gap(face, grid, steps, heading, x, y) + cost
+    }
+  }
+
+  claim every dx in -1..=1 {
+    if dx != 0 and grid.has(x + dx, y + 2 * heading.dy) {
+      swept_gap(face, grid, steps, heading, x + dx, y + 2 * heading.dy)
+        <= swept_gap(face, grid, steps, heading, x, y) + steps.knight
+    }
+  }
+}
+
+proof fn steps_along_row(
+  face: Region,
+  grid: Grid,
+  steps: Steps,
+  heading: Heading,
+  from: Int,
+  x: Int,
+  y: Int,
+) {
+  require grid.has(from, y), grid.has(x, y)
+  decreases (x - from).abs()
+  claim swept_gap(face, grid, steps, heading, x, y)
+    <= swept_gap(face, grid, steps, heading, from, y) + (x - from).abs() * steps.straight
+
+  if x != from {
+    swept_row_is_gradual(face, grid, steps, heading, y)
+    steps_along_row(face, grid, steps, heading, from, if x < from { x + 1 } else { x - 1 }, y)
+  }
+}
