@@ -78,10 +78,12 @@ Two things may surprise you:
 - Two texts side by side swap places on the left sole, since each goes to the mirror of its own place.
   "EU" beside "42" becomes "42" beside "EU", so write words that belong together as one text.
 
-A sole can be 65.535 mm thick, an image 40,000 pixels a side, and a shape repeated to 100,000 copies.
-On four cores, the example's six sizes take 0.3 s. One size at 0.01 mm, which is 290 megapixels a foot,
-takes 4 s and 1.6 GB, and the largest image takes 21 s and 7 GB. Each different depth costs one more
-pass over the image, so 3,000 of them at 0.02 mm take about 25 s.
+A sole can be 65.535 mm thick, an image 40,000 pixels a side, and a shape, a zone or a channel repeated
+to 100,000 copies. On four cores, the trail example's six sizes take 0.3 s. One size at 0.01 mm, which
+is 290 megapixels a foot, takes 4 s and 1.6 GB, and the largest image takes 21 s and 7 GB. Each
+different depth costs one more pass over the image, so 3,000 of them at 0.02 mm take about 25 s. So does
+each shape with a zone: 1,000 of those at 0.1 mm take 2.5 s. Judging width can double the time of the
+largest image, if it's all slanting strips that are just too narrow for the widest disc.
 
 ## What's proved
 These are about the height images in memory, in any run that gets as far as making them. They start
