@@ -56,6 +56,8 @@ fn fits_along(region: Region, width: Width, span: Span) -> Bool {
     tried = left
     for row in 0..width {
       invariant tried <= left <= span.end - width
+
+      // A row only pushes the disc past places where that row doesn't fit.
       invariant every passed in span.start..left {
         not are_rows_at(region, width, passed, top, width)
       }

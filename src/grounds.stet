@@ -138,12 +138,6 @@ pub fn Ground.set_back(self, take room: Region, grid: Grid, steps: Steps, depth:
     return room
   }
 
-  prove every x: Int, y: Int {
-    if grid.has(x, y) and @clear.has(x, y) { wall_gap(@clear, grid, steps, x, y) == 0 }
-  } by {
-    walls.is_level_on_face(@clear, grid, steps, x, y)
-  }
-
   // A groove that's measured from the minimum has no depth, but its floor would still cut lugs.
   too_near = if depth == 0 { @clear } else { walls.footprint(@clear, grid, steps, depth) }
   room.intersection(too_near.complement(grid))

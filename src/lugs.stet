@@ -58,7 +58,6 @@ pub fn trim(top: Region, room: Region, limits: Limits) -> Trimmed {
   if remains == top { return Trimmed { kept: [remains], removed: [] } }
   pieces = remains.pieces()
   prove remains.has(remains.spans[0].start, remains.spans[0].y)
-  prove pieces.size > 0 and not pieces[0].spans.is_empty()
   var trimmed = Trimmed { kept: [], removed: [] }
   for at, piece in pieces {
     invariant every kept in trimmed.kept { pieces.has(kept) and is_sound(kept, limits) }

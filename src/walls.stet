@@ -352,13 +352,6 @@ fn add_spans_under(
 
   var end = 0
   loop {
-    invariant 0 <= end <= gaps.size
-    invariant every x: Int, y: Int {
-      is_covered(spans, x, y)
-        == (is_covered(old spans, x, y)
-          or (y == row and 0 <= x - column < end and gaps[x - column] < limit))
-    }
-
     start = run_end(gaps, end, limit, false)
     if start == gaps.size { return }
     end = run_end(gaps, start, limit, true)

@@ -29,7 +29,6 @@ pub proof fn in_one_span(region: Region, x: Int, y: Int, length: Int) {
   claim region.has_run(x, y, length) == every i in x..x + length { region.has(i, y) }
 
   if every i in x..x + length { region.has(i, y) } {
-    prove region.has(x, y)
     prove every span in region.spans { not region.has(span.end, span.y) }
   }
 }

@@ -257,7 +257,6 @@ proof fn gaps_add_up(
       if span.y == y { gap_from(span, steps.straight, x) + rest >= least }
     } by {
       nearest = x.clamp(span.start, span.end - 1)
-      prove face.has(nearest, y)
       steps_along_row(ground, grid, steps, opposite, x, nearest, y)
     }
 
