@@ -359,6 +359,13 @@ test "the files of any design are those of the plain version" (seed: u64) with s
   with_tool(() => { _ = checked_report(Design(seed)) })
 }
 
+test "so are those of a design with one letter whole, and the next off the image" with scenarios {
+  with_tool(() => {
+    report = checked_report(Design(12102520599967573531))
+    expect section(report, "lettering spoiled").has("s4[2] (right)")
+  })
+}
+
 test "the files of 100 fixed designs are too, and those have every kind of finding" with scenarios {
   with_tool(() => {
     reports = List.filled_by(100, seed => checked_report(Design(u64(seed))))

@@ -96,12 +96,16 @@ pub fn spoiled_lettering(
   sole: PlainSole,
   foot: Foot,
 ) -> List<Text> {
-  if shape.form is not :text(_, _, _) { return [] }
+  :text(_, center, _) = shape.form else return []
+
+  // A copy may have a letter that misses the image altogether. In the middle, all of it shows.
+  to_middle = Point { x: (13.0 - center.x).round(), y: (11.0 - center.y).round() }
+  whole = covered(shape.form, to_middle, foot).size
   level = level_of(shape, design)
   islands = connected(pixels_where(pixel => sole.at(pixel) == level))
   copies(shape, foot)
     .filter(
-      ink => not connected(ink.pixels).all(letter => islands.has(letter)) or ink.pixels.is_empty()
+      ink => not connected(ink.pixels).all(letter => islands.has(letter)) or ink.pixels.size < whole
     )
     .map(ink => ink.name)
 }
