@@ -104,7 +104,8 @@ climbs in a pixel. Working those out is only tested, and so is reading the job.
 - **Clear ground.** It's just the pixels of the sole that are outside every copy of a shape's zone, or in
   a copy of one of its channels. There, a raised shape lifts nothing above the level that its depth is
   measured from, and a sunken one cuts nothing below it. A face loses to it only the pixels that are on
-  it, or too near it for the shape's wall. Those two levels come from reading the job.
+  it, or too near it for the shape's wall. Which level a depth is measured from is part of reading the
+  job, so that's only tested.
 - **Lugs.** A lug is kept if nothing trims it. Of a trimmed one, just the pieces that have the smallest
   area or more, and room for the disc of any `narrowest-lug`, are kept. The report names every other
   piece, and every lug with nothing left, unless that copy covers none of the sole inside its zone.
