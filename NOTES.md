@@ -1,12 +1,13 @@
 # Notes
 
 ## Open questions
-The ticket for zones and channels left these open, so they were decided here.
+The ticket for thickness left this open, so it was decided here.
 
-- **May a groove with no depth left lie on its clear ground?** No. One that's measured from the minimum
-  needs no room for a wall, but it would still cut the lugs there, so its floor stops at clear ground.
-- **Does a channel one pixel wide divide a lug where it runs at a slant?** Not if the wall is over within
-  that pixel, since the two sides still meet at corners, and pixels that share a corner are one piece.
+- **What if a size's thickness takes the plain sole under the minimum,** as 30% of a base of 5 does with a
+  minimum of 2? The minimum isn't scaled, so every groove there would break rule 1. It's a mistake in the
+  job, as a base under the minimum already is: the message names the size, and no files are written.
+  Exactly the minimum will do. Holding the plain sole at the minimum would also keep the rule, but the
+  size wouldn't be the percent that was asked for.
 
 ## Rules that must always hold
 1. No groove, however deep and however many cross, leaves less rubber than the minimum thickness.
@@ -18,6 +19,9 @@ The ticket for zones and channels left these open, so they were decided here.
 7. On its clear ground, a raised shape lifts nothing above the level that its depth is measured from,
    and a sunken one cuts nothing below that level. Clear ground is every pixel of the sole that's outside
    all copies of the shape's zone, or in any of its channels.
+8. One size's thickness changes nothing in any other size.
+9. A size with no thickness, or with 100, is drawn just as the design gives it, and takes no longer for
+   there being thicknesses.
 
 ## Other rules
 - A shape's drawn edge is that of its flat face: a lug's top, or a groove's floor. The walls spread
@@ -43,6 +47,10 @@ The ticket for zones and channels left these open, so they were decided here.
 - A face keeps just the pixels from which its own wall covers its whole depth by the time it reaches
   clear ground. Exactly enough room will do. A groove that's held at the minimum counts the depth that
   it really gets. A lug that loses any top this way is trimmed, as if by the outline.
+- A groove with no depth left, because it's measured from the minimum, needs no room for a wall. Its floor
+  still stops at clear ground, or it would cut the lugs there.
+- Pixels that share a corner are one piece. So a channel one pixel wide doesn't divide a lug where it runs
+  at a slant, if the wall is over within that pixel.
 - A zone or a channel holds back only its own shape. Another shape, even one that's `on` it, may cut or
   fill that ground. A wall also goes on past the level that its depth is measured from, so on clear
   ground a lug's can still run into a deeper groove, and a groove's into a higher lug.
@@ -64,6 +72,12 @@ The ticket for zones and channels left these open, so they were decided here.
   its shape has a zone, a copy that covers no pixel of the sole inside that zone isn't listed.
 - A size stretches lines, circles and lettering with the rest, by different amounts each way if its
   width is given.
+- A size's thickness scales the depth that a groove asks for, and not what the design's minimum leaves of
+  it. So each size has its own list of grooves held at the minimum.
+- A size's pictures are those of a job with its base and depths retyped. So the relief is shaded up to that
+  size's highest level, and the thin map's grays go by that size's plain sole.
+- A size that's too thick or too thin stops the whole job, even if `--size` leaves it out. As in the
+  design, a lug counts toward 65.535 mm even if it would be removed.
 - A size's old report is removed before its pictures are written, and the new one is written last.
   So pictures with no report are from a run that didn't finish. Sizes before the one that failed are
   whole. Runs that share a folder take turns, a size at a time, and the last to write a size wins.
