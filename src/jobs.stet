@@ -39,6 +39,11 @@ pub fn Job.thickest(self) -> u16 {
   max(@shapes.map(shape => shape.level).max() else @base, @base)
 }
 
+// Returns the level that a shape's depth is measured from, given what it's on.
+pub fn Job.level_under(self, parent: Size?) -> u16 {
+  if parent is some(index) { @shapes[index].level } else { @base }
+}
+
 pub data Outline { points: List<Point>, bounds: Bounds, slope: Slope }
 
 // The length and width are the outline's, in millimeters.
@@ -48,12 +53,15 @@ pub type Foot = right | left
 
 pub type Direction = raised | sunken
 
+// In micrometers. A groove may ask for far more than there is to cut.
+pub type Depth = Int where it >= 1
+
 pub data Shape {
   name: Text,
   direction: Direction,
+  asked_depth: Depth,
   level: u16,     // the sole's thickness at the shape's face
   from: u16,      // the level that its depth is measured from
-  is_held: Bool,  // whether the minimum thickness keeps it from its full depth
   parent: Size?,  // the earlier shape that its depth is measured from, which isn't lettering
   slope: Slope,
   content: Content,
@@ -64,6 +72,9 @@ pub data Shape {
 
 // Returns the depth that it really gets, which is less than was asked if it's held.
 pub fn Shape.depth(self) -> u16 { max(@level, @from) - min(@level, @from) }
+
+// Returns whether the minimum thickness keeps it from its full depth.
+pub fn Shape.is_held(self) -> Bool { @depth() < @asked_depth }
 
 // A zone or a channel: the pixels that any copy of a figure covers.
 pub data Stencil { figure: Figure, places: List<Place> }
@@ -93,8 +104,16 @@ pub fn Shape.name_at(self, place: Place) -> Text {
   "{@name}[{place.numbers.map(number => "{number}").join(",")}]"
 }
 
+// Returns the level of a face that's `depth` from a surface, or none if that's too thick.
+pub fn face_level(direction: Direction, from: u16, depth: Depth, minimum: u16) -> u16? {
+  match direction {
+    :raised => u16.of(try depth.checked_add(from))
+    :sunken => groove_floor(from, depth, minimum)
+  }
+}
+
 // Returns the thickness that's left under a groove which is cut from a surface at `from`.
-pub fn groove_floor(from: u16, depth: Int, minimum: u16) -> u16 {
+fn groove_floor(from: u16, depth: Int, minimum: u16) -> u16 {
   require depth >= 0
   claim result >= minimum
   claim result == max(Int(from) - depth, Int(minimum))

@@ -121,16 +121,13 @@ fn parse_shape(edit words: Words, job: Job, positions: Map<Text, Size>) -> Shape
   if positions.has(name) { fail words.mistake("there's already a shape named {name}") }
 
   words.keyword("depth")
-  depth = words.thousandths("a depth above 0, to at most three places", 1, Int.max_value() / 2)
+  asked_depth =
+    words.thousandths("a depth above 0, to at most three places", 1, Int.max_value() / 2)
   parent = parse_parent(edit words, job, positions)
-  from = if parent is some(index) { job.shapes[index].level } else { job.base }
-  level = match direction {
-    :raised => u16.of(Int(from) + depth)
-      else fail words.mistake("{name} makes the sole over 65.535 mm thick")
-    :sunken => jobs.groove_floor(from, depth, job.minimum)
-  }
+  from = job.level_under(parent)
+  level = jobs.face_level(direction, from, asked_depth, job.minimum)
+    else fail words.mistake("{name} makes the sole over 65.535 mm thick")
 
-  is_held = (Int(from) - level).abs() < depth
   slope = parse_slope(edit words)
   content: Content = if words.accept("text") {
     :lettering(parse_lettering(edit words))
@@ -142,7 +139,19 @@ fn parse_shape(edit words: Words, job: Job, positions: Map<Text, Size>) -> Shape
   zone = if words.accept("within") { parse_stencil(edit words, content) } else { none }
   var channels = List<Stencil>()
   while words.accept("less") { channels.push(parse_stencil(edit words, content)) }
-  Shape { name, direction, level, from, is_held, parent, slope, content, places, zone, channels }
+  Shape {
+    name,
+    direction,
+    asked_depth,
+    level,
+    from,
+    parent,
+    slope,
+    content,
+    places,
+    zone,
+    channels,
+  }
 }
 
 // `owner` is what the shape that it belongs to draws.

@@ -63,14 +63,14 @@ test "a job and its line numbers are the same, however each line ends" (choices:
 }
 
 test "a groove that's too deep is held at the minimum, and one that just reaches it isn't" {
-  expect parse(sample).shapes.map(shape => (shape.level, shape.is_held))
+  expect parse(sample).shapes.map(shape => (shape.level, shape.is_held()))
     == [(9000, false), (2250, true), (2250, false)]
 }
 
 test "a depth may be measured from an earlier shape's face" {
   expect parse(sample.replace("depth 2.75", "depth 2.75 on pad")).shapes[2].level == 6250
   on_groove = parse(sample.replace("depth 2.75", "depth 0.001 on flex")).shapes[2]
-  expect (on_groove.level, on_groove.is_held) == (2250, true)
+  expect (on_groove.level, on_groove.is_held()) == (2250, true)
   expect mistake_with("depth 4", "depth 4 on flex")
     == "5: expected the name of an earlier shape that isn't lettering, but found `flex`"
   expect mistake_with("circle 3 at 5,20", `text "A" height 3 at 5,20 raised dot depth 1 on dimple`)

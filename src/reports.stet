@@ -31,7 +31,7 @@ pub fn Report.new(job: Job, size: ShoeSize, plan: Plan, pair: Pair) -> Report {
     spots.size
   })
 
-  held = job.shapes.filter(shape => shape.is_held).map(shape => shape.name)
+  held = job.shapes.filter(shape => shape.is_held()).map(shape => shape.name)
   add_section(edit details, "held at the minimum thickness", held)
   removed = plan.removed.map(lug => removal_text(lug, job))
   add_section(edit details, "lugs removed", removed)
