@@ -46,6 +46,9 @@ pub fn Job.level_under(self, parent: Size?) -> u16 {
 
 pub data Outline { points: List<Point>, bounds: Bounds, slope: Slope }
 
+// How thick a size is, compared with the design.
+pub type Percent = Int where 25 <= it <= 200
+
 // The length and width are the outline's, in millimeters.
 pub data ShoeSize { name: Text, length: F64, width: F64, grid: Grid }
 
