@@ -50,7 +50,7 @@ pub data Outline { points: List<Point>, bounds: Bounds, slope: Slope }
 pub type Percent = Int where 25 <= it <= 200
 
 // The length and width are the outline's, in millimeters.
-pub data ShoeSize { name: Text, length: F64, width: F64, grid: Grid }
+pub data ShoeSize { name: Text, length: F64, width: F64, thickness: Percent = 100, grid: Grid }
 
 pub type Foot = right | left
 

@@ -10,6 +10,7 @@ import ./pictures { Picture }
 import ./plans { Plan }
 import ./reports { Report }
 import ./soles
+import ./thickness
 
 // Draws a tread pattern in each of a job's shoe sizes, and writes pictures and a report for each.
 data Options {
@@ -30,7 +31,17 @@ data Output { files: List<OutputFile>, summary: Text }
 
 fn report_name(size: ShoeSize) -> Text { "size-{size.name}-report.txt" }
 
-fn output_for(job: Job, size: ShoeSize) -> Output {
+// Returns the job at the size's own thickness, or none if that's just the design.
+fn rescaled(design: Job, size: ShoeSize) -> Job? {
+  if size.thickness == 100 { return none }
+  thickness.applied(design, size.thickness) catch e {
+    fail Failure.bad_job("size {size.name}: {e}")
+  }
+}
+
+fn output_for(design: Job, size: ShoeSize) -> Output {
+  own = rescaled(design, size)
+  job = own else design
   plan = Plan(job, size) catch e { fail Failure.bad_job("size {size.name}: {e}") }
   pair = soles.draw_pair(job, plan)
   var files = List<OutputFile>()
@@ -66,6 +77,9 @@ fn save(output: Output, size: ShoeSize, folder: Path, job_file: Path) {
 fn run(options: Options) {
   source = io.read_text(options.job.path()) catch e { fail Failure.cannot_start("{e}") }
   job = parser.parse(source) catch e { fail Failure.bad_job("line {e.line}: {e.message}") }
+
+  // A size that's too thick or too thin has to be found before any other is written.
+  for size in job.sizes { _ = rescaled(job, size) }
   for name in options.sizes {
     if not job.sizes.any(size => size.name == name) {
       fail Failure.cannot_start("the job has no size {name}")

@@ -242,6 +242,151 @@ test "lettering with a zone is a mistake in the job" with scenarios {
   })
 }
 
+// The square sole with other sizes, and then some shapes.
+fn graded_job(base: Str, sizes_and_shapes: Str) -> Text {
+  square_job("smallest-lug 25")
+    .replace("base 5", "base {base}")
+    .replace("size 9 length 40", sizes_and_shapes)
+}
+
+fn run_job(job: Str, options: Str = "") -> CommandResult {
+  write_file("graded", job)
+  run_command("graded out {options}")
+}
+
+fn printed(lines: Str) -> CommandResult { CommandResult { stdout: "{lines}\n" } }
+
+fn report_of(size: Str) -> Text {
+  read_file("out/size-{size}-report.txt") else panic("the report is missing")
+}
+
+const square_pad = "raised pad depth 4 slope 0.1 polygon 5,5 15,5 15,15 5,15"
+
+test "each size has its own thickness, which its report gives unless it's 100" with scenarios {
+  with_tool(() => {
+    job = graded_job(
+      "5",
+      """
+        size 5 length 40 thickness 80
+        size 9 length 40
+        size 10 length 40 thickness 100
+        size 12 length 40 thickness 150
+        {square_pad}
+        sunken pit depth 1 slope 0.1 polygon 20,20 30,20 30,30 20,30
+        """,
+    )
+
+    expect run_job(job) == CommandResult {
+      stdout: """
+        size 5: right 6.640 cm3, left 6.640 cm3, lugs removed 0, thin spots 0 and 0
+        size 9: right 8.300 cm3, left 8.300 cm3, lugs removed 0, thin spots 0 and 0
+        size 10: right 8.300 cm3, left 8.300 cm3, lugs removed 0, thin spots 0 and 0
+        size 12: right 12.450 cm3, left 12.450 cm3, lugs removed 0, thin spots 0 and 0
+
+        """,
+    }
+
+    expect report_of("5").starts_with("size 5: 40.0 x 40.0 mm, thickness 80%\n")
+    expect report_of("9").starts_with("size 9: 40.0 x 40.0 mm\n")
+    expect report_of("10").starts_with("size 10: 40.0 x 40.0 mm\n")
+    expect report_of("12").starts_with("size 12: 40.0 x 40.0 mm, thickness 150%\n")
+  })
+}
+
+test "a thinner size keeps its width, and the job's level for thin spots" with scenarios {
+  with_tool(() => {
+    expect run_job(graded_job("5", "size 9W length 40 width 80 thickness 50 {square_pad}"))
+      == printed("size 9W: right 8.400 cm3, left 8.400 cm3, lugs removed 0, thin spots 1 and 1")
+  })
+}
+
+test "a shape that's on another is measured from that one's face in this size" with scenarios {
+  with_tool(() => {
+    job = graded_job(
+      "5",
+      """
+        size 5 length 40 thickness 70
+        raised pad depth 3 slope 0.1 polygon 5,5 35,5 35,35 5,35
+        raised pip depth 1 on pad slope 0.1 polygon 10,10 20,10 20,20 10,20
+        sunken sipe depth 2 on pad slope 0.1 polygon 5,26 35,26 35,28 5,28
+        """,
+    )
+
+    expect run_job(job)
+      == printed("size 5: right 7.476 cm3, left 7.476 cm3, lugs removed 0, thin spots 0 and 0")
+  })
+}
+
+test "a lower lug needs less room for its walls, and is judged on the top that leaves"
+    with scenarios {
+  with_tool(() => {
+    job = square_job("smallest-lug 25 narrowest-lug 3").replace("base 5", "base 8") + """
+      size 5 length 40 thickness 50
+      raised pad depth 3 slope 45 polygon -5,-5 45,-5 45,45 -5,45
+        less line 2 6,-5 6,45
+      """
+
+    expect run_job(job) == printed("""
+      size 9: right 16.526 cm3, left 16.526 cm3, lugs removed 1, thin spots 0 and 0
+      size 5: right 8.602 cm3, left 8.602 cm3, lugs removed 0, thin spots 0 and 0
+      """)
+  })
+}
+
+test "the thinnest size rounds its base up from a half, and keeps a micrometer's film"
+    with scenarios {
+  with_tool(() => {
+    job = graded_job(
+      "10.002",
+      """
+        size 1 length 40 thickness 25
+        raised film depth 0.001 slope 0.1 polygon -5,-5 45,-5 45,45 -5,45
+        """,
+    )
+
+    expect run_job(job.replace("thin 3", "thin 2"))
+      == printed("size 1: right 4.003 cm3, left 4.003 cm3, lugs removed 0, thin spots 0 and 0")
+  })
+}
+
+test "lettering's depth is scaled too" with scenarios {
+  with_tool(() => {
+    mark = `raised mark depth 1 slope 0.1 text "H" height 14 at 20,20`
+    expect run_job(graded_job("5", "size 12 length 40 thickness 200 {mark}"))
+      == printed("size 12: right 16.136 cm3, left 16.136 cm3, lugs removed 0, thin spots 0 and 0")
+  })
+}
+
+test "a thickness that can't be made is a mistake, and no size is written" with scenarios {
+  with_tool(() => {
+    cases: List<(Str, Str, Str)> = [
+      (
+        "5",
+        "70.5",
+        "line 4: expected a thickness that's a whole percent from 25 to 200, but found `70.5`",
+      ),
+      ("30", "200", "size 12W: its thickness takes pad over 65.535 mm"),
+      ("40", "200", "size 12W: its thickness takes the plain sole over 65.535 mm"),
+      ("5", "39", "size 12W: its thickness leaves the plain sole under the minimum"),
+    ]
+
+    for (base, percent, message) in cases {
+      sizes = "size 9 length 40\nsize 12W length 40 thickness {percent}"
+      for options in ["", "--size 9"] {
+        expect run_job(graded_job(base, "{sizes}\n{square_pad}"), options) == failure(1, message)
+        expect read_file_bytes("out/size-9-right-height.png") is none
+      }
+    }
+  })
+}
+
+test "a design that's too thick is a mistake, even if every size is thinner" with scenarios {
+  with_tool(() => {
+    expect run_job(graded_job("62", "size 5 length 40 thickness 50\n{square_pad}"))
+      == failure(1, "line 4: pad makes the sole over 65.535 mm thick")
+  })
+}
+
 test "--size draws only the sizes that it names" with scenarios {
   with_tool(() => {
     expect run_command("job out --size 6").stdout.starts_with("size 6:")

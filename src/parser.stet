@@ -2,7 +2,8 @@
 import ./figures { Bounds, Course, Figure }
 import ./font
 import ./jobs {
-  Content, Direction, Job, Lettering, Micrometers, Outline, Place, Shape, ShoeSize, Stencil,
+  Content, Direction, Job, Lettering, Micrometers, Outline, Percent, Place, Shape, ShoeSize,
+  Stencil,
 }
 import ./region { Grid, Position, max_side }
 import ./walls { Slope }
@@ -101,7 +102,21 @@ fn parse_size(edit words: Words, job: Job) -> ShoeSize {
   (some(columns), some(rows)) = (image_side(width, job.pixel), image_side(length, job.pixel))
     else fail words.mistake("size {name} needs an image of over {max_side} pixels a side")
 
-  ShoeSize { name, length, width, grid: Grid { width: columns, height: rows } }
+  thickness = parse_thickness(edit words)
+  ShoeSize { name, length, width, thickness, grid: Grid { width: columns, height: rows } }
+}
+
+fn parse_thickness(edit words: Words) -> Percent {
+  if not words.accept("thickness") { return 100 }
+  percent = words.value("a thickness that's a whole percent from 25 to 200", text => {
+    Percent.of(try text.to_int())
+  })
+
+  if words.accept("width") {
+    fail words.mistake("a size's width comes before its thickness")
+  }
+
+  percent
 }
 
 // An image has a blank pixel on each side of the sole, from which the outline's slope is measured.

@@ -45,6 +45,28 @@ test "a narrowest lug may follow the smallest, and is rounded up to whole pixels
   }
 }
 
+test "a size may end with a thickness, after any width" {
+  percent = each(25, 70, 100, 200)
+  job = parse(sample.replace("length 60", "length 60 thickness {percent}"))
+  expect job.sizes.map(size => size.thickness) == [percent, 100]
+  expect parse(sample.replace("width 25", "width 25 thickness {percent}")).sizes[1]
+    == ShoeSize { ..job.sizes[1], thickness: percent }
+  expect mistake_with("width 25", "thickness {percent} width 25")
+    == "4: a size's width comes before its thickness"
+}
+
+test "a thickness is a whole percent from 25 to 200" {
+  wanted = "expected a thickness that's a whole percent from 25 to 200"
+  for wrong in ["24", "201", "0", "-70", "70.5", "70%", "1e2", "99999999999999999999", "thin"] {
+    expect mistake_with("width 25", "width 25 thickness {wrong}")
+      == "4: {wanted}, but found `{wrong}`"
+  }
+
+  expect mistake_with("width 25", "width 25 thickness") == "5: {wanted}, but found `raised`"
+  expect mistake_with(sample, "{sample.lines()[..3].join("\n")} thickness")
+    == "3: {wanted}, but the file ends"
+}
+
 test "a comment ends at a carriage return, and the shapes after it are read" {
   commented = sample
     .replace("# A comment runs to the end of its line.", "")
