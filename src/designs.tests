@@ -1,4 +1,5 @@
-// Generates small jobs for tests, with every kind of shape, repeats, `on`, zones and channels.
+// Generates small jobs for tests, with every kind of shape, repeats, `on`, zones and channels, at
+// any thickness.
 //
 // A design is in pixels. Its round edges pass well clear of the pixels' centers, so that plain
 // geometry says just which pixels each shape covers.
@@ -21,6 +22,7 @@ pub data Design {
   outline: List<Point>,
   outline_slope: Int,
   shapes: List<DesignShape>,
+  thickness: Int = 100,  // its size's, in percent
 }
 
 pub data DesignShape {
@@ -67,6 +69,8 @@ pub fn Design.new(seed: u64) -> Design {
     if rng.chance(0.25) { shape.zone = random_stencil(edit rng) }
   }
 
+  // Under 40%, the base would be less than the minimum.
+  if rng.chance(0.5) { design.thickness = rng.between(40, 200) }
   design
 }
 
@@ -131,11 +135,12 @@ fn near(edit rng: Rng, point: Point, reach: Int) -> Point {
 pub fn Design.source(self) -> Text {
   smallest_area = millimeters(@smallest_lug * @pixel * @pixel / 1000)
   narrowest = @narrowest_lug.map(width => "narrowest-lug {millimeters(width)}") else ""
+  thickness = if @thickness == 100 { "" } else { "thickness {@thickness}" }
   """
     pixel {millimeters(@pixel)} base {millimeters(base)} minimum {millimeters(minimum)}
     thin {millimeters(thin)} smallest-lug {smallest_area} {narrowest}
     outline slope {@outline_slope} {points_text(@outline)}
-    size 9 length {millimeters(sole_length * @pixel)}
+    size 9 length {millimeters(sole_length * @pixel)} {thickness}
     {@shapes.map(shape => shape_text(shape, @shapes)).join("\n")}
     """
 }

@@ -1,7 +1,7 @@
 // These tests run the real main on a simulated machine.
 import server/scenarios { CommandResult, read_file, read_file_bytes, run_command, write_file }
 import ./decoding { png_pixels }
-import ./designs { Design }
+import ./designs { Design, DesignShape }
 import ./plain { Pixel, PlainSole }
 
 const small_job = """
@@ -506,7 +506,7 @@ test "the files of any design are those of the plain version" (seed: u64) with s
 
 test "so are those of a design with one letter whole, and the next off the image" with scenarios {
   with_tool(() => {
-    report = checked_report(Design(12102520599967573531))
+    report = checked_report(Design { ..Design(12102520599967573531), thickness: 100 })
     expect section(report, "lettering spoiled").has("s4[2] (right)")
   })
 }
@@ -521,6 +521,47 @@ test "the files of 100 fixed designs are too, and those have every kind of findi
     for remains in ["nothing left", "mm2", "too narrow"] {
       expect reports.count(report => section(report, "lugs removed").join("").contains(remains))
         >= 10
+    }
+  })
+}
+
+// Runs the job, and returns the size's six pictures and its report.
+fn files_of(job: Str, size: Str) -> (List<List<u8>>, Text) {
+  expect run_job(job).exit_code == 0
+  pictures = Foot.all.flat_map(foot => Picture.all.map(picture => {
+    read_file_bytes("out/size-{size}-{foot.name}-{picture.name}.png") else panic("it's missing")
+  }))
+
+  (pictures, report_of(size))
+}
+
+test "a size's files are those of a job with its base and depths retyped" (seed: u64)
+    with scenarios {
+  with_tool(() => {
+    design = Design { ..Design(seed), thickness: 40 + Int(seed % 161) }
+    shapes = design.shapes.map(shape => {
+      DesignShape { ..shape, depth: plain.in_size(shape.depth, design) }
+    })
+
+    base = designs.millimeters(plain.in_size(designs.base, design))
+    retyped =
+      Design { ..design, shapes, thickness: 100 }.source().replace("base 5.000", "base {base}")
+    (pictures, report) = files_of(design.source(), "9")
+    expect files_of(retyped, "9")
+      == (pictures, report.replace(", thickness {design.thickness}%", ""))
+  })
+}
+
+test "one size's thickness changes nothing in another, and 100 changes nothing at all" (seed: u64)
+    with scenarios {
+  with_tool(() => {
+    design = Design(seed)
+    alone = files_of(design.source(), "9")
+    size = "size 9 length {designs.millimeters(designs.sole_length * design.pixel)}"
+    other = "size 8 length 9 thickness {40 + seed % 161} size 9"
+    expect files_of(design.source().replace("size 9", other), "9") == alone
+    if design.thickness == 100 {
+      expect files_of(design.source().replace(size, "{size} thickness 100"), "9") == alone
     }
   })
 }

@@ -27,9 +27,10 @@ pub fn plain_sole(design: Design, foot: Foot) -> PlainSole {
   inside = pixels_where(pixel => winding(design.outline, center_of(pixel, foot)) != 0)
   outside = pixels_where(pixel => not inside.has(pixel))
   outline_steps = Steps(F64(design.outline_slope), u16(design.pixel))
-  ceiling = image(pixel => base + gap(outside, pixel, outline_steps))
+  plain = in_size(base, design)
+  ceiling = image(pixel => plain + gap(outside, pixel, outline_steps))
 
-  var rows = image(_ => base), faces = List<List<Pixel>>(), removed = List<Piece>()
+  var rows = image(_ => plain), faces = List<List<Pixel>>(), removed = List<Piece>()
   for shape in design.shapes {
     level = level_of(shape, design)
     var room = inside.filter(((x, y)) => ceiling[y][x] >= level), face = List<Pixel>()
@@ -113,12 +114,24 @@ pub fn spoiled_lettering(
 fn level_of(shape: DesignShape, design: Design) -> Int { max(level_asked(shape, design), minimum) }
 
 pub fn level_asked(shape: DesignShape, design: Design) -> Int {
-  level_under(shape, design) + if shape.is_raised { shape.depth } else { -shape.depth }
+  depth = in_size(shape.depth, design)
+  level_under(shape, design) + if shape.is_raised { depth } else { -depth }
 }
 
 // Returns the level that its depth is measured from.
 pub fn level_under(shape: DesignShape, design: Design) -> Int {
-  if shape.parent is some(parent) { level_of(design.shapes[parent], design) } else { base }
+  if shape.parent is some(parent) {
+    level_of(design.shapes[parent], design)
+  } else {
+    in_size(base, design)
+  }
+}
+
+// Returns what the plain sole's thickness, or a depth, comes to in the design's size.
+pub fn in_size(micrometers: Int, design: Design) -> Int {
+  hundredths = micrometers * design.thickness
+  nearest = hundredths / 100 + if hundredths % 100 >= 50 { 1 } else { 0 }
+  if nearest == 0 { 1 } else { nearest }
 }
 
 fn image(thickness: fn(Pixel) -> Int) -> List<List<Int>> {

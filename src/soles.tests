@@ -3,11 +3,13 @@ import ./designs { Design, DesignShape }
 import ./figures { Point }
 import ./grading
 import ./parser
-import ./plain { Pixel, pixels_where, plain_sole }
+import ./plain { Pixel, in_size, pixels_where, plain_sole }
+import ./thickness
 
 // Draws the job's first size.
 fn pair_for(source: Str) -> Pair {
-  job = parser.parse(source)
+  design = parser.parse(source)
+  job = thickness.applied(design, design.sizes[0].thickness)
   draw_pair(job, Plan(job, job.sizes[0]))
 }
 
@@ -354,9 +356,12 @@ test "whatever is stacked on a lug that's removed, nothing rises above the plain
     shapes.push(DesignShape { ..shape, parent: shape.parent.map(index => index + 1) else 0 })
   }
 
-  pair = pair_for(Design { ..design, smallest_lug: 30, shapes }.source())
+  // Above 190%, the tallest stack would be refused as over 65.535 mm.
+  stacked = Design { ..design, smallest_lug: 30, shapes, thickness: min(design.thickness, 190) }
+  pair = pair_for(stacked.source())
+  plain_level = in_size(designs.base, stacked)
   for foot in Foot.all {
-    expect pair.sole(foot).rows.all(row => row.all(thickness => thickness <= designs.base))
+    expect pair.sole(foot).rows.all(row => row.all(thickness => thickness <= plain_level))
   }
 }
 
@@ -415,7 +420,9 @@ test "each shape adds no wall that's steeper than its own, except where the outl
       // The outline's wall starts at the plain sole's thickness, and is up to 3% gentler than
       // asked.
       nearest = outside.min_by(b => climb(45, a, b, design)) else panic("the border is outside")
-      cut_side = F64(designs.base) + 0.97 * climb(design.outline_slope, a, nearest, design) - 1.0
+      cut_side = F64(in_size(designs.base, design))
+        + 0.97 * climb(design.outline_slope, a, nearest, design)
+        - 1.0
       for i, shape in design.shapes {
         (before, after) = (stages[i].sole(foot).rows, stages[i + 1].sole(foot).rows)
         low = F64(after[a.1][a.0])
