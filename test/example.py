@@ -1,6 +1,6 @@
 #!/usr/bin/env python3
 """Runs the examples, and checks the rules on the files that they write, decoded by Python's zlib."""
-import array, itertools, math, os, pathlib, re, struct, subprocess, sys, zlib
+import array, collections, itertools, math, os, pathlib, re, struct, subprocess, sys, zlib
 
 EXAMPLES = pathlib.Path(__file__).resolve().parent.parent / "examples"
 EXAMPLE = (EXAMPLES / "trail.tread").read_text()
@@ -75,6 +75,21 @@ assert "1502 x 40000 pixels" in fine_report
 coarse_report = run(finest.replace("pixel 0.01", "pixel 0.02"), "coarser", "42")
 fine, coarse = (float(re.search(r"right volume: (\S+)", r)[1]) for r in (fine_report, coarse_report))
 assert abs(fine / coarse - 1) < 0.005, (fine, coarse)
+
+# So does that image at twice the thickness.
+thickest = finest.replace("width 15", "width 15 thickness 200")
+reports = [run(thickest.replace("pixel 0.01", f"pixel {pixel}"), "thick", "42") for pixel in (0.01, 0.02)]
+fine, coarse = (float(re.search(r"right volume: (\S+)", r)[1]) for r in reports)
+assert abs(fine / coarse - 1) < 0.005, (fine, coarse)
+
+# A child's size has a lower plain sole and lower lugs, and keeps the minimum and the slopes.
+report = run(EXAMPLE.replace("size 36", "size 28 length 180 width 72 thickness 70 size 36"), "child", "28")
+assert report.startswith("size 28: 180.0 x 72.0 mm, thickness 70%\n")
+rows = read_png("child/size-28-right-height.png")
+assert min(p for row in rows for p in row if p) == 2000
+commonest = collections.Counter(p for row in rows for p in row).most_common(3)
+assert {level for level, _ in commonest} == {0, 3500, 6300}
+check_walls(rows, math.ceil(100 / math.tan(math.radians(6))))
 
 # The sole with blocks lists only the pieces that have the area as too narrow, and leaves none behind.
 report = run(BLOCKS, "blocks", "42")
