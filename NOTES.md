@@ -20,8 +20,7 @@ The ticket for thickness left this open, so it was decided here.
    and a sunken one cuts nothing below that level. Clear ground is every pixel of the sole that's outside
    all copies of the shape's zone, or in any of its channels.
 8. One size's thickness changes nothing in any other size.
-9. A size with no thickness, or with 100, is drawn just as the design gives it, and takes no longer for
-   there being thicknesses.
+9. A size with no thickness, or with 100, is drawn just as the design gives it, with no extra work.
 
 ## Other rules
 - A shape's drawn edge is that of its flat face: a lug's top, or a groove's floor. The walls spread

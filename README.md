@@ -34,6 +34,7 @@ Its parts come in this order. Line breaks count as spaces, and `#` begins a comm
 
     outline slope 6 smooth 0,0 35,30 30,120 50,210 10,280 -50,200 -35,30
 
+    size 28 length 180 width 72 thickness 70
     size 38 length 253 width 96
     size 42 length 280             # with no width, it keeps the design's proportions
 
@@ -42,8 +43,16 @@ Its parts come in this order. Line breaks count as spaces, and `#` begins a comm
     sunken sipe depth 2 on heel slope 10 line 1.5 smooth -50,30 0,20 50,30
     sunken mark depth 1 slope 15 text "EU {size}" height 8 at -5,95 turn 90
 
-Each size stretches the outline and the shapes together, and keeps their depths and slopes. Shapes are
-drawn in order, and each is written as:
+Each size stretches the outline and the shapes together, and keeps their slopes. It keeps the base and the
+depths too, unless it ends with `thickness PERCENT`, a whole number from 25 to 200. Then the base and every
+depth, lettering's too, are that percent of the job's. Each is rounded by itself to the nearest micrometer,
+with halves going up, and is at least one. So at 70, a base of 5 is 3.5 mm, and a lug of depth 4 stands at
+6.3. Walls are set back and lugs are judged at those depths, and the first line of the size's report ends
+with `, thickness 70%`. No other number is scaled, so a thinner size may have more thin spots, and more
+grooves held at the minimum. A size that would be over 65.535 mm thick, or whose plain sole would be under
+the minimum, is a mistake in the job, and no files are written for any size.
+
+Shapes are drawn in order, and each is written as:
 
     raised|sunken NAME depth MM [on NAME] slope DEGREES FIGURE [repeat COUNT by X,Y]...
       [within FIGURE [repeat COUNT by X,Y]...] [less FIGURE [repeat COUNT by X,Y]...]...
@@ -78,17 +87,24 @@ Two things may surprise you:
 - Two texts side by side swap places on the left sole, since each goes to the mirror of its own place.
   "EU" beside "42" becomes "42" beside "EU", so write words that belong together as one text.
 
-A sole can be 65.535 mm thick, an image 40,000 pixels a side, and a shape, a zone or a channel repeated
-to 100,000 copies. On four cores, the trail example's six sizes take 0.3 s. One size at 0.01 mm, which
-is 290 megapixels a foot, takes 4 s and 1.6 GB, and the largest image takes 21 s and 7 GB. Each
-different depth costs one more pass over the image, so 3,000 of them at 0.02 mm take about 25 s. So does
-each shape with a zone: 1,000 of those at 0.1 mm take 2.5 s. Judging width can double the time of the
-largest image, if it's all slanting strips that are just too narrow for the widest disc.
+The design and each size can be 65.535 mm thick, an image 40,000 pixels a side, and a shape, a zone or a
+channel repeated to 100,000 copies.
+
+On four cores, the trail example's six sizes take 0.3 s. One size at 0.01 mm, which is 290 megapixels a
+foot, takes 4 s and 1.6 GB, and the largest image takes 21 s and 7 GB. Each different depth costs one
+more pass over the image, so 3,000 of them at 0.02 mm take about 25 s. So does each shape with a zone:
+1,000 of those at 0.1 mm take 2.5 s. Judging width can double the time of the largest image, if it's all
+slanting strips that are just too narrow for the widest disc.
 
 ## What's proved
 These are about the height images in memory, in any run that gets as far as making them. They start
 from the pixels that the outline and each figure were found to cover, and from how far each slope
 climbs in a pixel. Working those out is only tested, and so is reading the job.
+- **Thickness.** Scaling a job gives its base and every depth that percent, rounded as above. Each face is
+  then its depth from the scaled plain sole, or from the scaled face that it's `on`, unless it's a groove
+  that stops at the minimum. Neither the plain sole nor any face is under the minimum, and nothing else in
+  the job changes. That each size is drawn at its own percent, and that no size is refused needlessly, is
+  only tested.
 - **The minimum.** On both soles, with or without lettering, there's no rubber outside the outline, and
   at least the minimum everywhere inside it.
 - **The mirror.** The left sole is the exact mirror of the right at every pixel that's out of reach of
@@ -120,8 +136,10 @@ climbs in a pixel. Working those out is only tested, and so is reading the job.
 ## What's only tested
 - On generated jobs, both height images, the thin maps and the report's findings agree with a plain
   version that works a pixel at a time (src/plain.tests). The jobs are small, and have polygons,
-  straight lines, circles, lettering, repeats, `on`, zones, channels and a narrowest lug, but no smooth
-  curves or uneven stretching.
+  straight lines, circles, lettering, repeats, `on`, zones, channels, a narrowest lug and a thickness,
+  but no smooth curves or uneven stretching.
+- On those jobs, a size with a thickness has the files of a job with its base and depths retyped, apart
+  from the percent in its report. Another size's thickness changes none of its files, and nor does 100.
 - On those jobs, no shape adds a wall that's steeper than its own in degrees, between any pixels up to two
   rows and columns apart, except where the outline's slope cuts it.
 - Each glyph matches a picture of its character. On generated jobs with any characters, angle and
