@@ -49,6 +49,8 @@ fn fits_along(region: Region, width: Width, span: Span) -> Bool {
   var left: Int = span.start
   while left + width <= span.end {
     invariant left >= span.start
+
+    // The disc fits at no place that has been passed, so skipping ahead misses none.
     invariant every passed in span.start..left {
       not are_rows_at(region, width, passed, top, width)
     }

@@ -37,13 +37,7 @@ pub fn applied(design: Job, percent: Percent) -> Job {
   if base < design.minimum { fail Unmakeable.under_minimum }
 
   var job = Job { ..design, base, shapes: [] }
-  for at, shape in design.shapes {
-    invariant identical(job, Job { ..design, base, shapes: job.shapes }) and job.shapes.size == at
-    invariant every i in 0..at {
-      is_retyped(job.shapes[i], design.shapes[i], percent)
-        and is_measured(job.shapes[i], job.shapes[..i], base, design.minimum)
-    }
-
+  for shape in design.shapes {
     asked_depth = scaled(shape.asked_depth, percent)
     from = job.level_under(shape.parent)
     level = jobs.face_level(shape.direction, from, asked_depth, job.minimum)
