@@ -97,9 +97,13 @@ more pass over the image, so 3,000 of them at 0.02 mm take about 25 s. So does e
 slanting strips that are just too narrow for the widest disc.
 
 ## What's proved
-These are about the height images in memory, in any run that gets as far as making them. They start
-from the pixels that the outline and each figure were found to cover, and from how far each slope
-climbs in a pixel. Working those out is only tested, and so is reading the job.
+These are about the height images in memory, in any run that gets as far as making them. The steps
+before and after that are only tested:
+- reading the job, which includes turning the design's depths into levels;
+- finding the pixels that the outline and each figure cover, and how far each slope climbs in a pixel;
+- writing the pictures, and the wording and counts in the report.
+
+A shape's *face* is a lug's top or a groove's floor, and its *level* is the sole's thickness there.
 - **Thickness.** Scaling a job gives its base and every depth that percent, rounded as above. Each face is
   then its depth from the scaled plain sole, or from the scaled face that it's `on`, unless it's a groove
   that stops at the minimum. Neither the plain sole nor any face is under the minimum, and nothing else in
@@ -107,31 +111,30 @@ climbs in a pixel. Working those out is only tested, and so is reading the job.
   only tested.
 - **The minimum.** On both soles, with or without lettering, there's no rubber outside the outline, and
   at least the minimum everywhere inside it.
-- **The mirror.** The left sole is the exact mirror of the right at every pixel that's out of reach of
-  the lettering's walls on both feet. That reach is counted in rows or columns, as if a wall ran all the
-  way down to the minimum, or up to the job's highest level. With no lettering, it's every pixel. Where
-  the lettering goes, and that it reads correctly, is only tested.
+- **The mirror.** With no lettering, the left sole is the exact mirror of the right. With lettering, it's
+  the mirror at every pixel that the lettering's walls can't reach on either foot, even if they ran all the
+  way down to the minimum, or up to the job's highest level. That reach is counted in rows or columns.
+  Where the lettering goes, and that it reads correctly, is only tested.
 - **Walls.** Along rows and columns, drawing a shape makes nothing steeper than that shape's own slope,
-  rounded up to a micrometer a pixel. So no wall is steeper than the steepest of the shapes and the
-  outline. Other directions are only tested.
-- **Faces.** Every face, and lettering on both feet, stays where the outline's slope leaves room for
-  it. One that's raised on another shape stays on that one's face, and on what's kept of every lug
-  under that. All of a face reaches its level when it's drawn, though a later shape may change it.
+  rounded up to a micrometer a pixel. So no wall is steeper than the steepest slope in the job. Other
+  directions are only tested. The sole's own side isn't one of these walls: it's upright, with no slope,
+  up to the plain sole's thickness.
+- **Faces.** Every face, lettering's too, stays where the outline's slope leaves room for it. One that's
+  raised on another shape stays on that one's face, and on what's kept of every lug under that, even where
+  a groove has since cut that face away. All of a face reaches its level when it's drawn, though a later
+  shape may change it.
 - **Clear ground.** It's just the pixels of the sole that are outside every copy of a shape's zone, or in
   a copy of one of its channels. There, a raised shape lifts nothing above the level that its depth is
-  measured from, and a sunken one cuts nothing below it. A face loses to it only the pixels that are on
-  it, or too near it for the shape's wall. Which level a depth is measured from is part of reading the
-  job, so that's only tested.
-- **Lugs.** A lug is kept if nothing trims it. Of a trimmed one, just the pieces that have the smallest
-  area or more, and room for the disc of any `narrowest-lug`, are kept. The report names every other
-  piece, and every lug with nothing left, unless that copy covers none of the sole inside its zone.
-  Nothing is thicker than the plain sole beyond the reach of the walls of the raised faces that were
-  kept. The pieces make up all of the trimmed top and don't overlap, but that they're its connected parts
-  is only tested. So are their areas, that nothing else is listed, and the wording of the report's lines,
-  including `too narrow`.
+  measured from, and a sunken one cuts nothing below it. Other shapes still may. A face is set back from
+  its clear ground no further than its wall needs.
+- **Lugs.** A lug that nothing trims is kept. Each piece of a trimmed one is kept if it has the area, and
+  room for the disc of any `narrowest-lug`, and is removed if not. A removed piece isn't drawn, and nor are
+  its walls. The report has a line for each removed piece, and for each lug with nothing left, unless that
+  copy covers none of the sole inside its zone. Finding which pixels connect into a piece, measuring its
+  area and turning `smallest-lug` into pixels are only tested. So is that nothing else is listed.
 - **The volume,** before it's rounded for the report, is the sum of the image's pixels times a pixel's area.
-- **Thin spots** cover just the pixels that are above 0 and under `thin`, and the map's rule marks just
-  those thicknesses. Listing the spots and painting the map is only tested.
+- **Thin spots** cover just the pixels of the sole that are under `thin`, and those are just the
+  thicknesses that the map marks. Listing the spots and painting the map is only tested.
 
 ## What's only tested
 - On generated jobs, both height images, the thin maps and the report's findings agree with a plain
