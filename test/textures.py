@@ -1,0 +1,36 @@
+#!/usr/bin/env python3
+"""Checks that fine textures of separate shapes take about as long as other ways to draw the same sole."""
+import os, pathlib, resource, subprocess
+
+HEAD = """pixel 0.02 base 5 minimum 2 thin 3 smallest-lug 0.1
+outline slope 6 0,0 100,0 100,280 0,280 size 42 length 280
+"""
+
+
+def run(lines, volume):
+    """Returns the processor's seconds and the height image."""
+    pathlib.Path("job.tread").write_text(HEAD + "\n".join(lines))
+    before = resource.getrusage(resource.RUSAGE_CHILDREN).ru_utime
+    command = [os.environ["PROGRAM"], "job.tread", "out"]
+    printed = subprocess.run(command, check=True, capture_output=True, text=True, timeout=40).stdout
+    seconds = resource.getrusage(resource.RUSAGE_CHILDREN).ru_utime - before
+    assert printed == f"size 42: right {volume} cm3, left {volume} cm3, lugs removed 0, thin spots 0 and 0\n"
+    return seconds, pathlib.Path("out/size-42-right-height.png").read_bytes()
+
+
+def check(lines, other_way, volume):
+    (seconds, image), (other_seconds, other_image) = run(lines, volume), run(other_way, volume)
+    assert image == other_image
+    assert seconds < 4 * other_seconds, (seconds, other_seconds)
+
+
+def tips(depth):
+    studs = "raised stud depth 1 slope 10 circle 0.7 at 2,2 repeat 96 by 1,0 repeat 272 by 0,1"
+    return [studs] + [
+        f"raised tip{i}-{k} depth {depth} slope 10 circle 0.4 at {2 + i},{2 + k}"
+        for i in range(96)
+        for k in range(272)
+    ]
+
+
+check(tips("0.3 on stud"), tips("1.3"), "156.637")
