@@ -76,6 +76,11 @@ pub data Shape {
 // Returns the depth that it really gets, which is less than was asked if it's held.
 pub fn Shape.depth(self) -> u16 { max(@level, @from) - min(@level, @from) }
 
+// Returns the earlier shape that it's raised on. A groove needs nothing to stand on.
+pub fn Shape.stands_on(self) -> Size? {
+  if @direction is :raised { @parent } else { none }
+}
+
 // Returns whether the minimum thickness keeps it from its full depth.
 pub fn Shape.is_held(self) -> Bool { @depth() < @asked_depth }
 

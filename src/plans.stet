@@ -2,6 +2,7 @@
 import parallel
 import ./figures { Point }
 import ./font
+import ./footings { is_supported }
 import ./grading { Grading }
 import ./grounds { Ground }
 import ./jobs { Direction, Foot, Job, Lettering, Shape, ShoeSize }
@@ -20,6 +21,7 @@ pub data Layer {
   left_face: Region? = none,  // Only lettering has one. It's drawn before the left is mirrored.
   room: ProofOnly<Region> = proof_only(Region.empty()),  // what its faces were trimmed to
   ground: ProofOnly<Ground> = proof_only(Ground {}),
+  footing: ProofOnly<Region> = proof_only(Region.empty()),  // where it stands on another shape
 }
 
 pub spec fn Layer.face_on(self, foot: Foot) -> Region {
@@ -74,7 +76,13 @@ pub fn Plan.new(job: Job, size: ShoeSize) -> Plan {
 
   claim if succeeds {
     every i, shape in job.shapes {
-      has_room_for(result.layers[i], shape, job, result.grid, result.edge, result.layers[..i])
+      has_room_for(result.layers[i], shape, job, result.grid, result.edge)
+    }
+  }
+
+  claim if succeeds {
+    every i, shape in job.shapes {
+      has_footing(result.layers[i], shape, job, Grading(job, size), result.layers[..i])
     }
   }
 
@@ -113,7 +121,11 @@ pub fn Plan.new(job: Job, size: ShoeSize) -> Plan {
     invariant plan.grid == size.grid and plan.edge == first.edge and plan.layers.size == at
     invariant every i in 0..at { is_layer_for(plan.layers[i], job.shapes[i], job) }
     invariant every i in 0..at {
-      has_room_for(plan.layers[i], job.shapes[i], job, size.grid, plan.edge, plan.layers[..i])
+      has_room_for(plan.layers[i], job.shapes[i], job, size.grid, plan.edge)
+    }
+
+    invariant every i in 0..at {
+      has_footing(plan.layers[i], job.shapes[i], job, grading, plan.layers[..i])
     }
 
     invariant every i in 0..at {
@@ -123,43 +135,52 @@ pub fn Plan.new(job: Job, size: ShoeSize) -> Plan {
     invariant every i in 0..at { plan.layers[i].ground.is_for(job.shapes[i], inside, grading) }
 
     inset = rooms.get(shape.level) else panic("every shape's level has a room")
-
-    // What stands on another shape can't overhang it, or stay as a spike once it has been removed.
-    supported = if shape.direction is :raised and shape.parent is some(parent) {
-      over_lugs(plan.layers[parent].face.intersection(inset), job.shapes, plan.layers, parent)
-    } else {
-      copy inset
-    }
-
     steps = Steps(shape.slope, job.pixel)
     ground = Ground(shape, inside, grading) catch _ {
       fail Undrawable.too_far("a zone or a channel of {shape.name}")
     }
 
-    room = ground.set_back(supported, size.grid, steps, shape.depth())
+    var room = ground.set_back(copy inset, size.grid, steps, shape.depth())
     var layer = Layer {
       direction: shape.direction,
       level: shape.level,
       steps,
       face: Region.empty(),
-      room: proof_only(room),
       ground: proof_only(ground),
     }
 
     match shape.content {
       :figure(figure) => {
         faces = faces_of(shape, figure.loops(grading.tolerance()), grading)
+        if shape.stands_on() is some(parent) {
+          footing = footings.supported(Region.union(faces), job.shapes, plan.layers, parent)
+          room = footing.intersection(room)
+          layer.footing = proof_only(footing)
+        }
+
         layer.face = match shape.direction {
           :raised => plan.trim_lugs(shape, faces, room, ground, job.lug_limits())
           :sunken => Region.union(faces).intersection(room)
         }
       }
       :lettering(text) => {
-        layer.face = plan.inscribe(shape, text, size, :right, grading).intersection(room)
-        layer.left_face = plan.inscribe(shape, text, size, :left, grading).intersection(room)
+        inks = [
+          plan.inscribe(shape, text, size, :right, grading),
+          plan.inscribe(shape, text, size, :left, grading),
+        ]
+
+        if shape.stands_on() is some(parent) {
+          footing = footings.supported(Region.union(inks), job.shapes, plan.layers, parent)
+          room = footing.intersection(room)
+          layer.footing = proof_only(footing)
+        }
+
+        layer.face = inks[0].intersection(room)
+        layer.left_face = inks[1].intersection(room)
       }
     }
 
+    layer.room = proof_only(room)
     plan.layers.push(layer)
   }
 
@@ -185,31 +206,39 @@ spec fn is_layer_for(layer: Layer, shape: Shape, job: Job) -> Bool {
 }
 
 // A shape has room inside the outline, wherever the edge's wall is as high as its level. One that's
-// raised on another has room only on that one's face, and over every lug that's under that. Its own
-// walls have to end before its clear ground.
-spec fn has_room_for(
-  layer: Layer,
-  shape: Shape,
-  job: Job,
-  grid: Grid,
-  edge: Layer,
-  earlier: [Layer],
-) -> Bool {
+// raised on another has room only on its footing. Its own walls have to end before its clear
+// ground.
+spec fn has_room_for(layer: Layer, shape: Shape, job: Job, grid: Grid, edge: Layer) -> Bool {
   every x: Int, y: Int {
-    is_supported = if shape.direction is :raised and shape.parent is some(parent) {
-      earlier.get(parent) is some(under)
-        and under.face.has(x, y)
-        and is_over_lugs(job.shapes, earlier, parent, x, y)
-    } else {
-      true
-    }
-
     layer.room.has(x, y)
       == (grid.has(x, y)
         and not edge.face.has(x, y)
-        and is_supported
+        and (shape.stands_on() is none or layer.footing.has(x, y))
         and layer.ground.has_room(grid, layer.steps, (Int(shape.level) - shape.from).abs(), x, y)
         and shape.level <= job.base + wall_gap(edge.face, grid, edge.steps, x, y))
+  }
+}
+
+// What stands on another shape can't overhang it, or stay as a spike once it has been removed. A
+// lug's footing is all the rest of its tops.
+spec fn has_footing(
+  layer: Layer,
+  shape: Shape,
+  job: Job,
+  grading: Grading,
+  earlier: [Layer],
+) -> Bool {
+  parent = shape.stands_on() else return true
+  if shape.content is :figure(figure)
+      and faces_of(shape, figure.loops(grading.tolerance()), grading) returns tops {
+    every x: Int, y: Int {
+      layer.footing.has(x, y)
+        == (is_supported(job.shapes, earlier, parent, x, y) and any top in tops { top.has(x, y) })
+    }
+  } else {
+    every x: Int, y: Int {
+      if layer.footing.has(x, y) { is_supported(job.shapes, earlier, parent, x, y) }
+    }
   }
 }
 
@@ -246,17 +275,6 @@ proof fn walls_end_in_time(layer: Layer, shape: Shape, grid: Grid) {
   } by {
     walls.is_as_far_back(layer.face_on(foot), layer.ground.clear, grid, layer.steps, depth, x, y)
   }
-}
-
-// The pixel is on what was kept of each lug that `on` leads to from `top`, through any grooves.
-spec fn is_over_lugs(shapes: [Shape], layers: [Layer], top: Size?, x: Int, y: Int) -> Bool {
-  decreases layers.size
-
-  at = top else return true
-  at < layers.size
-    and at < shapes.size
-    and (shapes[at].direction is :sunken or layers[at].face.has(x, y))
-    and is_over_lugs(shapes, layers[..at], shapes[at].parent, x, y)
 }
 
 // A groove's face is all of its copies that has room, and a lug's is the pieces that are kept.
@@ -328,28 +346,6 @@ fn rooms_by_level(job: Job, edge: Layer, inside: Region, grid: Grid) -> Map<u16,
   Map.of_pairs(parallel.map(levels, level => {
     (level, Region.with_values(thickest.rows, level, 65_535).intersection(inside))
   }))
-}
-
-// Trims the room to each lug that `on` leads to from `top`. A groove's face isn't enough to stand
-// on, since it's still there where the lug that it was cut into isn't.
-fn over_lugs(take room: Region, shapes: [Shape], layers: [Layer], top: Size) -> Region {
-  claim every x: Int, y: Int {
-    result.has(x, y) == ((old room).has(x, y) and is_over_lugs(shapes, layers, top, x, y))
-  }
-
-  var below: Size? = top, end = layers.size
-  while below is some(at) {
-    invariant every x: Int, y: Int {
-      (room.has(x, y) and is_over_lugs(shapes, layers[..end], below, x, y))
-        == ((old room).has(x, y) and is_over_lugs(shapes, layers, top, x, y))
-    }
-
-    under = layers[..end][at]
-    if shapes[at].direction is :raised { room = room.intersection(under.face) }
-    (below, end) = (shapes[at].parent, at)
-  }
-
-  room
 }
 
 // Returns the tops of the shape's lugs that are kept, and lists the rest of its pattern.

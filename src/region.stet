@@ -172,13 +172,11 @@ pub fn Region.touches(self, x: Int, y: Int) -> Bool {
 // Counts the pixels.
 pub fn Region.area(self) -> Int { @spans.sum(span => span.end - span.start) }
 
-// Returns the pixels that are in both. It's quickest if `self` is the smaller.
+// Returns the pixels that are in both. Its cost follows the smaller of the two.
 pub fn Region.intersection(self, other: Region) -> Region {
   claim every x: Int, y: Int { result.has(x, y) == (@has(x, y) and other.has(x, y)) }
 
-  first = @spans.first() else return Region {}
-  var both = Region {}
-  var mine = 0, theirs = other.spans.partition_point(span => span.y < first.y)
+  var both = Region {}, mine = 0, theirs = 0
   while mine < @spans.size and theirs < other.spans.size {
     invariant every x: Int, y: Int {
       (@has(x, y) and other.has(x, y))
@@ -198,11 +196,30 @@ pub fn Region.intersection(self, other: Region) -> Region {
     start = max(a.start, b.start)
     end = min(a.end, b.end)
     if a.y == b.y and start < end { both.spans.push(Span { y: a.y, start, end }) }
-    if (a.y, a.end) < (b.y, b.end) { mine += 1 } else { theirs += 1 }
+    if (a.y, a.end) < (b.y, b.end) {
+      mine = @skip_to(b, mine + 1)
+    } else {
+      theirs = other.skip_to(a, theirs + 1)
+    }
   }
 
   both
 }
+
+// Returns the first of its spans, from `from` on, that isn't over by the start of `target`. The
+// strides double, so a short skip is as quick in a large region as in a small one.
+fn Region.skip_to(self, target: Span, from: Size) -> Size {
+  proved require from <= @spans.size
+  claim from <= result <= @spans.size
+  claim every i in from..@spans.size { (i < result) == @spans[i].is_over_by(target) }
+
+  var stride = 1
+  while @spans.get(from + stride - 1) is some(span) and span.is_over_by(target) { stride *= 2 }
+  passed = @spans[from..min(from + stride - 1, @spans.size)]
+  from + passed.partition_point(span => span.is_over_by(target))
+}
+
+fn Span.is_over_by(self, other: Span) -> Bool { (@y, @end) <= (other.y, other.start) }
 
 // Swaps the grid's left and right.
 pub fn Region.mirrored(self, grid: Grid) -> Region {
