@@ -387,6 +387,34 @@ test "a design that's too thick is a mistake, even if every size is thinner" wit
   })
 }
 
+// The square sole, with pixels of a tenth of a millimeter.
+fn fine_job(sizes_and_shapes: Str) -> Text {
+  graded_job("5", sizes_and_shapes)
+    .replace("pixel 1", "pixel 0.1")
+    .replace("outline slope 0.1", "outline slope 6")
+}
+
+const pointed_pad = "raised pad depth 3 slope 10 polygon 5,15 35,20 5,25"
+
+test "a cap that's flush with its pad's slanting edges is kept in every size" with scenarios {
+  with_tool(() => {
+    cap = "raised cap depth 1 on pad slope 10 polygon 29,19 35,20 29,21"
+    expect run_job(fine_job("size 38 length 38 size 42 length 42 {pointed_pad} {cap}"))
+      == printed("""
+        size 38: right 7.687 cm3, left 7.687 cm3, lugs removed 0, thin spots 0 and 0
+        size 42: right 9.384 cm3, left 9.384 cm3, lugs removed 0, thin spots 0 and 0
+        """)
+  })
+}
+
+test "one that overhangs by five pixels is trimmed, and is then too small" with scenarios {
+  with_tool(() => {
+    cap = "raised cap depth 1 on pad slope 10 polygon 29,19.5 35,20.5 29,21.5"
+    expect run_job(fine_job("size 5 length 40 {pointed_pad} {cap}"))
+      == printed("size 5: right 8.500 cm3, left 8.500 cm3, lugs removed 1, thin spots 0 and 0")
+  })
+}
+
 test "--size draws only the sizes that it names" with scenarios {
   with_tool(() => {
     expect run_command("job out --size 6").stdout.starts_with("size 6:")
