@@ -81,6 +81,12 @@ that nothing trims is always kept. The judging has two limits:
 - Pieces are judged whole, so a thin tail on a sound block stays.
 - Sunken shapes don't divide a lug, so the slivers between grooves aren't judged. Cut blocks with channels.
 
+A lug that's drawn within the shape it's `on` isn't trimmed by that shape in any size, even if they share an
+edge. To allow for rounding, a lug counts as within a face if its only pixels off that face have their centers
+within a quarter of a pixel of its own edge, and none of those or of its corners is over 2.25 pixels from the
+face. Both are measured across and along the sole, the second to the center of one of the face's pixels. Such
+a lug is drawn whole. So an overhang of under four pixels may stay, and one of four or more never does.
+
 Two things may surprise you:
 - A repeated point in a `smooth` curve makes a corner. Many exports end an outline with its first point
   again, so leave that one out if the outline should close smoothly.

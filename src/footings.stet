@@ -1,9 +1,15 @@
 // Works out which pixels of a shape that's raised on another have something to stand on.
 //
 // Each step starts from the shape's own pixels, so that its cost doesn't follow what's under it.
+import parallel
+import ./figures { Point }
+import ./grading { Grading }
 import ./jobs { Shape }
 import ./plans { Layer }
 import ./region { Region }
+
+// A face's sharp tip can end this many pixels short of its corner, in rows or columns.
+const slack = 2
 
 // What's raised on `parent` needs that one's face, and each lug that `on` leads to from there. A
 // groove's face isn't enough, since it's still there where the lug that it was cut into isn't.
@@ -45,8 +51,26 @@ pub spec fn is_supported(shapes: [Shape], layers: [Layer], parent: Size, x: Int,
   }
 }
 
-// Returns the pixels that can stand on `parent`.
-pub fn supported(take pixels: Region, shapes: [Shape], layers: [Layer], parent: Size) -> Region {
+// The same, but it may miss any of those by the slack.
+pub spec fn is_nearly_supported(
+  shapes: [Shape],
+  layers: [Layer],
+  parent: Size,
+  x: Int,
+  y: Int,
+) -> Bool {
+  every index, layer in layers {
+    layer.face.has_near(x, y, slack) or not is_support(shapes, parent, index)
+  }
+}
+
+// Returns the pixels of some lettering that can stand on `parent`.
+pub fn for_lettering(
+  take pixels: Region,
+  shapes: [Shape],
+  layers: [Layer],
+  parent: Size,
+) -> Region {
   claim every x: Int, y: Int {
     result.has(x, y) == ((old pixels).has(x, y) and is_supported(shapes, layers, parent, x, y))
   }
@@ -63,4 +87,63 @@ pub fn supported(take pixels: Region, shapes: [Shape], layers: [Layer], parent: 
   }
 
   pixels
+}
+
+// Returns the pixels of a shape's lugs that can stand on `parent`. `tops` has those that `loops`
+// cover at each of its places.
+pub fn for_lugs(
+  shape: Shape,
+  loops: [List<Point>],
+  tops: [Region],
+  shapes: [Shape],
+  layers: [Layer],
+  parent: Size,
+  grading: Grading,
+) -> Region {
+  claim every x: Int, y: Int {
+    is_top = any top in tops { top.has(x, y) }
+    if result.has(x, y) {
+      is_top and is_nearly_supported(shapes, layers, parent, x, y)
+    } else {
+      not (is_top and is_supported(shapes, layers, parent, x, y))
+    }
+  }
+
+  supports = supports_of(shapes, parent)
+  Region.union(parallel.filled_by(tops.size, i => {
+    var footing = copy tops[i]
+    for index in supports {
+      face = layers[index].face
+      if not lies_on(face, tops[i], loops, shape.places[i].offset, grading) {
+        footing = footing.intersection(face)
+      }
+    }
+
+    footing
+  }))
+}
+
+// Returns whether a lug is within a face, as nearly as pixels can tell. Edges that are drawn flush
+// are rounded separately, so the lug may still have pixels off the face: at its very edge, or where
+// it's too narrow to have a core.
+fn lies_on(
+  face: Region,
+  top: Region,
+  loops: [List<Point>],
+  offset: Point,
+  grading: Grading,
+) -> Bool {
+  claim every x: Int, y: Int {
+    if result and top.has(x, y) { face.has_near(x, y, slack) }
+  }
+
+  overhang = top.without(face)
+  if overhang.spans.is_empty() { return true }
+  {
+    overhang.spans.all(span => every x in span.start..span.end { face.is_near(x, span.y, slack) })
+      and grading.has_corners_near(loops, offset, face, slack)
+      and grading.core(loops, offset).intersection(overhang).spans.is_empty()
+  } catch _ {
+    panic("the lug was filled once already, and its corners are near a face")
+  }
 }

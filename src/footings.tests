@@ -44,7 +44,7 @@ fn listed(points: [Point]) -> Text { points.map(point => "{point.x},{point.y}").
 // Any lug that's trimmed is too small.
 fn plan_of(length: F64, width: F64, shapes: Str) -> Plan {
   job = parser.parse("""
-    pixel 1 base 5 minimum 2 thin 3 smallest-lug 9999
+    pixel 1 base 5 minimum 2 thin 3 smallest-lug 99999
     outline slope 1 0,0 100,0 100,100 0,100 size 9 length {length} width {width}
     {shapes}
     """)
@@ -75,6 +75,10 @@ test "a lug that lies within the shapes under it is kept whole in any size" (see
 
 test "so are 500 fixed lugs" { expect_kept_whole(u64(each(0..500))) }
 
+test "so are lugs on a point that ends just two pixels short" {
+  expect_kept_whole(each(6750, 23_311, 27_193))
+}
+
 fn expect_trimmed(seed: u64) {
   var rng = random.new(seed)
   nest = random_nest(edit rng)
@@ -91,3 +95,12 @@ fn expect_trimmed(seed: u64) {
 test "a lug that overhangs by four pixels is trimmed" (seed: u64) { expect_trimmed(seed) }
 
 test "so are 2,000 fixed lugs" { expect_trimmed(u64(each(0..2000))) }
+
+test "so is a speck that's four pixels from another, at a slant" {
+  shapes = """
+    raised pad depth 1 slope 1 circle 0.01 at 50.05,50.05
+    raised cap depth 1 on pad slope 1 circle 0.01 at 52.95,52.95
+    """
+
+  expect plan_of(100.0, 100.0, shapes).removed.size == 1
+}

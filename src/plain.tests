@@ -35,12 +35,18 @@ pub fn plain_sole(design: Design, foot: Foot) -> PlainSole {
     level = level_of(shape, design)
     var room = inside.filter(((x, y)) => ceiling[y][x] >= level), face = List<Pixel>()
     if shape.is_raised and shape.parent is some(parent) {
-      room.retain(pixel => faces[parent].has(pixel))
-      var lower = parent
+      var supports: List<List<Pixel>> = [faces[parent]], lower = parent
       while design.shapes[lower].parent is some(next) {
-        if design.shapes[next].is_raised { room.retain(pixel => faces[next].has(pixel)) }
+        if design.shapes[next].is_raised { supports.push(faces[next]) }
         lower = next
       }
+
+      standing = places_of(shape.repeats).flat_map(((_, offset)) => {
+        trimming = supports.filter(support => not lies_on(support, shape.form, offset, foot))
+        covered(shape.form, offset, foot).filter(pixel => trimming.all(own => own.has(pixel)))
+      })
+
+      room.retain(pixel => standing.has(pixel))
     }
 
     steps = Steps(F64(shape.slope), u16(design.pixel))
@@ -78,6 +84,25 @@ pub fn plain_sole(design: Design, foot: Foot) -> PlainSole {
 
   cut = image(((x, y)) => if inside.has((x, y)) { min(rows[y][x], ceiling[y][x]) } else { 0 })
   PlainSole { rows: cut.map(row => row.map(thickness => u16(thickness))), removed }
+}
+
+// Each pixel of the lug that's off the face is within a quarter of a pixel of the lug's own edge,
+// and neither those pixels nor the lug's corners are more than 2.25 pixels from the face.
+fn lies_on(face: [Pixel], form: Form, offset: Point, foot: Foot) -> Bool {
+  if form is :text(_, _, _) { return false }
+  off = covered(form, offset, foot).filter(pixel => not face.has(pixel))
+  var places = off.map(pixel => center_of(pixel, foot))
+  if form is :polygon(corners) { places.extend(corners.map(corner => corner.plus(offset))) }
+
+  nudged = [(-0.25, -0.25), (-0.25, 0.25), (0.25, -0.25), (0.25, 0.25)].map(((x, y)) => {
+    with_centers_in(form, offset.plus(Point { x, y }), foot)
+  })
+
+  off.all(pixel => nudged.any(moved => not moved.has(pixel))) and places.all(place => {
+    face
+      .map(pixel => center_of(pixel, foot).minus(place))
+      .any(to => max(to.x.abs(), to.y.abs()) <= 2.25)
+  })
 }
 
 pub fn clear_ground(shape: DesignShape, inside: [Pixel], foot: Foot) -> List<Pixel> {

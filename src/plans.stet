@@ -2,7 +2,7 @@
 import parallel
 import ./figures { Point }
 import ./font
-import ./footings { is_supported }
+import ./footings { is_nearly_supported, is_supported }
 import ./grading { Grading }
 import ./grounds { Ground }
 import ./jobs { Direction, Foot, Job, Lettering, Shape, ShoeSize }
@@ -151,9 +151,10 @@ pub fn Plan.new(job: Job, size: ShoeSize) -> Plan {
 
     match shape.content {
       :figure(figure) => {
-        faces = faces_of(shape, figure.loops(grading.tolerance()), grading)
+        loops = figure.loops(grading.tolerance())
+        faces = faces_of(shape, loops, grading)
         if shape.stands_on() is some(parent) {
-          footing = footings.supported(Region.union(faces), job.shapes, plan.layers, parent)
+          footing = footings.for_lugs(shape, loops, faces, job.shapes, plan.layers, parent, grading)
           room = footing.intersection(room)
           layer.footing = proof_only(footing)
         }
@@ -170,7 +171,7 @@ pub fn Plan.new(job: Job, size: ShoeSize) -> Plan {
         ]
 
         if shape.stands_on() is some(parent) {
-          footing = footings.supported(Region.union(inks), job.shapes, plan.layers, parent)
+          footing = footings.for_lettering(Region.union(inks), job.shapes, plan.layers, parent)
           room = footing.intersection(room)
           layer.footing = proof_only(footing)
         }
@@ -220,7 +221,7 @@ spec fn has_room_for(layer: Layer, shape: Shape, job: Job, grid: Grid, edge: Lay
 }
 
 // What stands on another shape can't overhang it, or stay as a spike once it has been removed. A
-// lug's footing is all the rest of its tops.
+// lug is allowed a little for rounding, and loses no pixel that's supported.
 spec fn has_footing(
   layer: Layer,
   shape: Shape,
@@ -232,8 +233,11 @@ spec fn has_footing(
   if shape.content is :figure(figure)
       and faces_of(shape, figure.loops(grading.tolerance()), grading) returns tops {
     every x: Int, y: Int {
-      layer.footing.has(x, y)
-        == (is_supported(job.shapes, earlier, parent, x, y) and any top in tops { top.has(x, y) })
+      if layer.footing.has(x, y) {
+        is_nearly_supported(job.shapes, earlier, parent, x, y)
+      } else {
+        not (is_supported(job.shapes, earlier, parent, x, y) and any top in tops { top.has(x, y) })
+      }
     }
   } else {
     every x: Int, y: Int {

@@ -1,5 +1,5 @@
 // Scan conversion of polygons, in exact integer arithmetic.
-import ./region { Grid, Region, Span, max_side }
+import ./region { Grid, Rect, Region, Span, max_side }
 
 // Vertices are placed to a 256th of a pixel.
 pub const subpixels = 256
@@ -10,6 +10,17 @@ pub const max_coordinate = 1 << 29
 pub type Coordinate = Int where -max_coordinate <= it <= max_coordinate
 
 pub data Vertex { x: Coordinate, y: Coordinate }
+
+// Returns the pixels whose centers are at most this many subpixels away, both across and along.
+pub fn Vertex.centers_within(self, reach: Int) -> Rect {
+  (x, y) = (@x - subpixels / 2, @y - subpixels / 2)
+  Rect {
+    left: (x - reach).ceil_div(subpixels),
+    top: (y - reach).ceil_div(subpixels),
+    right: (x + reach).floor_div(subpixels),
+    bottom: (y + reach).floor_div(subpixels),
+  }
+}
 
 // An edge's crossing of a row's center line. `x` is the first pixel whose center isn't left of it.
 data Crossing { y: u16, x: u16, winding: i8 }
@@ -55,7 +66,7 @@ pub fn fill_unbroken(loops: [List<Vertex>], grid: Grid) -> Region {
 
   // Plain corners miss a pixel too. Adding it could push a lug off the shape that it just fits on.
   mended = Region.of(filled.spans + missed)
-  is_cut_short = missed.any(pixel => not filled.touches(pixel.start, pixel.y))
+  is_cut_short = missed.any(pixel => not filled.is_near(pixel.start, pixel.y, 1))
   if is_cut_short or mended.pieces().size < filled.pieces().size { mended } else { filled }
 }
 

@@ -20,6 +20,11 @@ pub spec fn Grid.has_neighbors(self, x: Int, y: Int, next_x: Int, next_y: Int) -
     and ((next_x, next_y) == (x + 1, y) or (next_x, next_y) == (x, y + 1))
 }
 
+// The pixels from one column and row to another, including both. They may be off the grid.
+pub data Rect { left: Int, top: Int, right: Int, bottom: Int }
+
+pub spec fn Rect.has(self, x: Int, y: Int) -> Bool { @left <= x <= @right and @top <= y <= @bottom }
+
 // The pixels of row y from `start` up to, but not including, `end`.
 pub data Span { y: Position, start: Position, end: Position } where start < end
 
@@ -164,9 +169,20 @@ pub fn Region.find_run(self, x: Int, y: Int, length: Int) -> Int? {
   none
 }
 
-// Returns whether it has the pixel, or one that shares a side or a corner with it.
-pub fn Region.touches(self, x: Int, y: Int) -> Bool {
-  any i in 0..9 { @contains(x - 1 + i % 3, y - 1 + i / 3) }
+// It has a pixel that's at most `reach` rows and columns from this one.
+pub spec fn Region.has_near(self, x: Int, y: Int, reach: Int) -> Bool {
+  any span in @spans { span.distance_to(x, y) <= reach }
+}
+
+pub fn Region.is_near(self, x: Int, y: Int, reach: Position) -> Bool {
+  claim if result { @has_near(x, y, reach) }
+
+  @meets(Rect { left: x - reach, top: y - reach, right: x + reach, bottom: y + reach })
+}
+
+// Returns whether it has any of the rectangle's pixels.
+pub fn Region.meets(self, rect: Rect) -> Bool {
+  any y in rect.top..=rect.bottom { @find_run(rect.left, y, 1) is some(x) and x <= rect.right }
 }
 
 // Counts the pixels.
@@ -220,6 +236,26 @@ fn Region.skip_to(self, target: Span, from: Size) -> Size {
 }
 
 fn Span.is_over_by(self, other: Span) -> Bool { (@y, @end) <= (other.y, other.start) }
+
+// Returns its pixels that aren't in the other.
+pub fn Region.without(self, other: Region) -> Region {
+  claim every x: Int, y: Int { result.has(x, y) == (@has(x, y) and not other.has(x, y)) }
+
+  var rest = List<Span>(), first = 0
+  for span in @spans {
+    var start = span.start
+    first = other.skip_to(span, first)
+    for hole in other.spans[first..] {
+      if span.is_over_by(hole) { break }
+      if start < hole.start { rest.push(Span { ..span, start, end: hole.start }) }
+      start = hole.end
+    }
+
+    if start < span.end { rest.push(Span { ..span, start }) }
+  }
+
+  Region.of(rest)
+}
 
 // Swaps the grid's left and right.
 pub fn Region.mirrored(self, grid: Grid) -> Region {

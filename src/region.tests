@@ -34,6 +34,21 @@ test "an intersection has the pixels that are in both" (first: List<Patch>, seco
   expect a.intersection(b) == expected
 }
 
+test "a difference has the pixels that are only in the first" (
+  first: List<Patch>,
+  second: List<Patch>,
+) {
+  a = region_of(first)
+  b = region_of(second)
+  expect a.without(b) == region_where(small_grid, (x, y) => covers(a, x, y) and not covers(b, x, y))
+}
+
+test "a pixel is near a region that's within so many rows and columns" {
+  region = sketch("..... ..... ..... ...##")
+  expect region_where(small_grid, (x, y) => region.is_near(x, y, 2))
+    == sketch("....... .###### .###### .###### .###### .######")
+}
+
 test "a complement has all the other pixels" (patches: List<Patch>) {
   region = region_of(patches)
   expect region.complement(small_grid)
