@@ -415,6 +415,75 @@ test "one that overhangs by five pixels is trimmed, and is then too small" with 
   })
 }
 
+test "a pip in a groove through its pad has nothing left" with scenarios {
+  with_tool(() => {
+    job = fine_job("""
+      size 9 length 40
+      raised pad depth 4 slope 5 polygon 5,5 35,5 35,35 5,35
+      sunken g depth 4 on pad slope 5 line 4 20,0 20,40
+      raised pip depth 1 on pad slope 5 circle 2 at 20,20
+      """)
+
+    summary = "size 9: right 11.148 cm3, left 11.148 cm3, lugs removed 1, thin spots 0 and 0"
+    expect removed_by(job, summary) == ["pip: nothing left"]
+  })
+}
+
+const wide_pad = "raised pad depth 4 slope 0.1 polygon 5,5 35,5 35,35 5,35"
+
+test "a groove's wall trims a lug as its floor does" with scenarios {
+  with_tool(() => {
+    job = square_job("smallest-lug 25") + """
+      {wide_pad}
+      sunken g depth 3 on pad slope 45 polygon 19,-5 21,-5 21,45 19,45
+      raised pip depth 1 on pad slope 0.1 polygon 19,19 21,19 21,21 19,21 repeat 4 by 3,0
+      """
+
+    summary = "size 9: right 11.238 cm3, left 11.238 cm3, lugs removed 2, thin spots 0 and 0"
+    expect removed_by(job, summary) == ["pip[1]: nothing left", "pip[2]: nothing left"]
+  })
+}
+
+test "a groove divides a lug that's raised over it, and each piece is judged" with scenarios {
+  with_tool(() => {
+    job = square_job("smallest-lug 25") + """
+      {wide_pad}
+      sunken g depth 3 on pad slope 0.1 polygon 14,-5 16,-5 16,45 14,45
+      raised cap depth 1 on pad slope 0.1 polygon 12,15 26,15 26,25 12,25
+      """
+
+    summary = "size 9: right 11.520 cm3, left 11.520 cm3, lugs removed 1, thin spots 0 and 0"
+    expect removed_by(job, summary) == ["cap: 20.000 mm2 at pixel 13,21"]
+  })
+}
+
+test "a later groove trims nothing, and nor does one that the face was raised over" with scenarios {
+  with_tool(() => {
+    job = square_job("smallest-lug 25") + """
+      sunken old depth 1 slope 0.1 polygon 9,-5 11,-5 11,45 9,45
+      {wide_pad}
+      raised pip depth 1 on pad slope 0.1 polygon 8,18 12,18 12,22 8,22 repeat 2 by 14,0
+      sunken g depth 3 on pad slope 0.1 polygon 23,-5 25,-5 25,45 23,45
+      """
+
+    summary = "size 9: right 11.424 cm3, left 11.424 cm3, lugs removed 0, thin spots 0 and 0"
+    expect removed_by(job, summary) == []
+  })
+}
+
+test "sunken lettering doesn't trim a lug" with scenarios {
+  with_tool(() => {
+    job = square_job("smallest-lug 25") + """
+      {wide_pad}
+      sunken mark depth 1 on pad slope 0.1 text "L" height 14 at 20,20
+      raised pip depth 1 on pad slope 0.1 polygon 13,18 18,18 18,20 13,20
+      """
+
+    summary = "size 9: right 11.570 cm3, left 11.566 cm3, lugs removed 0, thin spots 0 and 0"
+    expect removed_by(job, "{summary}, lettering spoiled 1") == []
+  })
+}
+
 test "--size draws only the sizes that it names" with scenarios {
   with_tool(() => {
     expect run_command("job out --size 6").stdout.starts_with("size 6:")
