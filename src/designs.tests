@@ -74,6 +74,22 @@ pub fn Design.new(seed: u64) -> Design {
   design
 }
 
+// Returns a design with more and larger shapes, so that many lie over or cut through one another.
+pub fn Design.layered(seed: u64) -> Design {
+  var rng = random.new(seed), shapes = List<DesignShape>()
+  for _ in 0..rng.between(4, 6) {
+    var shape = random_shape(edit rng, shapes)
+    if rng.chance(0.6) {
+      corners = [(5.0, 4.0), (21.0, 4.0), (21.0, 18.0), (5.0, 18.0)]
+      shape.form = :polygon(corners.map(((x, y)) => near(edit rng, Point { x, y }, 5)))
+    }
+
+    shapes.push(shape)
+  }
+
+  Design { ..Design(seed), shapes, outline_slope: 1 }
+}
+
 pub fn pick<T: Copy>(edit rng: Rng, choices: [T]) -> T { choices[rng.below(choices.size)] }
 
 fn random_shape(edit rng: Rng, earlier: [DesignShape]) -> DesignShape {

@@ -31,8 +31,10 @@ pub fn plain_sole(design: Design, foot: Foot) -> PlainSole {
   ceiling = image(pixel => plain + gap(outside, pixel, outline_steps))
 
   var rows = image(_ => plain), faces = List<List<Pixel>>(), removed = List<Piece>()
+  var surfaces = List<List<List<Int>>>()
   for shape in design.shapes {
     level = level_of(shape, design)
+    is_lug = shape.is_raised and shape.form is not :text(_, _, _)
     var room = inside.filter(((x, y)) => ceiling[y][x] >= level), face = List<Pixel>()
     if shape.is_raised and shape.parent is some(parent) {
       var supports: List<List<Pixel>> = [faces[parent]], lower = parent
@@ -41,9 +43,13 @@ pub fn plain_sole(design: Design, foot: Foot) -> PlainSole {
         lower = next
       }
 
+      cut = Set.of(cut_below(parent, surfaces, design))
       standing = places_of(shape.repeats).flat_map(((_, offset)) => {
         trimming = supports.filter(support => not lies_on(support, shape.form, offset, foot))
-        covered(shape.form, offset, foot).filter(pixel => trimming.all(own => own.has(pixel)))
+        top = covered(shape.form, offset, foot)
+        on_faces = top.filter(pixel => trimming.all(own => own.has(pixel)))
+        is_over_cut = is_lug and on_faces.any(pixel => cut.has(pixel) and faces[parent].has(pixel))
+        on_faces.filter(pixel => not (is_over_cut and cut.has(pixel)))
       })
 
       room.retain(pixel => standing.has(pixel))
@@ -54,7 +60,6 @@ pub fn plain_sole(design: Design, foot: Foot) -> PlainSole {
     depth = (level - level_under(shape, design)).abs()
     room.retain(pixel => not clear.has(pixel) and gap(clear, pixel, steps) >= depth)
 
-    is_lug = shape.is_raised and shape.form is not :text(_, _, _)
     zone = shape.zone.map(stencil => under(stencil, foot).filter(pixel => inside.has(pixel)))
     for whole in copies(shape, foot) {
       if zone is some(zoned) and not whole.pixels.any(pixel => zoned.has(pixel)) { continue }
@@ -74,16 +79,36 @@ pub fn plain_sole(design: Design, foot: Foot) -> PlainSole {
       }
     }
 
+    surface = image(pixel => level + gap(face, pixel, steps) * if shape.is_raised { -1 } else { 1 })
     rows = image(((x, y)) => {
-      wall = gap(face, (x, y), steps)
-      if shape.is_raised { max(rows[y][x], level - wall) } else { min(rows[y][x], level + wall) }
+      if shape.is_raised { max(rows[y][x], surface[y][x]) } else { min(rows[y][x], surface[y][x]) }
     })
 
     faces.push(face)
+    surfaces.push(surface)
   }
 
-  cut = image(((x, y)) => if inside.has((x, y)) { min(rows[y][x], ceiling[y][x]) } else { 0 })
-  PlainSole { rows: cut.map(row => row.map(thickness => u16(thickness))), removed }
+  sole = image(((x, y)) => if inside.has((x, y)) { min(rows[y][x], ceiling[y][x]) } else { 0 })
+  PlainSole { rows: sole.map(row => row.map(thickness => u16(thickness))), removed }
+}
+
+// Returns where the grooves so far have gone below a shape's level, unless the rubber was raised
+// again by the time of that shape. `surfaces` has each shape's face and walls.
+fn cut_below(parent: Int, surfaces: [List<List<Int>>], design: Design) -> List<Pixel> {
+  level = level_of(design.shapes[parent], design)
+  pixels_where(((x, y)) => {
+    var is_cut = false
+    for i, surface in surfaces {
+      shape = design.shapes[i]
+      if shape.form is :text(_, _, _) { continue }
+      if not shape.is_raised and surface[y][x] < level { is_cut = true }
+      if shape.is_raised and (i == parent or (i < parent and surface[y][x] >= level)) {
+        is_cut = false
+      }
+    }
+
+    is_cut
+  })
 }
 
 // Each pixel of the lug that's off the face is within a quarter of a pixel of the lug's own edge,

@@ -378,6 +378,14 @@ test "both soles of 200 fixed designs are those of the plain version" {
   expect_plain_soles(Design(u64(each(0..200))))
 }
 
+test "both soles of any layered design are too" (seed: u64) {
+  expect_plain_soles(Design.layered(seed))
+}
+
+test "and so are those of 100 fixed layered designs" {
+  expect_plain_soles(Design.layered(u64(each(0..100))))
+}
+
 // Returns the design's soles with no shapes, and then with one more each time.
 fn stages_of(design: Design) -> List<Pair> {
   List.filled_by(design.shapes.size + 1, count => {
@@ -401,6 +409,40 @@ test "on its clear ground, no shape goes past the level that its depth is measur
     }
   }
 }
+
+// Checks that no lug's top is further above the rubber that was there than its own depth.
+fn expect_no_pins(layered: Design) {
+  // Lettering doesn't count as a cut, so here it's only ever raised.
+  shapes = layered.shapes.map(shape => {
+    DesignShape { ..shape, is_raised: shape.is_raised or shape.form is :text(_, _, _) }
+  })
+
+  design = Design { ..layered, shapes, thickness: 100 }
+  job = parser.parse(design.source())
+  layers = Plan(job, job.sizes[0]).layers
+  stages = stages_of(design)
+  for i, shape in design.shapes {
+    if not shape.is_raised or shape.parent is none or shape.form is :text(_, _, _) { continue }
+
+    // A lug may be a pixel off the faces under it, where they're flush.
+    var top = copy layers[i].face, under = shape.parent
+    while under is some(index) {
+      (top, under) = (top.intersection(layers[index].face), design.shapes[index].parent)
+    }
+
+    for span in top.spans {
+      for had in stages[i].right.rows[span.y][span.start..span.end] {
+        expect Int(layers[i].level) - had <= shape.depth
+      }
+    }
+  }
+}
+
+test "no lug stands where a groove had cut away the face that it's on" (seed: u64) {
+  expect_no_pins(Design.layered(seed))
+}
+
+test "none does in 200 fixed designs" { expect_no_pins(Design.layered(u64(each(0..200)))) }
 
 // Returns how far a wall with this slope may climb between two pixels, in micrometers.
 fn climb(slope: Int, a: Pixel, b: Pixel, design: Design) -> F64 {
