@@ -22,7 +22,8 @@ The ticket for thickness left this open, so it was decided here.
 8. One size's thickness changes nothing in any other size.
 9. A size with no thickness, or with 100, is drawn just as the design gives it, with no extra work.
 10. A small lug that's wholly on an uncut face, and that nothing else trims, is kept in every size.
-11. Separate shapes take time in proportion to their number, whether or not they're `on` another.
+11. No lug's top stands where a groove had already cut away the face that it's `on`.
+12. Separate shapes take time in proportion to their number, whether or not they're `on` another.
 
 ## Other rules
 - A shape's drawn edge is that of its flat face: a lug's top, or a groove's floor. The walls spread
@@ -70,6 +71,10 @@ The ticket for thickness left this open, so it was decided here.
   under that, as when it stands in a sipe. It's judged as if the outline had trimmed it, so it goes when
   the lug under it goes. README.md's allowance for rounding goes for each of those faces and each copy of
   a lug, but not for lettering.
+- A groove cuts a face wherever its floor or its wall is below that face's level, whatever the groove is
+  `on`. Only the face that a lug is directly `on` counts, and filling the groove afterward doesn't mend it.
+  A sunken face is cut even by a deeper groove that came before it, unless a lug between the two had filled
+  that groove to the face's level.
 - A lug that's wholly outside the outline, or in a channel, is listed too, as having nothing left. But if
   its shape has a zone, a copy that covers no pixel of the sole inside that zone isn't listed.
 - A size stretches lines, circles and lettering with the rest, by different amounts each way if its

@@ -73,13 +73,15 @@ The sole outside a shape's zone, or in its channels, is its *clear ground*. The 
 its walls have covered their whole depth by there, and so a channel's drawn width is its floor. A copy that
 covers none of the sole inside its zone is left out, and isn't listed.
 
-A lug may be trimmed by the outline, by its clear ground or by a shape that it's `on`. Each piece is then
+A lug may be trimmed by the outline, by its clear ground or by a shape that it's `on`. It's also trimmed
+wherever earlier grooves, by floor or wall, have cut that shape's face below its level. A groove that the face
+was raised over doesn't count, and lettering neither trims nor is trimmed this way. Each piece is then
 judged by itself, and one that's too small or too narrow is removed from both feet and listed.
 `narrowest-lug` is from 0.001 to 65.535, is the same in every size, and is rounded up to whole pixels. A
 piece that has the area but not the width has `, too narrow` at the end of its line in the report. A lug
 that nothing trims is always kept. The judging has two limits:
 - Pieces are judged whole, so a thin tail on a sound block stays.
-- Sunken shapes don't divide a lug, so the slivers between grooves aren't judged. Cut blocks with channels.
+- Later sunken shapes don't divide a lug, so the slivers between grooves aren't judged. Cut blocks with channels.
 
 A lug that's drawn within the shape it's `on` isn't trimmed by that shape in any size, even if they share an
 edge. To allow for rounding, a lug counts as within a face if its only pixels off that face have their centers

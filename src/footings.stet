@@ -7,6 +7,7 @@ import ./grading { Grading }
 import ./jobs { Shape }
 import ./plans { Layer }
 import ./region { Region }
+import ./stacks { Stack, is_cut }
 
 // A face's sharp tip can end this many pixels short of its corner, in rows or columns.
 const slack = 2
@@ -89,8 +90,8 @@ pub fn for_lettering(
   pixels
 }
 
-// Returns the pixels of a shape's lugs that can stand on `parent`. `tops` has those that `loops`
-// cover at each of its places.
+// Returns what's left of each of a shape's lugs on the faces under it. `tops` has the pixels that
+// `loops` cover at each of its places.
 pub fn for_lugs(
   shape: Shape,
   loops: [List<Point>],
@@ -99,27 +100,71 @@ pub fn for_lugs(
   layers: [Layer],
   parent: Size,
   grading: Grading,
-) -> Region {
-  claim every x: Int, y: Int {
-    is_top = any top in tops { top.has(x, y) }
-    if result.has(x, y) {
-      is_top and is_nearly_supported(shapes, layers, parent, x, y)
-    } else {
-      not (is_top and is_supported(shapes, layers, parent, x, y))
-    }
-  }
+) -> List<Region> {
+  claim result.size == tops.size
+    and every i, top in tops { is_left_of(result[i], top, shapes, layers, parent) }
 
   supports = supports_of(shapes, parent)
-  Region.union(parallel.filled_by(tops.size, i => {
-    var footing = copy tops[i]
-    for index in supports {
+  parallel.filled_by(tops.size, i => {
+    var left = copy tops[i]
+    for done, index in supports {
+      invariant every x: Int, y: Int {
+        if left.has(x, y) {
+          tops[i].has(x, y) and every at, layer in layers {
+            layer.face.has_near(x, y, slack) or not supports[..done].has(at)
+          }
+        } else {
+          not (tops[i].has(x, y) and is_supported(shapes, layers, parent, x, y))
+        }
+      }
+
       face = layers[index].face
       if not lies_on(face, tops[i], loops, shape.places[i].offset, grading) {
-        footing = footing.intersection(face)
+        left = left.intersection(face)
       }
     }
 
-    footing
+    left
+  })
+}
+
+// It has each pixel of the top that's supported, and none that isn't nearly so.
+pub spec fn is_left_of(
+  left: Region,
+  top: Region,
+  shapes: [Shape],
+  layers: [Layer],
+  parent: Size,
+) -> Bool {
+  every x: Int, y: Int {
+    if left.has(x, y) {
+      is_nearly_supported(shapes, layers, parent, x, y)
+    } else {
+      not (top.has(x, y) and is_supported(shapes, layers, parent, x, y))
+    }
+  }
+}
+
+// Returns the pixels of the lugs' tops where no groove has cut the face of `parent`. A groove that
+// only runs beside that face takes nothing from a lug that's flush with it.
+pub fn uncut(tops: [Region], edit stack: Stack, parent: Size) -> Region {
+  claim stack.grid == (old stack).grid and identical(stack.layers, (old stack).layers)
+  claim every x: Int, y: Int {
+    is_top = any top in tops { top.has(x, y) }
+    was_cut = is_cut(stack.layers, parent, stack.grid, x, y)
+    if result.has(x, y) {
+      is_top and not (was_cut and stack.layers[parent].face.has(x, y))
+    } else {
+      was_cut or not is_top
+    }
+  }
+
+  all = Region.union(tops)
+  cut = stack.cut_among(all, parent)
+  lost = cut.intersection(stack.layers[parent].face)
+  if lost.spans.is_empty() { return all }
+  Region.union(parallel.map(tops, top => {
+    if top.intersection(lost).spans.is_empty() { copy top } else { top.without(cut) }
   }))
 }
 
@@ -139,9 +184,9 @@ fn lies_on(
 
   overhang = top.without(face)
   if overhang.spans.is_empty() { return true }
+  if not overhang.is_all_near(face, slack) { return false }
   {
-    overhang.spans.all(span => every x in span.start..span.end { face.is_near(x, span.y, slack) })
-      and grading.has_corners_near(loops, offset, face, slack)
+    grading.has_corners_near(loops, offset, face, slack)
       and grading.core(loops, offset).intersection(overhang).spans.is_empty()
   } catch _ {
     panic("the lug was filled once already, and its corners are near a face")

@@ -79,6 +79,25 @@ test "so are lugs on a point that ends just two pixels short" {
   expect_kept_whole(each(6750, 23_311, 27_193))
 }
 
+// The cap's edge covers the centers of a row of pixels that's just off the pad.
+const fringed = """
+  raised pad depth 1 slope 1 polygon 10,10 30,10 30,20.45 10,20.45
+  GROOVE
+  raised cap depth 1 on pad slope 1 polygon 15,15 25,15 25,20.55 15,20.55
+  """
+
+test "a groove that's only beside the face takes nothing from a lug that's flush with it" {
+  groove = "sunken beside depth 1 slope 1 polygon 0,20.45 40,20.45 40,25 0,25"
+  plan = plan_of(100.0, 100.0, fringed.replace("GROOVE", groove))
+  expect plan.removed == [] and plan.layers[2].face.area() == 60
+}
+
+test "one that cuts the face leaves no speck of that lug's edge standing in it" {
+  groove = "sunken across depth 1 slope 1 line 2 20,0 20,40"
+  plan = plan_of(100.0, 100.0, fringed.replace("GROOVE", groove))
+  expect plan.removed.map(lug => lug.remains.area()) == [24, 24]
+}
+
 fn expect_trimmed(seed: u64) {
   var rng = random.new(seed)
   nest = random_nest(edit rng)

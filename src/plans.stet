@@ -10,6 +10,7 @@ import ./lettering
 import ./lugs { Limits }
 import ./region { Grid, Region }
 import ./slab { Slab }
+import ./stacks { Stack, is_cut }
 import ./walls { Steps, wall_gap }
 
 // A flat face to raise or sink to a level, and the slope of the walls around it.
@@ -116,23 +117,29 @@ pub fn Plan.new(job: Job, size: ShoeSize) -> Plan {
 
   var plan = Plan { grid: size.grid, edge }
   rooms = rooms_by_level(job, plan.edge, inside, size.grid)
+  var stack = Stack(size.grid, job.thickest())
   spec first = plan
   for at, shape in job.shapes {
-    invariant plan.grid == size.grid and plan.edge == first.edge and plan.layers.size == at
-    invariant every i in 0..at { is_layer_for(plan.layers[i], job.shapes[i], job) }
+    invariant plan.grid == size.grid
+      and plan.edge == first.edge
+      and stack.grid == size.grid
+      and stack.layers.size == at
+    invariant every i in 0..at { is_layer_for(stack.layers[i], job.shapes[i], job) }
     invariant every i in 0..at {
-      has_room_for(plan.layers[i], job.shapes[i], job, size.grid, plan.edge)
+      has_room_for(stack.layers[i], job.shapes[i], job, size.grid, plan.edge)
     }
 
     invariant every i in 0..at {
-      has_footing(plan.layers[i], job.shapes[i], job, grading, plan.layers[..i])
+      has_footing(stack.layers[i], job.shapes[i], job, grading, stack.layers[..i])
     }
 
     invariant every i in 0..at {
-      has_faces_of(plan.layers[i], job.shapes[i], job, grading, plan.removed)
+      has_faces_of(stack.layers[i], job.shapes[i], job, grading, plan.removed)
     }
 
-    invariant every i in 0..at { plan.layers[i].ground.is_for(job.shapes[i], inside, grading) }
+    invariant every i in 0..at {
+      stack.layers[i].ground.is_for(job.shapes[i], inside, grading)
+    }
 
     inset = rooms.get(shape.level) else panic("every shape's level has a room")
     steps = Steps(shape.slope, job.pixel)
@@ -154,7 +161,8 @@ pub fn Plan.new(job: Job, size: ShoeSize) -> Plan {
         loops = figure.loops(grading.tolerance())
         faces = faces_of(shape, loops, grading)
         if shape.stands_on() is some(parent) {
-          footing = footings.for_lugs(shape, loops, faces, job.shapes, plan.layers, parent, grading)
+          tops = footings.for_lugs(shape, loops, faces, job.shapes, stack.layers, parent, grading)
+          footing = footings.uncut(tops, edit stack, parent)
           room = footing.intersection(room)
           layer.footing = proof_only(footing)
         }
@@ -171,7 +179,7 @@ pub fn Plan.new(job: Job, size: ShoeSize) -> Plan {
         ]
 
         if shape.stands_on() is some(parent) {
-          footing = footings.for_lettering(Region.union(inks), job.shapes, plan.layers, parent)
+          footing = footings.for_lettering(Region.union(inks), job.shapes, stack.layers, parent)
           room = footing.intersection(room)
           layer.footing = proof_only(footing)
         }
@@ -182,9 +190,10 @@ pub fn Plan.new(job: Job, size: ShoeSize) -> Plan {
     }
 
     layer.room = proof_only(room)
-    plan.layers.push(layer)
+    stack.push(layer)
   }
 
+  plan.layers = stack.into_layers()
   plan
 }
 
@@ -221,7 +230,8 @@ spec fn has_room_for(layer: Layer, shape: Shape, job: Job, grid: Grid, edge: Lay
 }
 
 // What stands on another shape can't overhang it, or stay as a spike once it has been removed. A
-// lug is allowed a little for rounding, and loses no pixel that's supported.
+// lug is allowed a little for rounding, but can't stand where its face has been cut. It loses no
+// pixel for any other reason.
 spec fn has_footing(
   layer: Layer,
   shape: Shape,
@@ -233,10 +243,14 @@ spec fn has_footing(
   if shape.content is :figure(figure)
       and faces_of(shape, figure.loops(grading.tolerance()), grading) returns tops {
     every x: Int, y: Int {
+      was_cut = is_cut(earlier, parent, grading.grid, x, y)
       if layer.footing.has(x, y) {
         is_nearly_supported(job.shapes, earlier, parent, x, y)
+          and not (was_cut and earlier.get(parent) is some(under) and under.face.has(x, y))
       } else {
-        not (is_supported(job.shapes, earlier, parent, x, y) and any top in tops { top.has(x, y) })
+        was_cut
+          or not is_supported(job.shapes, earlier, parent, x, y)
+          or not any top in tops { top.has(x, y) }
       }
     }
   } else {

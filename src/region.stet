@@ -25,6 +25,20 @@ pub data Rect { left: Int, top: Int, right: Int, bottom: Int }
 
 pub spec fn Rect.has(self, x: Int, y: Int) -> Bool { @left <= x <= @right and @top <= y <= @bottom }
 
+pub fn Rect.overlaps(self, other: Rect) -> Bool {
+  max(@left, other.left) <= min(@right, other.right)
+    and max(@top, other.top) <= min(@bottom, other.bottom)
+}
+
+pub fn Rect.grown(self, margin: Int) -> Rect {
+  Rect {
+    left: @left - margin,
+    top: @top - margin,
+    right: @right + margin,
+    bottom: @bottom + margin,
+  }
+}
+
 // The pixels of row y from `start` up to, but not including, `end`.
 pub data Span { y: Position, start: Position, end: Position } where start < end
 
@@ -177,12 +191,66 @@ pub spec fn Region.has_near(self, x: Int, y: Int, reach: Int) -> Bool {
 pub fn Region.is_near(self, x: Int, y: Int, reach: Position) -> Bool {
   claim if result { @has_near(x, y, reach) }
 
-  @meets(Rect { left: x - reach, top: y - reach, right: x + reach, bottom: y + reach })
+  @meets(Rect { left: x, top: y, right: x, bottom: y }.grown(reach))
+}
+
+// Returns whether each of its pixels is within `reach` rows and columns of one of the other's.
+pub fn Region.is_all_near(self, other: Region, reach: Position) -> Bool {
+  claim every x: Int, y: Int {
+    if result and @has(x, y) { other.has_near(x, y, reach) }
+  }
+
+  for done, span in @spans {
+    invariant every x: Int, y: Int {
+      if is_covered(@spans[..done], x, y) { other.has_near(x, y, reach) }
+    }
+
+    for x in span.start..span.end {
+      invariant every passed in span.start..x { other.has_near(passed, span.y, reach) }
+
+      if not other.is_near(x, span.y, reach) { return false }
+    }
+  }
+
+  true
 }
 
 // Returns whether it has any of the rectangle's pixels.
 pub fn Region.meets(self, rect: Rect) -> Bool {
-  any y in rect.top..=rect.bottom { @find_run(rect.left, y, 1) is some(x) and x <= rect.right }
+  claim result or every x: Int, y: Int { not (@has(x, y) and rect.has(x, y)) }
+  claim if result and rect.left <= rect.right {
+    any span in @spans {
+      rect.top <= span.y <= rect.bottom and span.start <= rect.right and rect.left < span.end
+    }
+  }
+
+  (some(first), some(last)) = (@spans.first(), @spans.last()) else return false
+  any y in max(rect.top, first.y)..=min(rect.bottom, last.y) {
+    @find_run(rect.left, y, 1) is some(x) and x <= rect.right
+  }
+}
+
+// Returns the smallest rectangle around it, which is inside out if it's empty.
+pub fn Region.frame(self) -> Rect {
+  claim @is_framed_by(result)
+
+  var frame = Rect { left: max_side, top: max_side, right: -1, bottom: -1 }
+  for span in @spans {
+    frame = Rect {
+      left: min(frame.left, span.start),
+      top: min(frame.top, span.y),
+      right: max(frame.right, span.end - 1),
+      bottom: max(frame.bottom, span.y),
+    }
+  }
+
+  frame
+}
+
+pub spec fn Region.is_framed_by(self, frame: Rect) -> Bool {
+  every span in @spans {
+    frame.has(span.start, span.y) and frame.has(span.end - 1, span.y)
+  }
 }
 
 // Counts the pixels.
@@ -242,10 +310,28 @@ pub fn Region.without(self, other: Region) -> Region {
   claim every x: Int, y: Int { result.has(x, y) == (@has(x, y) and not other.has(x, y)) }
 
   var rest = List<Span>(), first = 0
-  for span in @spans {
+  for done, span in @spans {
+    invariant first <= other.spans.size and every i in 0..first {
+      every k in done..@spans.size { other.spans[i].is_over_by(@spans[k]) }
+    }
+
+    invariant every x: Int, y: Int {
+      is_covered(rest, x, y) == (is_covered(@spans[..done], x, y) and not other.has(x, y))
+    }
+
     var start = span.start
     first = other.skip_to(span, first)
-    for hole in other.spans[first..] {
+    spec before = rest
+    for passed, hole in other.spans[first..] {
+      invariant start == if passed == 0 { span.start } else { other.spans[first + passed - 1].end }
+      invariant span.start <= start
+        and every i in first..first + passed { other.spans[i].y == span.y }
+      invariant every x: Int, y: Int {
+        is_covered(rest, x, y)
+          == (is_covered(before, x, y)
+            or (y == span.y and span.start <= x < min(start, span.end) and not other.has(x, y)))
+      }
+
       if span.is_over_by(hole) { break }
       if start < hole.start { rest.push(Span { ..span, start, end: hole.start }) }
       start = hole.end

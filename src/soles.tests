@@ -122,6 +122,37 @@ test "a shape that stands in a groove in a lug is trimmed to that lug, and goes 
   expect pair_for(job.replace("AREA", "12")).right.shown() == "888855 676655 888855"
 }
 
+// A sole of one row, and the shapes that the tests below put on it in different orders.
+const strip = "pixel 1 {settings} outline slope 1 0,0 6,0 6,1 0,1 size 1 length 1"
+const slot = "sunken slot depth 3 slope 1 polygon 2,0 4,0 4,1 2,1"
+const plug = "raised plug depth 1 slope 1 polygon 3,0 4,0 4,1 3,1"
+const tray = "sunken tray depth 1 slope 1 polygon 0,0 6,0 6,1 0,1"
+const rail = "raised rail depth 3 on tray slope 1 polygon 1,0 5,0 5,1 1,1"
+
+test "a sunken face is cut by a deeper groove, even an earlier one, unless that was filled first" {
+  expect pair_for("{strip} {slot} {tray} {rail}").right.shown() == "472274"
+  expect pair_for("{strip} {tray} {slot} {rail}").right.shown() == "472274"
+  expect pair_for("{strip} {slot} {plug} {tray} {rail}").right.shown() == "472774"
+  expect pair_for("{strip} {plug} {slot} {tray} {rail}").right.shown() == "472274"
+  expect pair_for("{strip} {tray} {slot} {plug} {rail}").right.shown() == "472674"
+}
+
+test "a groove that's only as deep as the face doesn't cut it" {
+  expect pair_for("{strip} {tray} {slot.replace("3", "1")} {rail}").right.shown() == "477774"
+  expect pair_for("{strip} {tray} {slot.replace("3", "1.001")} {rail}").right.shown() == "473374"
+}
+
+test "a groove doesn't trim lettering" {
+  pair = pair_for("""
+    {coarse} size 4 length 4
+    raised pad depth 2 slope 1 polygon 0,0 6,0 6,4 0,4
+    sunken sipe depth 2 on pad slope 1 line 1 2.5,-9 2.5,9
+    raised mark depth 1 on pad slope 1 text "-" height 7 at 2.5,2.5
+    """)
+
+  expect pair.right.shown() == "775777 788877 775777 775777"
+}
+
 test "a wall ends before a channel, and exactly enough room will do" {
   // At this slope, a wall climbs 973 micrometers in one pixel, and 1946 in two.
   job = """

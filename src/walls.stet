@@ -7,7 +7,7 @@
 // depends on another, so it's vectorized.
 part proofs/walls
 
-import ./region { Grid, Position, Region, Span, is_covered }
+import ./region { Grid, Position, Rect, Region, Span, is_covered }
 
 // Gaps are in 16,384ths of a micrometer, so that small steps don't lose their size to rounding.
 const fraction_bits = 14
@@ -62,6 +62,13 @@ pub spec fn is_out_of_reach(face: Region, steps: Steps, height: Int, x: Int, y: 
   every span in face.spans {
     span.distance_to(x, y) * steps.straight >= height << fraction_bits
   }
+}
+
+// Returns a rectangle in which the wall around any face in `frame` covers `height` micrometers.
+pub fn reach(frame: Rect, steps: Steps, height: u16) -> Rect {
+  require steps.straight > 0
+
+  frame.grown((Int(height) << fraction_bits) / steps.straight)
 }
 
 // A pixel's gap by the paths that lead one way. This is what a sweep has to find.

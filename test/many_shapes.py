@@ -39,6 +39,23 @@ TEXTURES = [
     ([STUD], ["sunken pit{n} depth 0.3 on stud slope 5 circle 0.3 at {at}"]),
     ([STUD], ['raised mark{n} depth 0.3 on stud slope 5 text "-" height 0.7 at {at}']),
     ([STUD, CUP], ["raised tip{n} depth 0.3 on cup slope 5 circle 0.3 at {at}"]),
+    ([STUD, CUP], ["raised tip{n} depth 0.3 on stud slope 5 circle 0.7 at {at}"]),
+    (
+        [STUD],
+        [
+            "sunken pit{n} depth 0.5 on stud slope 5 circle 0.2 at {at}",
+            "raised tip{n} depth 0.3 on stud slope 5 circle 0.7 at {at}",
+        ],
+    ),
+    (
+        [],
+        [
+            "sunken hole{n} depth 2 slope 5 circle 0.3 at {at}",
+            "raised plug{n} depth 1 slope 5 circle 0.7 at {at}",
+            "sunken cup{n} depth 0.5 on plug{n} slope 5 circle 0.5 at {at}",
+            "raised tip{n} depth 0.3 on cup{n} slope 5 circle 0.3 at {at}",
+        ],
+    ),
 ]
 
 # Ten times the shapes would take 100 times as long if each were compared with all the others.

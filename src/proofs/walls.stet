@@ -126,6 +126,19 @@ spec fn is_beyond(face: Region, step: Gap, least: Int, x: Int, y: Int) -> Bool {
   every span in face.spans { span.distance_to(x, y) * step >= least }
 }
 
+pub proof fn ends_in_rect(face: Region, frame: Rect, grid: Grid, steps: Steps, height: u16) {
+  require face.is_framed_by(frame), steps.straight > 0
+  claim every x: Int, y: Int {
+    if not reach(frame, steps, height).has(x, y) { wall_gap(face, grid, steps, x, y) >= height }
+  } by {
+    prove every span in face.spans {
+      span.distance_to(x, y) > (Int(height) << fraction_bits) / steps.straight
+    }
+
+    ends_within_reach(face, grid, steps, height, x, y)
+  }
+}
+
 proof fn grows_with_distance(
   face: Region,
   grid: Grid,
