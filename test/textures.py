@@ -34,3 +34,8 @@ def tips(depth):
 
 
 check(tips("0.3 on stud"), tips("1.3"), "156.637")
+
+HEEL = "raised heel depth 6 slope 10 polygon -5,-5 105,-5 105,50 -5,50"
+DIMPLE = "depth 0.1 slope 80 circle 0.3 at"
+dimples = [f"sunken d{i}-{k} {DIMPLE} {2 + 1.5 * i},{86 + 1.5 * k}" for i in range(65) for k in range(129)]
+check([HEEL] + dimples, [HEEL, f"sunken d {DIMPLE} 2,86 repeat 65 by 1.5,0 repeat 129 by 0,1.5"], "169.377")
