@@ -1,3 +1,5 @@
+import ./plain { path_cost }
+import ./region { Span }
 import ./sketches { Patch, covers, region_of, sketch, small_grid }
 
 const ten_a_pixel = Steps { straight: 10 * 16384, diagonal: 14 * 16384, knight: 22 * 16384 }
@@ -44,4 +46,36 @@ test "however shapes cross, no wall is steeper than the steepest of them" (strok
       expect (Int(slab.rows[y][x + 1]) - slab.rows[y + 1][x]).abs() <= 802
     }
   }
+}
+
+type Place = Int where 0 <= it < 150
+
+// Two pixels, which may be far apart.
+data Dots { is_raised: Bool, level: Level, is_gentle: Bool, places: [(Place, Place); 2] }
+
+test "a wall runs on into whatever is in its way, however far off that is" (shapes: List<Dots>) {
+  grid = Grid { width: 150, height: 150 }
+  var slab = Slab(grid, 5000, 2000), expected = copy slab.rows
+  for dots in shapes.first_items(6) {
+    face = Region.of(dots.places.map(((x, y)) => Span { y, start: x, end: x + 1 }))
+    steps = Steps(if dots.is_gentle { 75.0 } else { 10.0 }, 100)
+    if dots.is_raised {
+      slab.raise(face, dots.level, steps)
+    } else {
+      slab.sink(face, dots.level, steps)
+    }
+
+    for (from_x, from_y) in dots.places {
+      for y in 0..grid.height {
+        for x in 0..grid.width {
+          (had, gap) = (Int(expected[y][x]), path_cost(x - from_x, y - from_y, steps) / 16_384)
+          expected[y][x] = u16(
+            if dots.is_raised { max(had, dots.level - gap) } else { min(had, dots.level + gap) }
+          )
+        }
+      }
+    }
+  }
+
+  expect slab.rows == expected
 }
