@@ -2,7 +2,9 @@
 //
 // Each shape is a flat face with walls that slope away from it, and each pixel takes the higher or
 // the lower of that and what was there. Slopes never add up, so no wall gets steeper.
+import ./jobs { Direction }
 import ./region { Grid, Region }
+import ./tiles { Tiles }
 import ./walls { Gap, Steps, Sweep, wall_gap }
 
 // Each pixel is a thickness in micrometers.
@@ -11,12 +13,14 @@ pub type Slab {
   pub readonly minimum: u16,
   pub readonly rows: List<List<u16>>,
   top: u16,  // No pixel is thicker, so a groove's walls can stop here.
+  tiles: Tiles,
 }
   // Whatever is drawn, in whatever order, no pixel is thinner than the minimum.
   claim every row in @rows { is_at_least(row, @minimum) }
   claim fills(@rows, @grid) and every row in @rows {
     every pixel in row { pixel <= @top }
   }
+  claim @tiles.describe(@rows)
 
 pub spec fn fills(rows: [List<u16>], grid: Grid) -> Bool {
   rows.size == grid.height and every row in rows { row.size == grid.width }
@@ -34,7 +38,7 @@ pub fn Slab.new(grid: Grid, thickness: u16, minimum: u16) -> Slab {
   }
 
   rows = List.filled(grid.height, List.filled(grid.width, thickness))
-  Slab { grid, minimum, rows, top: thickness }
+  Slab { grid, minimum, rows, top: thickness, tiles: Tiles(grid) }
 }
 
 // Adds rubber, so that the face is at least `level` thick.
@@ -48,8 +52,9 @@ pub fn Slab.raise(edit self, face: Region, level: u16, steps: Steps) {
 
   if level <= @minimum { return }
   @top = max(@top, level)
-  raise_swept(edit @rows, Sweep(face, @grid, steps, :down, level - @minimum), level)
-  raise_swept(edit @rows, Sweep(face, @grid, steps, :up, level - @minimum), level)
+  height = @wall_height(face, :raised, level, steps)
+  raise_swept(edit @rows, edit @tiles, Sweep(face, @grid, steps, :down, height), level)
+  raise_swept(edit @rows, edit @tiles, Sweep(face, @grid, steps, :up, height), level)
 }
 
 // Removes rubber, so that the face is at most `level` thick.
@@ -63,8 +68,76 @@ pub fn Slab.sink(edit self, face: Region, level: u16, steps: Steps) {
   }
 
   if level >= @top { return }
-  sink_swept(edit @rows, Sweep(face, @grid, steps, :down, @top - level), level)
-  sink_swept(edit @rows, Sweep(face, @grid, steps, :up, @top - level), level)
+  height = @wall_height(face, :sunken, level, steps)
+  sink_swept(edit @rows, edit @tiles, Sweep(face, @grid, steps, :down, height), level)
+  sink_swept(edit @rows, edit @tiles, Sweep(face, @grid, steps, :up, height), level)
+}
+
+// Returns how much of the wall around a face has to be drawn. The rest would be buried in the
+// rubber if the face is raised, or above it if it's sunken.
+fn Slab.wall_height(
+  edit self,
+  face: Region,
+  direction: Direction,
+  level: u16,
+  steps: Steps,
+) -> u16 {
+  proved require if direction is :raised { @minimum <= level } else { level <= @top }
+  claim identical(self, Slab { ..old self, tiles: @tiles })
+  claim every y, row in @rows {
+    every x, pixel in row {
+      short_of(level, direction, pixel) <= max(result, wall_gap(face, @grid, steps, x, y))
+    }
+  }
+
+  most = short_of(level, direction, if direction is :raised { @minimum } else { @top })
+  frame = face.frame()
+  reach = walls.reach(frame, steps, most)
+  proof walls.ends_in_rect(face, frame, @grid, steps, most)
+
+  // A wall that's so short is quicker to draw than the tiles are to measure.
+  if frame.left - reach.left < tiles.side { return most }
+
+  near = tiles.covering(reach, @grid)
+  var height: u16 = 0
+  for down in near.top..near.bottom + 1 {
+    invariant identical(self, Slab { ..old self, tiles: @tiles })
+    invariant every y, row in @rows {
+      every x, pixel in row {
+        (near.has(x / tiles.side, y / tiles.side) and y / tiles.side >= down)
+          or short_of(level, direction, pixel) <= max(height, wall_gap(face, @grid, steps, x, y))
+      }
+    }
+
+    for across in near.left..near.right + 1 {
+      invariant identical(self, Slab { ..old self, tiles: @tiles })
+      invariant every y, row in @rows {
+        every x, pixel in row {
+          (near.has(x / tiles.side, y / tiles.side)
+              and (y / tiles.side, x / tiles.side) >= (down, across))
+            or short_of(level, direction, pixel) <= max(height, wall_gap(face, @grid, steps, x, y))
+        }
+      }
+
+      range = @tiles.range_of(across, down, @rows)
+      needed = short_of(level, direction, if direction is :raised { range.low } else { range.high })
+      if needed <= height { continue }
+      needed_reach = walls.reach(frame, steps, needed)
+      proof walls.ends_in_rect(face, frame, @grid, steps, needed)
+      if needed_reach.overlaps(tiles.rect_of(across, down)) { height = needed }
+      if height >= most { return height }
+    }
+  }
+
+  height
+}
+
+// Returns how far a pixel would have to be raised or sunk to reach a level.
+fn short_of(level: u16, direction: Direction, pixel: u16) -> u16 {
+  match direction {
+    :raised => level - min(pixel, level)
+    :sunken => max(pixel, level) - level
+  }
 }
 
 // Returns the rows, with no rubber left in the waste.
@@ -82,13 +155,15 @@ pub fn Slab.cut_away(take self, waste: Region) -> List<List<u16>> {
   rows
 }
 
-fn raise_swept(edit rows: [List<u16>], take sweep: Sweep, level: u16) {
-  proved require fills(rows, sweep.grid)
-  proved require every row in rows {
-    every pixel in row { pixel >= level - walls.micrometers(sweep.limit) }
+fn raise_swept(edit rows: [List<u16>], edit tiles: Tiles, take sweep: Sweep, level: u16) {
+  proved require fills(rows, sweep.grid) and tiles.describe(rows)
+  proved require every y, row in rows {
+    every x, pixel in row {
+      pixel >= level - max(walls.micrometers(sweep.limit), sweep.micrometers_at(x, y))
+    }
   }
 
-  claim fills(rows, (old sweep).grid)
+  claim fills(rows, (old sweep).grid) and tiles.describe(rows)
   claim every y, row in rows {
     every x, pixel in row {
       pixel
@@ -102,7 +177,7 @@ fn raise_swept(edit rows: [List<u16>], take sweep: Sweep, level: u16) {
 
   spec first = sweep
   while sweep.advance() {
-    invariant sweep.continues(first) and fills(rows, sweep.grid)
+    invariant sweep.continues(first) and fills(rows, sweep.grid) and tiles.describe(rows)
     invariant every y, row in rows {
       every x, pixel in row {
         pixel
@@ -116,17 +191,20 @@ fn raise_swept(edit rows: [List<u16>], take sweep: Sweep, level: u16) {
     }
 
     (start, gaps) = sweep.run()
-    raise_run(edit rows[sweep.y][start..start + gaps.size], gaps, level)
+    raise_run(edit rows[sweep.y][start..start + gaps.size], gaps, sweep.limit, level)
+    tiles.forget(sweep.y, start, start + gaps.size)
   }
 }
 
-fn sink_swept(edit rows: [List<u16>], take sweep: Sweep, level: u16) {
-  proved require fills(rows, sweep.grid)
-  proved require every row in rows {
-    every pixel in row { pixel <= level + walls.micrometers(sweep.limit) }
+fn sink_swept(edit rows: [List<u16>], edit tiles: Tiles, take sweep: Sweep, level: u16) {
+  proved require fills(rows, sweep.grid) and tiles.describe(rows)
+  proved require every y, row in rows {
+    every x, pixel in row {
+      pixel <= level + max(walls.micrometers(sweep.limit), sweep.micrometers_at(x, y))
+    }
   }
 
-  claim fills(rows, (old sweep).grid)
+  claim fills(rows, (old sweep).grid) and tiles.describe(rows)
   claim every y, row in rows {
     every x, pixel in row {
       pixel
@@ -140,7 +218,7 @@ fn sink_swept(edit rows: [List<u16>], take sweep: Sweep, level: u16) {
 
   spec first = sweep
   while sweep.advance() {
-    invariant sweep.continues(first) and fills(rows, sweep.grid)
+    invariant sweep.continues(first) and fills(rows, sweep.grid) and tiles.describe(rows)
     invariant every y, row in rows {
       every x, pixel in row {
         pixel
@@ -154,28 +232,42 @@ fn sink_swept(edit rows: [List<u16>], take sweep: Sweep, level: u16) {
     }
 
     (start, gaps) = sweep.run()
-    sink_run(edit rows[sweep.y][start..start + gaps.size], gaps, level)
+    sink_run(edit rows[sweep.y][start..start + gaps.size], gaps, sweep.limit, level)
+    tiles.forget(sweep.y, start, start + gaps.size)
   }
 }
 
-simd fn raise_run(edit pixels: [u16], gaps: [Gap], level: u16) {
+// A gap that's at the limit stands for any larger one, so it leaves its pixel alone.
+simd fn raise_run(edit pixels: [u16], gaps: [Gap], limit: Gap, level: u16) {
   require pixels.size == gaps.size
   claim every x in 0..pixels.size {
-    pixels[x] == max((old pixels)[x], level - walls.micrometers(gaps[x]))
+    pixels[x]
+      == if gaps[x] < limit {
+        max((old pixels)[x], level - walls.micrometers(gaps[x]))
+      } else {
+        (old pixels)[x]
+      }
   }
 
   for x in 0..pixels.size {
-    pixels[x] = u16(max(i32(pixels[x]), i32(level) - walls.micrometers(gaps[x])))
+    drawn = u16(max(i32(pixels[x]), i32(level) - walls.micrometers(gaps[x])))
+    pixels[x] = if gaps[x] < limit { drawn } else { pixels[x] }
   }
 }
 
-simd fn sink_run(edit pixels: [u16], gaps: [Gap], level: u16) {
+simd fn sink_run(edit pixels: [u16], gaps: [Gap], limit: Gap, level: u16) {
   require pixels.size == gaps.size
   claim every x in 0..pixels.size {
-    pixels[x] == min((old pixels)[x], level + walls.micrometers(gaps[x]))
+    pixels[x]
+      == if gaps[x] < limit {
+        min((old pixels)[x], level + walls.micrometers(gaps[x]))
+      } else {
+        (old pixels)[x]
+      }
   }
 
   for x in 0..pixels.size {
-    pixels[x] = u16(min(i32(pixels[x]), i32(level) + walls.micrometers(gaps[x])))
+    drawn = u16(min(i32(pixels[x]), i32(level) + walls.micrometers(gaps[x])))
+    pixels[x] = if gaps[x] < limit { drawn } else { pixels[x] }
   }
 }
