@@ -152,6 +152,24 @@ test "walls end before a channel, but not before one that's off the sole" with s
   })
 }
 
+test "a removed piece's line says if another piece of that copy stays" with scenarios {
+  with_tool(() => {
+    // The channels leave a fin and a block of the first copy, and two fins of the second.
+    job = square_job("smallest-lug 25 narrowest-lug 3") + """
+      raised pad depth 4 slope 0.1 polygon 2,5 12,5 12,35 2,35 repeat 2 by 20,0
+        less line 2 5,-5 5,45
+        less line 6 27,-5 27,45
+      """
+
+    summary = "size 9: right 8.720 cm3, left 8.720 cm3, lugs removed 3, thin spots 0 and 0"
+    expect removed_by(job, summary) == [
+      "pad[1]: 60.000 mm2 at pixel 3,21, too narrow, part of it stays",
+      "pad[2]: 60.000 mm2 at pixel 23,21, too narrow",
+      "pad[2]: 60.000 mm2 at pixel 31,21, too narrow",
+    ]
+  })
+}
+
 test "what's raised on a pad stands only on the blocks that are kept" with scenarios {
   with_tool(() => {
     job = square_job("smallest-lug 25") + """

@@ -68,6 +68,10 @@ assert differing and all(90 < ahead < 121.5 for ahead in differing)
 removed = re.findall(r"climber\S+ [\d.]+ mm2 at pixel (\d+),(\d+)", report)
 assert removed and all(soles["right"][int(y)][int(x)] == 5000 for x, y in removed)
 
+# At a fine pixel, a speck comes off the bumper, which stays.
+report = run(EXAMPLE.replace("pixel 0.1", "pixel 0.02"), "speck", "46")
+assert "\n  bumper: 0.001 mm2 at pixel 2014,611, part of it stays\n" in report
+
 # The tallest image that's allowed, at 60 megapixels, comes out with nearly the volume of a coarser one.
 finest = EXAMPLE.replace("pixel 0.1", "pixel 0.01").replace("length 280", "length 399.98 width 15")
 fine_report = run(finest, "finest", "42")
