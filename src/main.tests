@@ -170,6 +170,23 @@ test "a removed piece's line says if another piece of that copy stays" with scen
   })
 }
 
+test "a removed piece's area is rounded down at any pixel, but never to nothing" with scenarios {
+  with_tool(() => {
+    (pixel, count) = (each(1, 10, 20, 31, 32, 50), each(1..=5))
+    run = run_job("""
+      pixel {designs.millimeters(pixel)} base 5 minimum 2 thin 3 smallest-lug 25
+      outline slope 0.1 0,0 9,0 9,9 0,9 size 9 length {designs.millimeters(9 * pixel)}
+      raised speck depth 0.001 slope 0.1 polygon -1,4 {count},4 {count},5 -1,5
+      """)
+
+    expect run.exit_code == 0
+    [line] = section(report_of("9"), "lugs removed") else panic("one piece should be listed")
+    shown = line.words().get(1)?.to_float() else panic("the line has no area")
+    area = F64(count * pixel * pixel) / 1e6
+    expect shown > 0.0 and shown > area - 0.001 and shown <= max(area, 0.001)
+  })
+}
+
 test "what's raised on a pad stands only on the blocks that are kept" with scenarios {
   with_tool(() => {
     job = square_job("smallest-lug 25") + """
@@ -599,7 +616,8 @@ fn checked_report(design: Design) -> Text {
   expect removed.size == plain_soles[0].removed.size
   for i, lug in plain_soles[0].removed {
     reason = if lug.is_too_narrow { ", too narrow" } else { "" }
-    expect_line(removed[i], "{lug.name}: ", lug.pixels, reason, design)
+    rest = if lug.is_partly_kept { ", part of it stays" } else { "" }
+    expect_line(removed[i], "{lug.name}: ", lug.pixels, reason + rest, design)
   }
 
   held = design.shapes.filter(shape => plain.level_asked(shape, design) < designs.minimum)
@@ -633,7 +651,7 @@ test "the files of 100 fixed designs are too, and those have every kind of findi
       expect 10 <= reports.count(report => section(report, title).is_empty()) <= 90
     }
 
-    for remains in ["nothing left", "mm2", "too narrow"] {
+    for remains in ["nothing left", "mm2", "too narrow", "part of it stays"] {
       expect reports.count(report => section(report, "lugs removed").join("").contains(remains))
         >= 10
     }

@@ -17,7 +17,7 @@ const height = sole_length + 2
 pub type Pixel = (Int, Int)
 
 // Some pixels of one copy of a shape.
-pub data Piece { name: Text, pixels: List<Pixel>, is_too_narrow: Bool = false }
+pub data Piece { name: Text, pixels: List<Pixel>, is_too_narrow: Bool = false, is_partly_kept: Bool = false }
 
 pub data PlainSole { rows: List<List<u16>>, removed: List<Piece> }
 
@@ -65,6 +65,7 @@ pub fn plain_sole(design: Design, foot: Foot) -> PlainSole {
       if zone is some(zoned) and not whole.pixels.any(pixel => zoned.has(pixel)) { continue }
       trimmed = whole.pixels.filter(pixel => room.has(pixel))
       if is_lug and trimmed.is_empty() { removed.push(Piece { name: whole.name, pixels: [] }) }
+      (listed, drawn) = (removed.size, face.size)
       for piece in connected(trimmed) {
         is_judged = is_lug and trimmed != whole.pixels
         if is_judged and piece.size < design.smallest_lug {
@@ -77,6 +78,8 @@ pub fn plain_sole(design: Design, foot: Foot) -> PlainSole {
           face.extend(piece)
         }
       }
+
+      for edit piece in removed[listed..] { piece.is_partly_kept = face.size > drawn }
     }
 
     surface = image(pixel => level + gap(face, pixel, steps) * if shape.is_raised { -1 } else { 1 })
