@@ -78,8 +78,9 @@ wherever earlier grooves, by floor or wall, have cut that shape's face below its
 was raised over doesn't count, and lettering neither trims nor is trimmed this way. Each piece is then
 judged by itself, and one that's too small or too narrow is removed from both feet and listed.
 `narrowest-lug` is from 0.001 to 65.535, is the same in every size, and is rounded up to whole pixels. A
-piece that has the area but not the width has `, too narrow` at the end of its line in the report. A lug
-that nothing trims is always kept. The judging has two limits:
+piece that has the area but not the width has `, too narrow` on its line in the report. If another
+piece of the same copy is kept, the line then ends with `, part of it stays`. A removed piece's area is rounded
+down, but shows as at least 0.001. A lug that nothing trims is always kept. The judging has two limits:
 - Pieces are judged whole, so a thin tail on a sound block stays.
 - Later sunken shapes don't divide a lug, so the slivers between grooves aren't judged. Cut blocks with channels.
 

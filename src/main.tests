@@ -1,7 +1,8 @@
 // These tests run the real main on a simulated machine.
 import server/scenarios { CommandResult, read_file, read_file_bytes, run_command, write_file }
 import ./decoding { png_pixels }
-import ./designs { Design, DesignShape }
+import ./designs { Design, DesignShape, DesignStencil, Repeat }
+import ./figures { Point }
 import ./plain { Pixel, PlainSole }
 
 const small_job = """
@@ -134,8 +135,10 @@ test "channels cut a pad into blocks, and the small ones are removed and listed"
       """
 
     summary = "size 9: right 11.036 cm3, left 11.036 cm3, lugs removed 2, thin spots 0 and 0"
-    expect removed_by(job, summary)
-      == ["pad: 3.000 mm2 at pixel 40,17", "pad: 20.000 mm2 at pixel 40,31"]
+    expect removed_by(job, summary) == [
+      "pad: 3.000 mm2 at pixel 40,17, part of it stays",
+      "pad: 20.000 mm2 at pixel 40,31, part of it stays",
+    ]
   })
 }
 
@@ -196,7 +199,8 @@ test "what's raised on a pad stands only on the blocks that are kept" with scena
       """
 
     summary = "size 9: right 8.368 cm3, left 8.368 cm3, lugs removed 2, thin spots 0 and 0"
-    expect removed_by(job, summary) == ["pad: 20.000 mm2 at pixel 33,33", "pip[3]: nothing left"]
+    expect removed_by(job, summary)
+      == ["pad: 20.000 mm2 at pixel 33,33, part of it stays", "pip[3]: nothing left"]
   })
 }
 
@@ -213,7 +217,8 @@ test "a wider size stretches a channel, and keeps the narrowest lug" with scenar
       size 9W: right 17.440 cm3, left 17.440 cm3, lugs removed 0, thin spots 0 and 0
       """
 
-    expect removed_by(job, summary) == ["pad: 40.000 mm2 at pixel 11,21, too narrow"]
+    expect removed_by(job, summary)
+      == ["pad: 40.000 mm2 at pixel 11,21, too narrow, part of it stays"]
   })
 }
 
@@ -488,7 +493,7 @@ test "a groove divides a lug that's raised over it, and each piece is judged" wi
       """
 
     summary = "size 9: right 11.520 cm3, left 11.520 cm3, lugs removed 1, thin spots 0 and 0"
-    expect removed_by(job, summary) == ["cap: 20.000 mm2 at pixel 13,21"]
+    expect removed_by(job, summary) == ["cap: 20.000 mm2 at pixel 13,21, part of it stays"]
   })
 }
 
@@ -651,10 +656,31 @@ test "the files of 100 fixed designs are too, and those have every kind of findi
       expect 10 <= reports.count(report => section(report, title).is_empty()) <= 90
     }
 
-    for remains in ["nothing left", "mm2", "too narrow", "part of it stays"] {
+    for remains in ["nothing left", "mm2", "too narrow"] {
       expect reports.count(report => section(report, "lugs removed").join("").contains(remains))
         >= 10
     }
+  })
+}
+
+test "so are those of 60 designs whose lugs are sliced, so that many lose just a part"
+    with scenarios {
+  with_tool(() => {
+    slice = DesignStencil {
+      form: :line(1, Point { x: 7.5, y: -9.5 }, Point { x: 7.5, y: 39.5 }),
+      repeats: [Repeat { count: 2, step: Point { x: 11.0, y: 0.0 } }],
+    }
+
+    reports = List.filled_by(60, seed => {
+      var design = Design { ..Design.layered(u64(seed)), smallest_lug: 30 }
+      for edit shape in design.shapes {
+        if shape.form is not :text(_, _, _) { shape.channels.push(slice) }
+      }
+
+      checked_report(design)
+    })
+
+    expect reports.count(report => report.contains(", part of it stays")) >= 10
   })
 }
 

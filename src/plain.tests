@@ -17,7 +17,12 @@ const height = sole_length + 2
 pub type Pixel = (Int, Int)
 
 // Some pixels of one copy of a shape.
-pub data Piece { name: Text, pixels: List<Pixel>, is_too_narrow: Bool = false, is_partly_kept: Bool = false }
+pub data Piece {
+  name: Text,
+  pixels: List<Pixel>,
+  is_too_narrow: Bool = false,
+  is_partly_kept: Bool = false,
+}
 
 pub data PlainSole { rows: List<List<u16>>, removed: List<Piece> }
 

@@ -41,7 +41,11 @@ pub data Plan {
 }
 
 // `remains` is the piece of the lug's top that was too small or too narrow, or nothing at all.
-pub data RemovedLug { name: Text, remains: Region }
+pub data RemovedLug {
+  name: Text,
+  remains: Region,
+  is_partly_kept: Bool,  // Another piece of the same copy stays.
+}
 
 // Where one copy of some lettering belongs in a finished sole's image. It has no face if it runs
 // off the image, or is so fine that a stroke or a dot could be lost.
@@ -333,7 +337,9 @@ spec fn are_trimmed(
       lugs.trim(top, room, limits) returns _
         and every remains in lugs.trim(top, room, limits).removed {
           not ground.is_in_pattern(top) or any lug in removed {
-            lug.remains == remains and lug.name == shape.name_at(shape.places[i])
+            lug.remains == remains
+              and lug.name == shape.name_at(shape.places[i])
+              and lug.is_partly_kept == (lugs.trim(top, room, limits).kept.size > 0)
           }
         }
     })
@@ -398,7 +404,11 @@ fn Plan.trim_lugs(
     kept.extend(trimmed.kept)
     if trimmed.removed.is_empty() or not ground.is_in_pattern(tops[i]) { continue }
     for remains in trimmed.removed {
-      @removed.push(RemovedLug { name: shape.name_at(shape.places[i]), remains })
+      @removed.push(RemovedLug {
+        name: shape.name_at(shape.places[i]),
+        remains,
+        is_partly_kept: not trimmed.kept.is_empty(),
+      })
     }
   }
 

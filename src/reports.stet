@@ -46,16 +46,21 @@ pub fn Report.new(job: Job, size: ShoeSize, plan: Plan, pair: Pair) -> Report {
   Report { summary, details }
 }
 
-// A piece that has the area can only have been removed for its width.
+// A piece that has the area can only have been removed for its width. A speck's area would round
+// down to nothing.
 fn removal_text(lug: RemovedLug, job: Job) -> Text {
   has_area = not lug.remains.spans.is_empty() and lug.remains.area() >= job.lug_limits().area
-  "{lug.name}: {region_text(lug.remains, job)}{if has_area { ", too narrow" } else { "" }}"
+  var text = "{lug.name}: {region_text(lug.remains, job, least_thousandths: 1)}"
+  if has_area { text.add(", too narrow") }
+  if lug.is_partly_kept { text.add(", part of it stays") }
+  text
 }
 
 // The area is rounded down, so that a lug that's too small never looks large enough.
-fn region_text(region: Region, job: Job) -> Text {
+fn region_text(region: Region, job: Job, least_thousandths: Int = 0) -> Text {
   some((x, y)) = region.landmark() else return "nothing left"
-  "{thousandths(region.area() * job.pixel * job.pixel / 1000)} mm2 at pixel {x},{y}"
+  area = max(region.area() * job.pixel * job.pixel / 1000, least_thousandths)
+  "{thousandths(area)} mm2 at pixel {x},{y}"
 }
 
 fn add_section(edit details: Text, title: Str, lines: [Text]) {

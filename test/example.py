@@ -99,7 +99,7 @@ check_walls(rows, math.ceil(100 / math.tan(math.radians(6))))
 report = run(BLOCKS, "blocks", "42")
 rows = read_png("blocks/size-42-right-height.png")
 check_walls(rows, math.ceil(100 / math.tan(math.radians(6))))
-removed = re.findall(r"([\d.]+) mm2 at pixel (\d+),(\d+)(, too narrow)?\n", report)
+removed = re.findall(r"([\d.]+) mm2 at pixel (\d+),(\d+)(, too narrow)?(?:, part of it stays)?\n", report)
 assert {bool(narrow) for *_, narrow in removed} == {False, True}
 for area, x, y, narrow in removed:
     assert (float(area) >= 25) == bool(narrow) and rows[int(y)][int(x)] == 5000
