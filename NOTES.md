@@ -1,13 +1,11 @@
 # Notes
 
 ## Open questions
-The ticket for thickness left this open, so it was decided here.
+The ticket for lugs over grooves left this open, so it was decided here.
 
-- **What if a size's thickness takes the plain sole under the minimum,** as 30% of a base of 5 does with a
-  minimum of 2? The minimum isn't scaled, so every groove there would break rule 1. It's a mistake in the
-  job, as a base under the minimum already is: the message names the size, and no files are written.
-  Exactly the minimum will do. Holding the plain sole at the minimum would also keep the rule, but the
-  size wouldn't be the percent that was asked for.
+- **What if a groove is filled again before a lug is raised on the face that it cut?** The lug is still
+  trimmed there, since the filling is another shape and not that face. To stand on the filling, the lug can
+  be `on` it.
 
 ## Rules that must always hold
 1. No groove, however deep and however many cross, leaves less rubber than the minimum thickness.
@@ -61,6 +59,7 @@ The ticket for thickness left this open, so it was decided here.
   to N pixels, and the disc is those of an N by N square whose centers are within N/2 of the square's.
   A lug that nothing trims is kept however small or narrow it is.
 - Only a piece that has the area is listed as `too narrow`. A lug with nothing left never is.
+- A thin spot's area is just rounded down, so unlike a removed piece's, it can show as 0.000.
 - Lettering sits in the mirror of its box on the left, so text that's turned one way on the right is
   turned the other way on the left. It's never removed as a lug is. If any of it doesn't come out at
   its own level, or is flush with a pixel that it touches at a side or a corner, it's listed as spoiled.
@@ -72,9 +71,8 @@ The ticket for thickness left this open, so it was decided here.
   the lug under it goes. README.md's allowance for rounding goes for each of those faces and each copy of
   a lug, but not for lettering.
 - A groove cuts a face wherever its floor or its wall is below that face's level, whatever the groove is
-  `on`. Only the face that a lug is directly `on` counts, and filling the groove afterward doesn't mend it.
-  A sunken face is cut even by a deeper groove that came before it, unless a lug between the two had filled
-  that groove to the face's level.
+  `on`. Only the face that a lug is directly `on` counts. A sunken face is cut even by a deeper groove that
+  came before it, unless a lug between the two had filled that groove to the face's level.
 - A lug that's wholly outside the outline, or in a channel, is listed too, as having nothing left. But if
   its shape has a zone, a copy that covers no pixel of the sole inside that zone isn't listed.
 - A size stretches lines, circles and lettering with the rest, by different amounts each way if its
@@ -83,6 +81,8 @@ The ticket for thickness left this open, so it was decided here.
   it. So each size has its own list of grooves held at the minimum.
 - A size's pictures are those of a job with its base and depths retyped. So the relief is shaded up to that
   size's highest level, and the thin map's grays go by that size's plain sole.
+- A size whose thickness takes the plain sole under the minimum is a mistake in the job, since the minimum
+  isn't scaled. The message names the size, and no files are written. Exactly the minimum will do.
 - A size that's too thick or too thin stops the whole job, even if `--size` leaves it out. As in the
   design, a lug counts toward 65.535 mm even if it would be removed.
 - A size's old report is removed before its pictures are written, and the new one is written last.

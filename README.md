@@ -74,21 +74,22 @@ its walls have covered their whole depth by there, and so a channel's drawn widt
 covers none of the sole inside its zone is left out, and isn't listed.
 
 A lug may be trimmed by the outline, by its clear ground or by a shape that it's `on`. It's also trimmed
-wherever earlier grooves, by floor or wall, have cut that shape's face below its level. A groove that the face
-was raised over doesn't count, and lettering neither trims nor is trimmed this way. Each piece is then
-judged by itself, and one that's too small or too narrow is removed from both feet and listed.
-`narrowest-lug` is from 0.001 to 65.535, is the same in every size, and is rounded up to whole pixels. A
-piece that has the area but not the width has `, too narrow` on its line in the report. If another
-piece of the same copy is kept, the line then ends with `, part of it stays`. A removed piece's area is rounded
-down, but shows as at least 0.001. A lug that nothing trims is always kept. The judging has two limits:
+wherever earlier grooves, by floor or wall, have cut that shape's face below its level. A groove that the
+face was raised over doesn't count, and lettering neither trims nor is trimmed this way.
+
+Each piece is then judged by itself, and one that's too small or too narrow is removed from both feet and
+listed. `narrowest-lug` is from 0.001 to 65.535, is the same in every size, and is rounded up to whole
+pixels. A piece's line in the report gives its area, which is rounded down but shows as at least 0.001. Then
+comes `, too narrow` if it has the area but not the width, and `, part of it stays` if another piece of the
+same copy is kept. A lug that nothing trims is always kept. The judging has two limits:
 - Pieces are judged whole, so a thin tail on a sound block stays.
-- Later sunken shapes don't divide a lug, so the slivers between grooves aren't judged. Cut blocks with channels.
+- Later grooves don't divide a lug, so the slivers between them aren't judged. Cut blocks with channels.
 
 A lug that's drawn within the shape it's `on` isn't trimmed by that shape in any size, even if they share an
-edge. To allow for rounding, a lug counts as within a face if its only pixels off that face have their centers
-within a quarter of a pixel of its own edge, and none of those or of its corners is over 2.25 pixels from the
-face. Both are measured across and along the sole, the second to the center of one of the face's pixels. Such
-a lug is drawn whole. So an overhang of under four pixels may stay, and one of four or more never does.
+edge. **To allow for rounding, a lug's very edge may be up to 2.25 pixels off the face,** and it's then drawn
+whole. Its very edge is its corners, and those of its pixels whose centers are within a quarter of a pixel
+of its sides. The 2.25 is to the center of one of the face's pixels, both across and along the sole. So an
+overhang of under four pixels may go untrimmed, and one of four or more never does.
 
 Two things may surprise you:
 - A repeated point in a `smooth` curve makes a corner. Many exports end an outline with its first point
@@ -104,6 +105,10 @@ foot, takes 4 s and 1.6 GB, and the largest image takes 21 s and 7 GB. Each diff
 more pass over the image, so 3,000 of them at 0.02 mm take about 25 s. So does each shape with a zone:
 1,000 of those at 0.1 mm take 2.5 s. Judging width can double the time of the largest image, if it's all
 slanting strips that are just too narrow for the widest disc.
+
+At 0.02 mm, 26,112 separate tips on a repeated stud take 2 s, and so do 8,385 separate dimples of slope 80.
+A wall runs on into any taller lug or deeper groove that it can reach, and costs more where it might. So
+those dimples take 11 s if they start 6 mm from a tall heel.
 
 ## What's proved
 These are about the height images in memory, in any run that gets as far as making them. The steps
@@ -128,10 +133,13 @@ A shape's *face* is a lug's top or a groove's floor, and its *level* is the sole
   rounded up to a micrometer a pixel. So no wall is steeper than the steepest slope in the job. Other
   directions are only tested. The sole's own side isn't one of these walls: it's upright, with no slope,
   up to the plain sole's thickness.
-- **Faces.** Every face, lettering's too, stays where the outline's slope leaves room for it. One that's
-  raised on another shape stays on that one's face, and on what's kept of every lug under that, even where
-  a groove has since cut that face away. All of a face reaches its level when it's drawn, though a later
-  shape may change it.
+- **Faces.** Every face, lettering's too, stays where the outline's slope leaves room for it. All of a face
+  reaches its level when it's drawn, though a later shape may change it.
+- **Shapes on others.** Lettering that's raised on a shape stays on that one's face, and on what's kept of
+  every lug under that. A lug stays within two rows and columns of each of those. No pixel of its top is on a
+  part of the face that a groove had cut below its level. Those shapes take no pixel from its top that's on
+  all of their faces and isn't cut. The allowance for rounding is only tested, and so it's only tested that a
+  lug which shares an edge with a face is kept.
 - **Clear ground.** It's just the pixels of the sole that are outside every copy of a shape's zone, or in
   a copy of one of its channels. There, a raised shape lifts nothing above the level that its depth is
   measured from, and a sunken one cuts nothing below it. Other shapes still may. A face is set back from
@@ -158,10 +166,14 @@ A shape's *face* is a lug's top or a groove's floor, and its *level* is the sole
   stretch, lettering that isn't listed as spoiled is whole and clear, and reads correctly on both soles.
 - Any one polygon, line or circle, however narrow, smooth or stretched, comes out in one piece. It
   strays less than a pixel from the figure, and a narrow tip ends less than three pixels short.
+- A polygon, line or circle that touches the edge of the shapes under it from within is kept whole, at any
+  angle and stretch. If it's moved four pixels outward, it's trimmed.
 - Scan conversion, and the distances that walls are made from, agree with plain versions.
 - Reading the job, curves, grading, the relief picture, the PNG files and the order in which files are
   written. test/example.py decodes the examples' files with Python's zlib, and checks the rules on them.
 - Two runs into one folder don't mix their files, and 100,000 separate shapes take time in proportion.
+  So do textures of shapes that are `on` others, with or without grooves. Short, gentle walls that are clear
+  of taller ones take about as long as steep ones.
 
 ## What's checked as it runs
 That each face lies within the image, that no shape's level is under the minimum, and that a wall's
