@@ -6,11 +6,16 @@ import ./figures { Point }
 import ./grading { Grading }
 import ./jobs { Shape }
 import ./plans { Layer }
+import ./raster { subpixels }
 import ./region { Region }
 import ./stacks { Stack, is_cut }
 
 // A face's sharp tip can end this many pixels short of its corner, in rows or columns.
 const slack = 2
+
+// Curves are followed to a tenth of a pixel, so two edges that are drawn flush are closer than
+// this.
+const margin = subpixels / 4
 
 // What's raised on `parent` needs that one's face, and each lug that `on` leads to from there. A
 // groove's face isn't enough, since it's still there where the lug that it was cut into isn't.
@@ -185,10 +190,8 @@ fn lies_on(
   overhang = top.without(face)
   if overhang.spans.is_empty() { return true }
   if not overhang.is_all_near(face, slack) { return false }
-  {
-    grading.has_corners_near(loops, offset, face, slack)
-      and grading.core(loops, offset).intersection(overhang).spans.is_empty()
-  } catch _ {
-    panic("the lug was filled once already, and its corners are near a face")
-  }
+  vertices = grading.vertices(loops, offset) catch _ { panic("its top was filled from these") }
+  reach = slack * subpixels + margin
+  vertices.all(corners => corners.all(corner => face.meets(corner.centers_within(reach))))
+    and raster.fill_core(vertices, grading.grid, margin).intersection(overhang).spans.is_empty()
 }

@@ -98,6 +98,17 @@ test "one that cuts the face leaves no speck of that lug's edge standing in it" 
   expect plan.removed.map(lug => lug.remains.area()) == [24, 24]
 }
 
+test "a lug is judged on a design that's drawn as wide as a number can be" {
+  job = parser.parse("""
+    pixel 1 base 5 minimum 2 thin 3 smallest-lug 99
+    outline slope 1 0,0 1.6e308,0 1.6e308,9 0,9 size 9 length 9 width 0.1
+    raised pad depth 1 slope 1 polygon 0,2 1.6e308,2 1.6e308,6.45 0,6.45
+    raised cap depth 1 on pad slope 1 polygon 0,3 1.6e308,3 1.6e308,6.55 0,6.55
+    """)
+
+  expect Plan(job, job.sizes[0]).removed == []
+}
+
 fn expect_trimmed(seed: u64) {
   var rng = random.new(seed)
   nest = random_nest(edit rng)

@@ -46,33 +46,6 @@ pub fn Grading.fill_unbroken(self, loops: [List<Point>], offset: Point) -> Regio
   raster.fill_unbroken(@vertices(loops, offset), @grid)
 }
 
-// The same as `fill`, but without any pixel whose center is so near the edge that moving the loops
-// a quarter of a pixel across and along would uncover it.
-pub fn Grading.core(self, loops: [List<Point>], offset: Point) -> Region {
-  var core = @fill(loops, offset)
-  for x in [-0.25 / @across, 0.25 / @across] {
-    for y in [-0.25 / @along, 0.25 / @along] {
-      core = core.intersection(@fill(loops, offset.plus(Point { x, y })))
-    }
-  }
-
-  core
-}
-
-// Returns whether each of the loops' corners is within `reach` pixels and a quarter, across and
-// along, of the center of one of the face's.
-pub fn Grading.has_corners_near(
-  self,
-  loops: [List<Point>],
-  offset: Point,
-  face: Region,
-  reach: Int,
-) -> Bool {
-  @vertices(loops, offset).all(vertices => {
-    vertices.all(vertex => face.meets(vertex.centers_within(reach * subpixels + subpixels / 4)))
-  })
-}
-
 // Returns whether all of the loops are on the grid, once they're moved by `offset`.
 pub fn Grading.holds(self, loops: [List<Point>], offset: Point) -> Bool {
   loops.all(points => points.all(point => {
@@ -81,7 +54,8 @@ pub fn Grading.holds(self, loops: [List<Point>], offset: Point) -> Bool {
   }))
 }
 
-fn Grading.vertices(self, loops: [List<Point>], offset: Point) -> List<List<Vertex>> {
+// Returns where the loops' corners are on the grid, once they're moved by `offset`.
+pub fn Grading.vertices(self, loops: [List<Point>], offset: Point) -> List<List<Vertex>> {
   loops.map(points => points.map(point => @vertex(point.plus(offset))))
 }
 

@@ -58,6 +58,20 @@ fn add_crossings(from: Vertex, to: Vertex, grid: Grid, edit crossings: List<Cros
   })
 }
 
+// The same as `fill`, but without any pixel that moving the loops by `margin` subpixels, both
+// across and along, would uncover.
+pub fn fill_core(loops: [List<Vertex>], grid: Grid, margin: Int) -> Region {
+  var core = fill(loops, grid)
+  for dx in [-margin, margin] {
+    for dy in [-margin, margin] {
+      moved = loops.map(vertices => vertices.map(at => Vertex { x: at.x + dx, y: at.y + dy }))
+      core = core.intersection(fill(moved, grid))
+    }
+  }
+
+  core
+}
+
 // Fills the loops so that no narrow part of them is lost between the pixels' centers.
 pub fn fill_unbroken(loops: [List<Vertex>], grid: Grid) -> Region {
   filled = fill(loops, grid)
