@@ -194,7 +194,15 @@ pub fn Plan.new(job: Job, size: ShoeSize) -> Plan {
     }
 
     layer.room = proof_only(room)
+
+    // A footing depends only on the layers before it, so pushing one more changes none.
+    prove has_footing(layer, shape, job, grading, stack.layers)
+    spec earlier = stack.layers
     stack.push(layer)
+
+    // This lets the invariant's slices be matched with the old ones.
+    prove identical(stack.layers[..at], earlier)
+      and every i in 0..at { identical(stack.layers[..i], earlier[..i]) }
   }
 
   plan.layers = stack.into_layers()

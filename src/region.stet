@@ -206,8 +206,6 @@ pub fn Region.is_all_near(self, other: Region, reach: Position) -> Bool {
     }
 
     for x in span.start..span.end {
-      invariant every passed in span.start..x { other.has_near(passed, span.y, reach) }
-
       if not other.is_near(x, span.y, reach) { return false }
     }
   }

@@ -101,16 +101,7 @@ fn Slab.wall_height(
   near = tiles.covering(reach, @grid)
   var height: u16 = 0
   for down in near.top..near.bottom + 1 {
-    invariant identical(self, Slab { ..old self, tiles: @tiles })
-    invariant every y, row in @rows {
-      every x, pixel in row {
-        (near.has(x / tiles.side, y / tiles.side) and y / tiles.side >= down)
-          or short_of(level, direction, pixel) <= max(height, wall_gap(face, @grid, steps, x, y))
-      }
-    }
-
     for across in near.left..near.right + 1 {
-      invariant identical(self, Slab { ..old self, tiles: @tiles })
       invariant every y, row in @rows {
         every x, pixel in row {
           (near.has(x / tiles.side, y / tiles.side)

@@ -105,7 +105,6 @@ pub fn Stack.push(edit self, take layer: Layer) {
   frame = layer.face.frame()
   reach = walls.reach(frame, layer.steps, @top)
   proof walls.ends_in_rect(layer.face, frame, @grid, layer.steps, @top)
-  proof bands_are_in_order(reach, @grid)
   add_to_bands(edit @bands, layer.direction, @layers.size, reach, @grid)
   @frames.push(frame)
   @layers.push(layer)
@@ -171,7 +170,6 @@ fn Stack.cut_by(edit self, groove: Size, pixels: Region, parent: Size) -> Region
   lugs = @near(below, :raised, level).filter(lug => groove < lug < parent)
   var fills = List<Region>()
   for done, lug in lugs {
-    invariant @grid == old @grid and identical(@layers, old @layers)
     invariant fills.size == done and every i, fill in fills {
       every x: Int, y: Int {
         fill.has(x, y) == (below.has(x, y) and passes(@layers[lugs[i]], level, @grid, x, y))

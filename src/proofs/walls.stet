@@ -131,10 +131,6 @@ pub proof fn ends_in_rect(face: Region, frame: Rect, grid: Grid, steps: Steps, h
   claim every x: Int, y: Int {
     if not reach(frame, steps, height).has(x, y) { wall_gap(face, grid, steps, x, y) >= height }
   } by {
-    prove every span in face.spans {
-      span.distance_to(x, y) > (Int(height) << fraction_bits) / steps.straight
-    }
-
     ends_within_reach(face, grid, steps, height, x, y)
   }
 }
