@@ -14,6 +14,8 @@ pub data Ground {
 
 // `inside` is the sole. Ground that's off it doesn't count.
 pub spec fn Ground.is_for(self, shape: Shape, inside: Region, grading: Grading) -> Bool {
+  opaque
+
   (@zone is none) == (shape.zone is none) and every x: Int, y: Int {
     is_in_zone = if shape.zone is some(zone) { covers(zone, grading, x, y) } else { true }
     is_in_channel = any channel in shape.channels { covers(channel, grading, x, y) }
