@@ -1,12 +1,5 @@
 # Notes
 
-## Open questions
-The ticket for lugs over grooves left this open, so it was decided here.
-
-- **What if a groove is filled again before a lug is raised on the face that it cut?** The lug is still
-  trimmed there, since the filling is another shape and not that face. To stand on the filling, the lug can
-  be `on` it.
-
 ## Rules that must always hold
 1. No groove, however deep and however many cross, leaves less rubber than the minimum thickness.
 2. No wall is steeper than the job allows, even where shapes cross or the outline cuts a lug.
@@ -30,8 +23,8 @@ The ticket for lugs over grooves left this open, so it was decided here.
   don't add up, because two walls added together would be steeper than either.
 - A lug's cut side has the steeper of its own slope and the outline's. So a lug with slope 1 keeps that
   at the rim, set back, even if the outline's is 20.
-- A groove just outside the outline cuts nothing, and isn't listed. Only the part of its floor that's on
-  the sole has walls, so a bevel along the rim needs its floor to overlap the sole.
+- A groove just outside the outline cuts nothing, though it's still listed as held if it asks to go under
+  the minimum. Only the part of its floor that has room inside the outline's slope has walls.
 - A groove `on` a lug doesn't go with that lug. It cuts whatever is above its floor, so if it's deeper
   than the lug is high, it leaves a pit where the lug was removed.
 - A repeated point in a `smooth` curve is a corner, even where an outline ends with its first point.
@@ -41,7 +34,8 @@ The ticket for lugs over grooves left this open, so it was decided here.
 - The "fine relief picture" is both the sixteen-bit height image and a shaded view of it.
 - A figure covers the pixels whose centers are in it. If that would lose it, break it or cut it short,
   as with a V-groove's floor, it also covers the pixels nearest to its narrow parts. That doesn't go for
-  lettering or the outline.
+  lettering or the outline. A closed groove that's just under a pixel wide can still have a break, since
+  that leaves it in one piece.
 - A lug's top is trimmed to where the outline's slope leaves room for its full height, and is
   measured after that.
 - A face keeps just the pixels from which its own wall covers its whole depth by the time it reaches
@@ -72,7 +66,8 @@ The ticket for lugs over grooves left this open, so it was decided here.
   a lug, but not for lettering.
 - A groove cuts a face wherever its floor or its wall is below that face's level, whatever the groove is
   `on`. Only the face that a lug is directly `on` counts. A sunken face is cut even by a deeper groove that
-  came before it, unless a lug between the two had filled that groove to the face's level.
+  came before it, unless a lug between the two had filled that groove to the face's level. A groove that's
+  filled again after the face was drawn still trims. To stand on the filling, a lug can be `on` it.
 - A lug that's wholly outside the outline, or in a channel, is listed too, as having nothing left. But if
   its shape has a zone, a copy that covers no pixel of the sole inside that zone isn't listed.
 - A size stretches lines, circles and lettering with the rest, by different amounts each way if its
