@@ -420,6 +420,30 @@ test "a thickness that can't be made is a mistake, and no size is written" with 
   })
 }
 
+test "a groove may be held at the minimum in a thinner size, and not in the design's"
+    with scenarios {
+  with_tool(() => {
+    job = square_job("smallest-lug 25").replace("thin 3", "thin 2.2") + """
+      size 5 length 40 thickness 50
+      sunken pit depth 2 slope 0.1 polygon 10,10 20,10 20,20 10,20
+      """
+
+    expect run_job(job) == printed("""
+      size 9: right 7.800 cm3, left 7.800 cm3, lugs removed 0, thin spots 0 and 0
+      size 5: right 3.950 cm3, left 3.950 cm3, lugs removed 0, thin spots 1 and 1
+      """)
+    expect section(report_of("9"), "held at the minimum thickness") == []
+    expect section(report_of("5"), "held at the minimum thickness") == ["pit"]
+  })
+}
+
+test "a plain sole that's too thin in one size stops a run for another" with scenarios {
+  with_tool(() => {
+    expect run_job(graded_job("5", "size 9 length 40 size 1 length 40 thickness 39"), "--size 9")
+      == failure(1, "size 1: its thickness leaves the plain sole under the minimum")
+  })
+}
+
 test "a design that's too thick is a mistake, even if every size is thinner" with scenarios {
   with_tool(() => {
     expect run_job(graded_job("62", "size 5 length 40 thickness 50\n{square_pad}"))
@@ -511,6 +535,60 @@ test "a later groove trims nothing, and nor does one that the face was raised ov
   })
 }
 
+test "a groove that's filled again still trims a lug, unless that's on the filling" with scenarios {
+  with_tool(() => {
+    job = square_job("smallest-lug 25") + """
+      {wide_pad}
+      sunken g depth 3 on pad slope 0.1 polygon 18,-5 22,-5 22,45 18,45
+      raised plug depth 3 on g slope 0.1 polygon 18,15 22,15 22,25 18,25
+      raised lost depth 2 on pad slope 0.1 polygon 19,16 21,16 21,18 19,18
+      raised kept depth 1 on plug slope 0.1 polygon 19,22 21,22 21,24 19,24
+      """
+
+    summary = "size 9: right 11.364 cm3, left 11.364 cm3, lugs removed 1, thin spots 0 and 0"
+    expect removed_by(job, summary) == ["lost: nothing left"]
+  })
+}
+
+test "a lug on a sunken face is divided by a deeper groove that came before it" with scenarios {
+  with_tool(() => {
+    job = square_job("smallest-lug 25") + """
+      sunken slot depth 3 slope 0.1 polygon 18,-5 22,-5 22,45 18,45
+      sunken tray depth 1 slope 0.1 polygon 10,10 30,10 30,30 10,30
+      raised rail depth 2 on tray slope 0.1 polygon 15,18 30,18 30,22 15,22
+      """
+
+    summary = "size 9: right 7.264 cm3, left 7.264 cm3, lugs removed 1, thin spots 1 and 1"
+    expect removed_by(job, summary) == ["rail: 12.000 mm2 at pixel 17,21, part of it stays"]
+  })
+}
+
+test "a deep dimple outlives its removed lug" with scenarios {
+  with_tool(() => {
+    job = square_job("smallest-lug 25") + """
+      raised p depth 2 slope 0.1 polygon -5,18 3,18 3,22 -5,22
+      sunken dimple depth 3 on p slope 0.1 polygon 1,19 3,19 3,21 1,21
+      """
+
+    summary = "size 9: right 7.996 cm3, left 7.996 cm3, lugs removed 1, thin spots 0 and 0"
+    expect removed_by(job, summary) == ["p: 12.000 mm2 at pixel 2,21"]
+  })
+}
+
+test "a row of pixels that's off the pad trims a lug, unless it's the lug's very edge"
+    with scenarios {
+  with_tool(() => {
+    job = square_job("smallest-lug 25") + """
+      raised pad depth 1 slope 0.1 polygon 10,10 30,10 30,20.45 10,20.45
+      raised flush depth 1 on pad slope 0.1 polygon 15,17 19,17 19,20.55 15,20.55
+      raised over depth 2 on pad slope 0.1 polygon 22,17 26,17 26,21 22,21
+      """
+
+    summary = "size 9: right 8.220 cm3, left 8.220 cm3, lugs removed 1, thin spots 0 and 0"
+    expect removed_by(job, summary) == ["over: 12.000 mm2 at pixel 24,22"]
+  })
+}
+
 test "sunken lettering doesn't trim a lug" with scenarios {
   with_tool(() => {
     job = square_job("smallest-lug 25") + """
@@ -529,6 +607,25 @@ test "--size draws only the sizes that it names" with scenarios {
     expect run_command("job out --size 6").stdout.starts_with("size 6:")
     expect read_file("out/size-3-report.txt") is none
     expect run_command("job out --size 7") == failure(2, "the job has no size 7")
+  })
+}
+
+const three_sizes = "size 5 length 20 size 9 length 40 size 12 length 60"
+
+test "sizes are drawn in the job's order, whatever the order of --size" with scenarios {
+  with_tool(() => {
+    expect run_job(graded_job("5", three_sizes), "--size 12 --size 5") == printed("""
+      size 5: right 2.000 cm3, left 2.000 cm3, lugs removed 0, thin spots 0 and 0
+      size 12: right 18.000 cm3, left 18.000 cm3, lugs removed 0, thin spots 0 and 0
+      """)
+  })
+}
+
+test "no size is drawn if --size also names one that the job doesn't have" with scenarios {
+  with_tool(() => {
+    expect run_job(graded_job("5", three_sizes), "--size 5 --size 13")
+      == failure(2, "the job has no size 13")
+    expect read_file_bytes("out/size-5-right-height.png") is none
   })
 }
 
