@@ -5,7 +5,7 @@ import parallel
 import ./figures { Point }
 import ./grading { Grading }
 import ./jobs { Shape }
-import ./plans { Layer }
+import ./layers { Layer }
 import ./raster { subpixels }
 import ./region { Region }
 import ./stacks { Stack, is_cut }

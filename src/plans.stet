@@ -6,28 +6,13 @@ import ./footings { is_nearly_supported, is_supported }
 import ./grading { Grading }
 import ./grounds { Ground }
 import ./jobs { Direction, Foot, Job, Lettering, Shape, ShoeSize }
+import ./layers { Layer }
 import ./lettering
 import ./lugs { Limits }
 import ./region { Grid, Region }
 import ./slab { Slab }
 import ./stacks { Stack, is_cut }
 import ./walls { Steps, wall_gap }
-
-// A flat face to raise or sink to a level, and the slope of the walls around it.
-pub data Layer {
-  direction: Direction,
-  level: u16,
-  steps: Steps,
-  face: Region,
-  left_face: Region? = none,  // Only lettering has one. It's drawn before the left is mirrored.
-  room: ProofOnly<Region> = proof_only(Region.empty()),  // what its faces were trimmed to
-  ground: ProofOnly<Ground> = proof_only(Ground {}),
-  footing: ProofOnly<Region> = proof_only(Region.empty()),  // where it stands on another shape
-}
-
-pub spec fn Layer.face_on(self, foot: Foot) -> Region {
-  if foot is :left and @left_face is some(backward) { backward } else { @face }
-}
 
 pub data Plan {
   grid: Grid,
@@ -212,7 +197,7 @@ pub fn Plan.new(job: Job, size: ShoeSize) -> Plan {
 spec fn is_edge(edge: Layer, job: Job) -> Bool {
   edge.direction is :sunken
     and edge.level == job.base
-    and edge.left_face is none
+    and not edge.is_lettering()
     and edge.steps == Steps(job.outline.slope, job.pixel)
 }
 
@@ -222,7 +207,7 @@ spec fn is_layer_for(layer: Layer, shape: Shape, job: Job) -> Bool {
   layer.direction == shape.direction
     and layer.level == shape.level
     and layer.steps == Steps(shape.slope, job.pixel)
-    and (layer.left_face is not none) == (shape.content is :lettering(_))
+    and layer.is_lettering() == (shape.content is :lettering(_))
     and layer.room.has_all(layer.face_on(:right))
     and layer.room.has_all(layer.face_on(:left))
 }

@@ -3,7 +3,8 @@ part proofs/soles
 
 import parallel
 import ./jobs { Foot, Job, Micrometers }
-import ./plans { Inscription, Layer, Plan }
+import ./layers { Layer }
+import ./plans { Inscription, Plan }
 import ./region { Grid, Region }
 import ./slab { Slab, fills }
 import ./walls { wall_gap }
@@ -22,7 +23,7 @@ pub fn Pair.sole(self, foot: Foot) -> read Sole {
 }
 
 pub fn draw_pair(job: Job, plan: Plan) -> Pair {
-  require plan.edge.direction is :sunken, plan.edge.left_face is none
+  require plan.edge.direction is :sunken, not plan.edge.is_lettering()
   require plan.layers.all(layer => layer.level >= job.minimum)
   claim is_drawn(result.right, job, plan, :right) and is_drawn(result.left, job, plan, :left)
   claim keeps_minimum(result.right, plan, job.minimum, :right)
@@ -67,12 +68,12 @@ pub fn draw_pair(job: Job, plan: Plan) -> Pair {
     )
   }
 
-  claim if plan.layers.all(layer => layer.left_face is none) {
+  claim if plan.layers.all(layer => not layer.is_lettering()) {
     is_mirror(result.left.rows, result.right.rows)
   }
 
   // The two soles are the same until the first lettering, so that part is drawn once.
-  fork = plan.layers.find_where(layer => layer.left_face is not none) else plan.layers.size
+  fork = plan.layers.find_where(layer => layer.is_lettering()) else plan.layers.size
   var right = Slab(plan.grid, job.base, job.minimum)
   for i, layer in plan.layers[..fork] {
     invariant shows_layers(right, plan.layers[..i], job.base, :right)
@@ -166,10 +167,10 @@ spec fn is_gentle(sole: Sole, foot: Foot, climb: Int) -> Bool {
 // all the way down to the minimum or up to the highest level.
 spec fn is_clear_of_lettering(layers: [Layer], minimum: u16, top: Int, x: Int, y: Int) -> Bool {
   every layer in layers {
-    if layer.left_face is some(left_face) {
+    if layer.is_lettering() {
       height = if layer.direction is :raised { layer.level - minimum } else { top - layer.level }
-      walls.is_out_of_reach(layer.face, layer.steps, height, x, y)
-        and walls.is_out_of_reach(left_face, layer.steps, height, x, y)
+      walls.is_out_of_reach(layer.face_on(:right), layer.steps, height, x, y)
+        and walls.is_out_of_reach(layer.face_on(:left), layer.steps, height, x, y)
     }
   }
 }

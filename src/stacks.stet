@@ -1,6 +1,6 @@
 // Keeps the layers that have been planned so far, and finds where their grooves have cut a face.
 import ./jobs { Direction }
-import ./plans { Layer }
+import ./layers { Layer }
 import ./region { Grid, Rect, Region }
 import ./walls { wall_gap }
 
@@ -25,7 +25,7 @@ spec fn is_cut_by(layers: [Layer], groove: Size, parent: Size, grid: Grid, x: In
 // counts, since it's in different places on the two feet.
 spec fn passes(layer: Layer, level: u16, grid: Grid, x: Int, y: Int) -> Bool {
   gap = wall_gap(layer.face, grid, layer.steps, x, y)
-  grid.has(x, y) and layer.left_face is none and match layer.direction {
+  grid.has(x, y) and not layer.is_lettering() and match layer.direction {
     :raised => layer.level - gap >= level
     :sunken => layer.level + gap < level
   }
@@ -33,7 +33,7 @@ spec fn passes(layer: Layer, level: u16, grid: Grid, x: Int, y: Int) -> Bool {
 
 // Returns how much of a layer's wall, from its face on, passes a level.
 fn height_past(layer: Layer, level: u16) -> Int {
-  if layer.left_face is not none { return 0 }
+  if layer.is_lettering() { return 0 }
   match layer.direction {
     :raised => max(Int(layer.level) - level + 1, 0)
     :sunken => max(Int(level) - layer.level, 0)

@@ -18,10 +18,10 @@ proof fn same_when_clear(
 
   if layers.last() is some(last) {
     same_when_clear(layers[..layers.size - 1], grid, base, minimum, top, x, y)
-    if last.left_face is some(left_face) and is_clear_of_lettering(layers, minimum, top, x, y) {
+    if last.is_lettering() and is_clear_of_lettering(layers, minimum, top, x, y) {
       height = if last.direction is :raised { last.level - minimum } else { top - last.level }
-      walls.ends_within_reach(last.face, grid, last.steps, height, x, y)
-      walls.ends_within_reach(left_face, grid, last.steps, height, x, y)
+      walls.ends_within_reach(last.face_on(:right), grid, last.steps, height, x, y)
+      walls.ends_within_reach(last.face_on(:left), grid, last.steps, height, x, y)
     }
   }
 }
