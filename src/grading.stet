@@ -7,6 +7,18 @@ import ./region { Grid, Region }
 // A point is millions of pixels from the sole.
 pub data TooFar {}
 
+// A job that reads correctly, but can't be drawn in some size.
+pub type Undrawable = too_far(Text) | no_sole
+
+Undrawable is Shown {
+  fn text(self) -> Text {
+    match self {
+      :too_far(name) => "{name} reaches too far from the sole"
+      :no_sole => "the outline covers no pixels"
+    }
+  }
+}
+
 pub type Grading {
   pub readonly grid: Grid,
   center: Point,  // the point of the design that goes in the middle of the grid

@@ -1,16 +1,16 @@
 // Works out which pixels each shape of a job covers in one size.
 import parallel
+import ./blanks { Blank, is_clear_of_edge, is_edge }
 import ./figures { Point }
 import ./font
 import ./footings { is_nearly_supported, is_supported }
-import ./grading { Grading }
+import ./grading { Grading, Undrawable }
 import ./grounds { Ground }
 import ./jobs { Direction, Foot, Job, Lettering, Shape, ShoeSize }
 import ./layers { Layer }
 import ./lettering
 import ./lugs { Limits }
 import ./region { Grid, Region }
-import ./slab { Slab }
 import ./stacks { Stack, is_cut }
 import ./walls { Steps, wall_gap }
 
@@ -36,18 +36,6 @@ pub data RemovedLug {
 // off the image, or is so fine that a stroke or a dot could be lost.
 pub data Inscription { name: Text, foot: Foot, level: u16, face: Region? }
 
-// A job that reads correctly, but can't be drawn in some size.
-pub type Undrawable = too_far(Text) | no_sole
-
-Undrawable is Shown {
-  fn text(self) -> Text {
-    match self {
-      :too_far(name) => "{name} reaches too far from the sole"
-      :no_sole => "the outline covers no pixels"
-    }
-  }
-}
-
 pub fn Plan.new(job: Job, size: ShoeSize) -> Plan {
   claim if succeeds {
     result.grid == size.grid and is_edge(result.edge, job) and result.layers.size == job.shapes.size
@@ -66,7 +54,7 @@ pub fn Plan.new(job: Job, size: ShoeSize) -> Plan {
 
   claim if succeeds {
     every i, shape in job.shapes {
-      has_room_for(result.layers[i], shape, job, result.grid, result.edge)
+      has_room_for(result.layers[i], shape, result.grid, result.edge)
     }
   }
 
@@ -94,18 +82,9 @@ pub fn Plan.new(job: Job, size: ShoeSize) -> Plan {
     walls_end_in_time(result.layers[i], shape, result.grid)
   }
 
-  grading = Grading(job, size)
-  inside = grading.fill([job.outline.points]) catch _ { fail Undrawable.too_far("the outline") }
-  if inside.spans.is_empty() { fail Undrawable.no_sole }
-  edge = Layer {
-    direction: :sunken,
-    level: job.base,
-    steps: Steps(job.outline.slope, job.pixel),
-    face: inside.complement(size.grid),
-  }
-
-  var plan = Plan { grid: size.grid, edge }
-  rooms = rooms_by_level(job, plan.edge, inside, size.grid)
+  blank = Blank(job, size)
+  (grading, inside) = (blank.grading, blank.inside)
+  var plan = Plan { grid: size.grid, edge: blank.edge }
   var stack = Stack(size.grid, job.thickest())
   spec first = plan
   for at, shape in job.shapes {
@@ -115,7 +94,7 @@ pub fn Plan.new(job: Job, size: ShoeSize) -> Plan {
       and stack.layers.size == at
     invariant every i in 0..at { is_layer_for(stack.layers[i], job.shapes[i], job) }
     invariant every i in 0..at {
-      has_room_for(stack.layers[i], job.shapes[i], job, size.grid, plan.edge)
+      has_room_for(stack.layers[i], job.shapes[i], size.grid, plan.edge)
     }
 
     invariant every i in 0..at {
@@ -130,13 +109,12 @@ pub fn Plan.new(job: Job, size: ShoeSize) -> Plan {
       stack.layers[i].ground.is_for(job.shapes[i], inside, grading)
     }
 
-    inset = rooms.get(shape.level) else panic("every shape's level has a room")
     steps = Steps(shape.slope, job.pixel)
     ground = Ground(shape, inside, grading) catch _ {
       fail Undrawable.too_far("a zone or a channel of {shape.name}")
     }
 
-    var room = ground.set_back(copy inset, size.grid, steps, shape.depth())
+    var room = ground.set_back(blank.room_at(shape.level), size.grid, steps, shape.depth())
     var layer = Layer {
       direction: shape.direction,
       level: shape.level,
@@ -194,13 +172,6 @@ pub fn Plan.new(job: Job, size: ShoeSize) -> Plan {
   plan
 }
 
-spec fn is_edge(edge: Layer, job: Job) -> Bool {
-  edge.direction is :sunken
-    and edge.level == job.base
-    and not edge.is_lettering()
-    and edge.steps == Steps(job.outline.slope, job.pixel)
-}
-
 // It has the shape's own level and slope, and stays in its room on both feet. Just lettering is
 // laid out separately for the left.
 spec fn is_layer_for(layer: Layer, shape: Shape, job: Job) -> Bool {
@@ -215,14 +186,12 @@ spec fn is_layer_for(layer: Layer, shape: Shape, job: Job) -> Bool {
 // A shape has room inside the outline, wherever the edge's wall is as high as its level. One that's
 // raised on another has room only on its footing. Its own walls have to end before its clear
 // ground.
-spec fn has_room_for(layer: Layer, shape: Shape, job: Job, grid: Grid, edge: Layer) -> Bool {
+spec fn has_room_for(layer: Layer, shape: Shape, grid: Grid, edge: Layer) -> Bool {
   every x: Int, y: Int {
     layer.room.has(x, y)
-      == (grid.has(x, y)
-        and not edge.face.has(x, y)
+      == (is_clear_of_edge(edge, grid, shape.level, x, y)
         and (shape.stands_on() is none or layer.footing.has(x, y))
-        and layer.ground.has_room(grid, layer.steps, (Int(shape.level) - shape.from).abs(), x, y)
-        and shape.level <= job.base + wall_gap(edge.face, grid, edge.steps, x, y))
+        and layer.ground.has_room(grid, layer.steps, (Int(shape.level) - shape.from).abs(), x, y))
   }
 }
 
@@ -342,27 +311,6 @@ spec fn are_trimmed(
           and any piece in lugs.trim(top, room, limits).kept { piece.has(x, y) }
       }
     }
-}
-
-// Returns where a face at each shape's level fits: inside the outline, and clear of the edge's
-// wall.
-fn rooms_by_level(job: Job, edge: Layer, inside: Region, grid: Grid) -> Map<u16, Region> {
-  proved require edge.level == job.base
-  claim every level, room in result {
-    every x: Int, y: Int {
-      room.has(x, y)
-        == (grid.has(x, y)
-          and inside.has(x, y)
-          and level <= job.base + wall_gap(edge.face, grid, edge.steps, x, y))
-    }
-  }
-
-  levels = Set.of(job.shapes.map(shape => shape.level)).keys()
-  var thickest = Slab(grid, job.thickest(), job.base)
-  thickest.sink(edge.face, edge.level, edge.steps)
-  Map.of_pairs(parallel.map(levels, level => {
-    (level, Region.with_values(thickest.rows, level, 65_535).intersection(inside))
-  }))
 }
 
 // Returns the tops of the shape's lugs that are kept, and lists the rest of its pattern.

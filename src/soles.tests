@@ -282,11 +282,11 @@ test "a round lug's volume is that of a cone's frustum" {
 test "a job that can't be drawn says why" {
   expect pair_for(
     "{coarse} size 4 length 4 raised far depth 1 slope 1 circle 1e300 at 0,0"
-  ) fails plans.Undrawable.too_far("far")
+  ) fails grading.Undrawable.too_far("far")
   expect pair_for(
     "{coarse} size 4 length 4 raised pad depth 1 slope 1 circle 1 at 0,0 less circle 1 at 1e9,0"
-  ) fails plans.Undrawable.too_far("a zone or a channel of pad")
-  expect pair_for("{coarse} size 0 length 0.0001") fails plans.Undrawable.no_sole
+  ) fails grading.Undrawable.too_far("a zone or a channel of pad")
+  expect pair_for("{coarse} size 0 length 0.0001") fails grading.Undrawable.no_sole
 }
 
 // In millimeters, on and around a sole that's 16 across.
