@@ -2,13 +2,12 @@
 //
 // Each step starts from the shape's own pixels, so that its cost doesn't follow what's under it.
 import parallel
-import ./figures { Point }
-import ./grading { Grading }
 import ./jobs { Shape }
 import ./layers { Layer }
 import ./raster { subpixels }
 import ./region { Region }
 import ./stacks { Stack, is_cut }
+import ./tracings { Copies }
 
 // A face's sharp tip can end this many pixels short of its corner, in rows or columns.
 const slack = 2
@@ -95,20 +94,12 @@ pub fn for_lettering(
   pixels
 }
 
-// Returns what's left of each of a shape's lugs on the faces under it. `tops` has the pixels that
-// `loops` cover at each of its places.
-pub fn for_lugs(
-  shape: Shape,
-  loops: [List<Point>],
-  tops: [Region],
-  shapes: [Shape],
-  layers: [Layer],
-  parent: Size,
-  grading: Grading,
-) -> List<Region> {
-  claim result.size == tops.size
-    and every i, top in tops { is_left_of(result[i], top, shapes, layers, parent) }
+// Returns what's left of each of a shape's lugs on the faces under it.
+pub fn for_lugs(lugs: Copies, shapes: [Shape], layers: [Layer], parent: Size) -> List<Region> {
+  claim result.size == lugs.faces.size
+    and every i, top in lugs.faces { is_left_of(result[i], top, shapes, layers, parent) }
 
+  tops = lugs.faces
   supports = supports_of(shapes, parent)
   parallel.filled_by(tops.size, i => {
     var left = copy tops[i]
@@ -124,9 +115,7 @@ pub fn for_lugs(
       }
 
       face = layers[index].face
-      if not lies_on(face, tops[i], loops, shape.places[i].offset, grading) {
-        left = left.intersection(face)
-      }
+      if not lies_on(face, lugs, i) { left = left.intersection(face) }
     }
 
     left
@@ -176,22 +165,18 @@ pub fn uncut(tops: [Region], edit stack: Stack, parent: Size) -> Region {
 // Returns whether a lug is within a face, as nearly as pixels can tell. Edges that are drawn flush
 // are rounded separately, so the lug may still have pixels off the face: at its very edge, or where
 // it's too narrow to have a core.
-fn lies_on(
-  face: Region,
-  top: Region,
-  loops: [List<Point>],
-  offset: Point,
-  grading: Grading,
-) -> Bool {
+fn lies_on(face: Region, lugs: Copies, index: Size) -> Bool {
   claim every x: Int, y: Int {
-    if result and top.has(x, y) { face.has_near(x, y, slack) }
+    if result and lugs.faces[index].has(x, y) { face.has_near(x, y, slack) }
   }
 
-  overhang = top.without(face)
+  overhang = lugs.faces[index].without(face)
   if overhang.spans.is_empty() { return true }
   if not overhang.is_all_near(face, slack) { return false }
-  vertices = grading.vertices(loops, offset) catch _ { panic("its top was filled from these") }
+  vertices = lugs.vertices(index)
   reach = slack * subpixels + margin
   vertices.all(corners => corners.all(corner => face.meets(corner.centers_within(reach))))
-    and raster.fill_core(vertices, grading.grid, margin).intersection(overhang).spans.is_empty()
+    and raster.fill_core(vertices, lugs.grading.grid, margin)
+      .intersection(overhang).spans
+      .is_empty()
 }

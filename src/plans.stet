@@ -1,17 +1,15 @@
 // Works out which pixels each shape of a job covers in one size.
 import parallel
 import ./blanks { Blank, is_clear_of_edge, is_edge }
-import ./figures { Point }
-import ./font
 import ./footings { is_nearly_supported, is_supported }
 import ./grading { Grading, Undrawable }
 import ./grounds { Ground }
-import ./jobs { Direction, Foot, Job, Lettering, Shape, ShoeSize }
+import ./jobs { Direction, Foot, Job, Shape, ShoeSize }
 import ./layers { Layer }
-import ./lettering
 import ./lugs { Limits }
 import ./region { Grid, Region }
 import ./stacks { Stack, is_cut }
+import ./tracings { Inscription, Tracing, faces_of }
 import ./walls { Steps, wall_gap }
 
 pub data Plan {
@@ -31,10 +29,6 @@ pub data RemovedLug {
   remains: Region,
   is_partly_kept: Bool,  // Another piece of the same copy stays.
 }
-
-// Where one copy of some lettering belongs in a finished sole's image. It has no face if it runs
-// off the image, or is so fine that a stroke or a dot could be lost.
-pub data Inscription { name: Text, foot: Foot, level: u16, face: Region? }
 
 pub fn Plan.new(job: Job, size: ShoeSize) -> Plan {
   claim if succeeds {
@@ -123,36 +117,30 @@ pub fn Plan.new(job: Job, size: ShoeSize) -> Plan {
       ground: proof_only(ground),
     }
 
-    match shape.content {
-      :figure(figure) => {
-        loops = figure.loops(grading.tolerance())
-        faces = faces_of(shape, loops, grading)
+    match Tracing(shape, blank, edit plan.inscriptions) {
+      :figure(copies) => {
         if shape.stands_on() is some(parent) {
-          tops = footings.for_lugs(shape, loops, faces, job.shapes, stack.layers, parent, grading)
+          tops = footings.for_lugs(copies, job.shapes, stack.layers, parent)
           footing = footings.uncut(tops, edit stack, parent)
           room = footing.intersection(room)
           layer.footing = proof_only(footing)
         }
 
         layer.face = match shape.direction {
-          :raised => plan.trim_lugs(shape, faces, room, ground, job.lug_limits())
-          :sunken => Region.union(faces).intersection(room)
+          :raised => plan.trim_lugs(shape, copies.faces, room, ground, job.lug_limits())
+          :sunken => Region.union(copies.faces).intersection(room)
         }
       }
-      :lettering(text) => {
-        inks = [
-          plan.inscribe(shape, text, size, :right, grading),
-          plan.inscribe(shape, text, size, :left, grading),
-        ]
-
+      :lettering(right, left) => {
         if shape.stands_on() is some(parent) {
-          footing = footings.for_lettering(Region.union(inks), job.shapes, stack.layers, parent)
+          footing =
+            footings.for_lettering(Region.union([right, left]), job.shapes, stack.layers, parent)
           room = footing.intersection(room)
           layer.footing = proof_only(footing)
         }
 
-        layer.face = inks[0].intersection(room)
-        layer.left_face = inks[1].intersection(room)
+        layer.face = right.intersection(room)
+        layer.left_face = left.intersection(room)
       }
     }
 
@@ -354,50 +342,4 @@ fn Plan.trim_lugs(
   }
 
   Region.union(kept)
-}
-
-// Returns the face of some lettering on one foot, and lists each copy of it.
-fn Plan.inscribe(
-  edit self,
-  shape: Shape,
-  text: Lettering,
-  size: ShoeSize,
-  foot: Foot,
-  grading: Grading,
-) -> Region {
-  claim identical(self, Plan { ..old self, inscriptions: @inscriptions })
-
-  loops = lettering.loops(text, size, foot, grading.tolerance())
-  faces = faces_of(shape, loops, grading)
-  is_too_fine = grading.fewest_pixels(text.height) < font.least_height(text.text_for(size))
-  for i, place in shape.places {
-    fits = grading.holds(loops, place.offset) catch _ {
-      fail Undrawable.too_far(shape.name_at(place))
-    }
-
-    face = if foot is :left { faces[i].mirrored(@grid) } else { copy faces[i] }
-    @inscriptions.push(Inscription {
-      name: shape.name_at(place),
-      foot,
-      level: shape.level,
-      face: if fits and not is_too_fine and face.area() > 0 { face } else { none },
-    })
-  }
-
-  Region.union(faces)
-}
-
-// Returns the face of each copy of the shape. Lettering gets no added pixels, which could join its
-// strokes. If it's too fine, it's listed instead.
-fn faces_of(shape: Shape, loops: [List<Point>], grading: Grading) -> List<Region> {
-  claim if succeeds { result.size == shape.places.size }
-
-  parallel.map(shape.places, place => {
-    match shape.content {
-      :figure(_) => grading.fill_unbroken(loops, place.offset)
-      :lettering(_) => grading.fill(loops, place.offset)
-    } catch _ {
-      fail Undrawable.too_far(shape.name_at(place))
-    }
-  })
 }

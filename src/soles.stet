@@ -4,9 +4,10 @@ part proofs/soles
 import parallel
 import ./jobs { Foot, Job, Micrometers }
 import ./layers { Layer }
-import ./plans { Inscription, Plan }
+import ./plans { Plan }
 import ./region { Grid, Region }
 import ./slab { Slab, fills }
+import ./tracings { Inscription }
 import ./walls { wall_gap }
 
 // A height image, seen from below with the toe at the top. Each pixel is the rubber's thickness in
