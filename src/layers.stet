@@ -9,6 +9,7 @@ pub data Layer {
   direction: Direction,
   level: u16,
   steps: Steps,
+  parent: Size? = none,  // the earlier layer that its shape is `on`
   face: Region,
   left_face: Region? = none,  // Only lettering has one. It's drawn before the left is mirrored.
   room: ProofOnly<Region> = proof_only(Region.empty()),  // what its faces were trimmed to

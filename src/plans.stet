@@ -1,14 +1,14 @@
 // Works out which pixels each shape of a job covers in one size.
 import parallel
 import ./blanks { Blank, is_clear_of_edge, is_edge }
-import ./footings { is_nearly_supported, is_supported }
+import ./footings { footing_of, is_footing_of_lugs, is_supported }
 import ./grading { Grading, Undrawable }
 import ./grounds { Ground }
 import ./jobs { Direction, Foot, Job, Shape, ShoeSize }
 import ./layers { Layer }
 import ./lugs { Limits }
 import ./region { Grid, Region }
-import ./stacks { Stack, is_cut }
+import ./stacks { Stack }
 import ./tracings { Inscription, Tracing, faces_of }
 import ./walls { Steps, wall_gap }
 
@@ -54,7 +54,7 @@ pub fn Plan.new(job: Job, size: ShoeSize) -> Plan {
 
   claim if succeeds {
     every i, shape in job.shapes {
-      has_footing(result.layers[i], shape, job, Grading(job, size), result.layers[..i])
+      has_footing(result.layers[i], shape, Grading(job, size), result.layers[..i])
     }
   }
 
@@ -92,7 +92,7 @@ pub fn Plan.new(job: Job, size: ShoeSize) -> Plan {
     }
 
     invariant every i in 0..at {
-      has_footing(stack.layers[i], job.shapes[i], job, grading, stack.layers[..i])
+      has_footing(stack.layers[i], job.shapes[i], grading, stack.layers[..i])
     }
 
     invariant every i in 0..at {
@@ -113,32 +113,26 @@ pub fn Plan.new(job: Job, size: ShoeSize) -> Plan {
       direction: shape.direction,
       level: shape.level,
       steps,
+      parent: shape.parent,
       face: Region.empty(),
       ground: proof_only(ground),
     }
 
-    match Tracing(shape, blank, edit plan.inscriptions) {
-      :figure(copies) => {
-        if shape.stands_on() is some(parent) {
-          tops = footings.for_lugs(copies, job.shapes, stack.layers, parent)
-          footing = footings.uncut(tops, edit stack, parent)
-          room = footing.intersection(room)
-          layer.footing = proof_only(footing)
-        }
+    tracing = Tracing(shape, blank, edit plan.inscriptions)
+    if shape.stands_on() is some(parent) {
+      footing = footing_of(tracing, edit stack, parent)
+      room = footing.intersection(room)
+      layer.footing = proof_only(footing)
+    }
 
+    match tracing {
+      :figure(copies) => {
         layer.face = match shape.direction {
           :raised => plan.trim_lugs(shape, copies.faces, room, ground, job.lug_limits())
           :sunken => Region.union(copies.faces).intersection(room)
         }
       }
       :lettering(right, left) => {
-        if shape.stands_on() is some(parent) {
-          footing =
-            footings.for_lettering(Region.union([right, left]), job.shapes, stack.layers, parent)
-          room = footing.intersection(room)
-          layer.footing = proof_only(footing)
-        }
-
         layer.face = right.intersection(room)
         layer.left_face = left.intersection(room)
       }
@@ -147,7 +141,7 @@ pub fn Plan.new(job: Job, size: ShoeSize) -> Plan {
     layer.room = proof_only(room)
 
     // A footing depends only on the layers before it, so pushing one more changes none.
-    prove has_footing(layer, shape, job, grading, stack.layers)
+    prove has_footing(layer, shape, grading, stack.layers)
     spec earlier = stack.layers
     stack.push(layer)
 
@@ -166,6 +160,7 @@ spec fn is_layer_for(layer: Layer, shape: Shape, job: Job) -> Bool {
   layer.direction == shape.direction
     and layer.level == shape.level
     and layer.steps == Steps(shape.slope, job.pixel)
+    and layer.parent == shape.parent
     and layer.is_lettering() == (shape.content is :lettering(_))
     and layer.room.has_all(layer.face_on(:right))
     and layer.room.has_all(layer.face_on(:left))
@@ -183,33 +178,15 @@ spec fn has_room_for(layer: Layer, shape: Shape, grid: Grid, edge: Layer) -> Boo
   }
 }
 
-// What stands on another shape can't overhang it, or stay as a spike once it has been removed. A
-// lug is allowed a little for rounding, but can't stand where its face has been cut. It loses no
-// pixel for any other reason.
-spec fn has_footing(
-  layer: Layer,
-  shape: Shape,
-  job: Job,
-  grading: Grading,
-  earlier: [Layer],
-) -> Bool {
+// What stands on another shape can't overhang it, or stay as a spike once it has been removed.
+spec fn has_footing(layer: Layer, shape: Shape, grading: Grading, earlier: [Layer]) -> Bool {
   parent = shape.stands_on() else return true
   if shape.content is :figure(figure)
       and faces_of(shape, figure.loops(grading.tolerance()), grading) returns tops {
-    every x: Int, y: Int {
-      was_cut = is_cut(earlier, parent, grading.grid, x, y)
-      if layer.footing.has(x, y) {
-        is_nearly_supported(job.shapes, earlier, parent, x, y)
-          and not (was_cut and earlier.get(parent) is some(under) and under.face.has(x, y))
-      } else {
-        was_cut
-          or not is_supported(job.shapes, earlier, parent, x, y)
-          or not any top in tops { top.has(x, y) }
-      }
-    }
+    is_footing_of_lugs(layer.footing, tops, earlier, parent, grading.grid)
   } else {
     every x: Int, y: Int {
-      if layer.footing.has(x, y) { is_supported(job.shapes, earlier, parent, x, y) }
+      if layer.footing.has(x, y) { is_supported(earlier, parent, x, y) }
     }
   }
 }

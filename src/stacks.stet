@@ -77,6 +77,7 @@ spec fn is_in(bands: Bands, key: (Direction, Int), at: Size) -> Bool {
   bands.get(key) is some(band) and band.has(at)
 }
 
+// This changes only the speed. More bands hold fewer layers each, but a long layer is in more.
 const band_count = 256
 
 // Rows that are off the grid go with its first band or its last.
@@ -98,6 +99,8 @@ pub fn Stack.new(grid: Grid, top: u16) -> Stack {
   Stack { grid, top }
 }
 
+// The levels that will be asked about aren't known yet, so the layer goes into every band that the
+// tallest possible wall would reach.
 pub fn Stack.push(edit self, take layer: Layer) {
   require 0 < layer.level <= @top
   claim @grid == old @grid and identical(@layers, old @layers + [old layer])
@@ -156,6 +159,7 @@ pub fn Stack.cut_among(edit self, pixels: Region, parent: Size) -> Region {
   Region.union(pieces)
 }
 
+// Returns those of the pixels where this one groove has cut below the face of `parent`.
 fn Stack.cut_by(edit self, groove: Size, pixels: Region, parent: Size) -> Region {
   proved require groove < @layers.size and @layers[groove].direction is :sunken
   claim @grid == old @grid and identical(@layers, old @layers)
@@ -163,9 +167,15 @@ fn Stack.cut_by(edit self, groove: Size, pixels: Region, parent: Size) -> Region
     result.has(x, y) == (pixels.has(x, y) and is_cut_by(@layers, groove, parent, @grid, x, y))
   }
 
+  // A groove that came after the face cuts it for good. Whatever fills it is another shape's
+  // rubber.
   level = @layers[parent].level
   if groove >= parent { return @passed_by(groove, pixels, level) }
+
+  // Raising a face fills any groove that was there.
   if @layers[parent].direction is :raised { return Region.empty() }
+
+  // Sinking a face adds no rubber, so a deeper groove is still open unless a lug had filled it.
   below = @passed_by(groove, pixels, level)
   lugs = @near(below, :raised, level).filter(lug => groove < lug < parent)
   var fills = List<Region>()
@@ -211,6 +221,7 @@ fn Stack.near(self, pixels: Region, direction: Direction, level: u16) -> List<Si
     found.extend(band.filter(at => @reach(at, level) is some(reach) and reach.overlaps(frame)))
   }
 
+  // The pixels may be many lugs with a wide frame, so a layer that's between them is dropped here.
   found.keys().filter(at => @reach(at, level) is some(reach) and pixels.meets(reach))
 }
 
