@@ -1,8 +1,9 @@
 // Words what was found about one size.
 import ./jobs { Foot, Job, ShoeSize }
-import ./plans { Plan, RemovedLug }
+import ./plans { Plan }
 import ./region { Region }
 import ./soles { Pair, Sole }
+import ./trimming { RemovedLug }
 
 pub data Report {
   summary: Text,  // one line, for the terminal
