@@ -8,7 +8,9 @@ import ./layers { Layer }
 import ./region { Grid }
 import ./stacks { Stack }
 import ./tracings { Inscription }
-import ./trimming { Findings, RemovedLug, has_faces_of, has_footing, has_room_for, is_layer_for }
+import ./trimming {
+  Findings, RemovedLug, has_faces_of, has_footing, has_ink_of, has_room_for, is_layer_for,
+}
 import ./walls { wall_gap }
 
 pub data Plan {
@@ -46,13 +48,19 @@ pub fn Plan.new(job: Job, size: ShoeSize) -> Plan {
 
   claim if succeeds {
     every i, shape in job.shapes {
-      has_footing(result.layers[i], shape, Grading(job, size), result.layers[..i])
+      has_footing(result.layers[i], shape, size, Grading(job, size), result.layers[..i])
     }
   }
 
   claim if succeeds {
     every i, shape in job.shapes {
       has_faces_of(result.layers[i], shape, job, Grading(job, size), result.removed)
+    }
+  }
+
+  claim if succeeds {
+    every i, shape in job.shapes {
+      has_ink_of(result.layers[i], shape, size, Grading(job, size))
     }
   }
 
@@ -75,9 +83,10 @@ pub fn Plan.new(job: Job, size: ShoeSize) -> Plan {
     invariant every i, layer in stack.layers {
       is_layer_for(layer, job.shapes[i], job)
         and layer.ground.is_for(job.shapes[i], blank.inside, blank.grading)
-        and has_footing(layer, job.shapes[i], blank.grading, stack.layers[..i])
+        and has_footing(layer, job.shapes[i], size, blank.grading, stack.layers[..i])
         and has_room_for(layer, job.shapes[i], size.grid, blank.edge)
         and has_faces_of(layer, job.shapes[i], job, blank.grading, findings.removed)
+        and has_ink_of(layer, job.shapes[i], size, blank.grading)
     }
 
     layer = trimming.layer_for(shape, job, blank, edit stack, edit findings)

@@ -4,7 +4,7 @@ import ./blanks { Blank }
 import ./figures { Point }
 import ./font
 import ./grading { Grading, Undrawable }
-import ./jobs { Foot, Lettering, Place, Shape }
+import ./jobs { Foot, Lettering, Place, Shape, ShoeSize }
 import ./lettering
 import ./raster { Vertex }
 import ./region { Region }
@@ -55,29 +55,26 @@ pub spec fn Tracing.is_of(self, shape: Shape, blank: Blank) -> Bool {
     :figure(copies) => shape.content is :figure(figure)
       and faces_of(shape, figure.loops(blank.grading.tolerance()), blank.grading) returns faces
       and copies.faces == faces
-    :lettering(right, left) => shape.content is :lettering(text) and every x: Int, y: Int {
-      right.has(x, y) == is_inked(shape, text, :right, blank, x, y)
-        and left.has(x, y) == is_inked(shape, text, :left, blank, x, y)
+    :lettering(right, left) => shape.content is :lettering(_) and every x: Int, y: Int {
+      right.has(x, y) == is_inked(shape, :right, blank.size, blank.grading, x, y)
+        and left.has(x, y) == is_inked(shape, :left, blank.size, blank.grading, x, y)
     }
   }
 }
 
-// Some copy of the lettering covers the pixel, on this foot.
+// The shape is lettering, and some copy of it covers the pixel on this foot.
 pub spec fn is_inked(
   shape: Shape,
-  text: Lettering,
   foot: Foot,
-  blank: Blank,
+  size: ShoeSize,
+  grading: Grading,
   x: Int,
   y: Int,
 ) -> Bool {
-  tolerance = blank.grading.tolerance()
-  lettering.loops(text, blank.size, foot, tolerance) returns _
-    and faces_of(
-      shape,
-      lettering.loops(text, blank.size, foot, tolerance),
-      blank.grading,
-    ) returns faces
+  :lettering(text) = shape.content else return false
+  tolerance = grading.tolerance()
+  lettering.loops(text, size, foot, tolerance) returns _
+    and faces_of(shape, lettering.loops(text, size, foot, tolerance), grading) returns faces
     and any face in faces { face.has(x, y) }
 }
 
@@ -89,8 +86,11 @@ fn inscribe(
   blank: Blank,
   edit inscriptions: List<Inscription>,
 ) -> Region {
+  proved require shape.content is :lettering(own) and identical(own, text)
   claim if succeeds {
-    every x: Int, y: Int { result.has(x, y) == is_inked(shape, text, foot, blank, x, y) }
+    every x: Int, y: Int {
+      result.has(x, y) == is_inked(shape, foot, blank.size, blank.grading, x, y)
+    }
   }
 
   size = blank.size

@@ -4,12 +4,12 @@ import ./blanks { Blank, is_clear_of_edge }
 import ./footings { footing_of, is_footing_of_lugs, is_supported }
 import ./grading { Grading, Undrawable }
 import ./grounds { Ground }
-import ./jobs { Job, Shape }
+import ./jobs { Foot, Job, Shape, ShoeSize }
 import ./layers { Layer }
 import ./lugs { Limits }
 import ./region { Grid, Region }
 import ./stacks { Stack }
-import ./tracings { Inscription, Tracing, faces_of }
+import ./tracings { Inscription, Tracing, faces_of, is_inked }
 import ./walls { Steps }
 
 // What the shapes so far have left for the report.
@@ -36,9 +36,10 @@ pub fn layer_for(
   claim if succeeds {
     is_layer_for(result, shape, job)
       and result.ground.is_for(shape, blank.inside, blank.grading)
-      and has_footing(result, shape, blank.grading, stack.layers)
+      and has_footing(result, shape, blank.size, blank.grading, stack.layers)
       and has_room_for(result, shape, blank.size.grid, blank.edge)
       and has_faces_of(result, shape, job, blank.grading, findings.removed)
+      and has_ink_of(result, shape, blank.size, blank.grading)
   }
 
   steps = Steps(shape.slope, job.pixel)
@@ -146,15 +147,31 @@ pub spec fn has_room_for(layer: Layer, shape: Shape, grid: Grid, edge: Layer) ->
 }
 
 // What stands on another shape can't overhang it, or stay as a spike once it has been removed.
-pub spec fn has_footing(layer: Layer, shape: Shape, grading: Grading, earlier: [Layer]) -> Bool {
+// Lettering's footing is each of its own pixels, on either foot, that's supported.
+pub spec fn has_footing(
+  layer: Layer,
+  shape: Shape,
+  size: ShoeSize,
+  grading: Grading,
+  earlier: [Layer],
+) -> Bool {
   parent = shape.stands_on() else return true
-  if shape.content is :figure(figure)
-      and faces_of(shape, figure.loops(grading.tolerance()), grading) returns tops {
-    is_footing_of_lugs(layer.footing, tops, earlier, parent, grading.grid)
-  } else {
-    every x: Int, y: Int {
-      if layer.footing.has(x, y) { is_supported(earlier, parent, x, y) }
+  match shape.content {
+    :figure(figure) => faces_of(shape, figure.loops(grading.tolerance()), grading) returns tops
+      and is_footing_of_lugs(layer.footing, tops, earlier, parent, grading.grid)
+    :lettering(_) => every x: Int, y: Int {
+      is_own =
+        is_inked(shape, :right, size, grading, x, y) or is_inked(shape, :left, size, grading, x, y)
+      layer.footing.has(x, y) == (is_own and is_supported(earlier, parent, x, y))
     }
+  }
+}
+
+// On each foot, lettering's face is all of it that has room.
+pub spec fn has_ink_of(layer: Layer, shape: Shape, size: ShoeSize, grading: Grading) -> Bool {
+  shape.content is :figure(_) or every x: Int, y: Int, foot: Foot {
+    layer.face_on(foot).has(x, y)
+      == (layer.room.has(x, y) and is_inked(shape, foot, size, grading, x, y))
   }
 }
 
