@@ -266,6 +266,6 @@ test "any lettering that isn't listed as spoiled is whole and clear, and reads c
   _ = check_unspoiled(Marked(seed))
 }
 
-test "so is that of 200 fixed jobs, of which many have some that isn't listed" {
+test "200 fixed jobs have much unspoiled lettering, which is whole, clear and reads correctly" {
   expect List.filled_by(200, seed => check_unspoiled(Marked(u64(seed)))).sum() >= 100
 }

@@ -73,9 +73,11 @@ test "a lug that lies within the shapes under it is kept whole in any size" (see
   expect_kept_whole(seed)
 }
 
-test "so are 500 fixed lugs" { expect_kept_whole(u64(each(0..500))) }
+test "500 fixed lugs that lie within the shapes under them are kept whole" {
+  expect_kept_whole(u64(each(0..500)))
+}
 
-test "so are lugs on a point that ends just two pixels short" {
+test "a lug is kept whole on a point that ends just two pixels short" {
   expect_kept_whole(each(6750, 23_311, 27_193))
 }
 
@@ -92,7 +94,7 @@ test "a groove that's only beside the face takes nothing from a lug that's flush
   expect plan.removed == [] and plan.layers[2].face.area() == 60
 }
 
-test "one that cuts the face leaves no speck of that lug's edge standing in it" {
+test "a groove that cuts the face leaves no speck of a flush lug's edge standing in it" {
   groove = "sunken across depth 1 slope 1 line 2 20,0 20,40"
   plan = plan_of(100.0, 100.0, fringed.replace("GROOVE", groove))
   expect plan.removed.map(lug => lug.remains.area()) == [24, 24]
@@ -124,9 +126,11 @@ fn expect_trimmed(seed: u64) {
 
 test "a lug that overhangs by four pixels is trimmed" (seed: u64) { expect_trimmed(seed) }
 
-test "so are 2,000 fixed lugs" { expect_trimmed(u64(each(0..2000))) }
+test "2,000 fixed lugs that overhang by four pixels are trimmed" {
+  expect_trimmed(u64(each(0..2000)))
+}
 
-test "so is a speck that's four pixels from another, at a slant" {
+test "a speck that's four pixels off the speck that it's on, at a slant, is trimmed" {
   shapes = """
     raised pad depth 1 slope 1 circle 0.01 at 50.05,50.05
     raised cap depth 1 on pad slope 1 circle 0.01 at 52.95,52.95

@@ -105,4 +105,6 @@ test "any figure comes out in one piece, from end to end, and no larger than it 
   expect_whole(Sample(seed))
 }
 
-test "so do 300 fixed figures" { expect_whole(Sample(u64(each(0..300)))) }
+test "300 fixed figures come out in one piece, from end to end, and no larger than need be" {
+  expect_whole(Sample(u64(each(0..300))))
+}

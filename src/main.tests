@@ -521,7 +521,8 @@ test "a cap that's flush with its pad's slanting edges is kept in every size" wi
   })
 }
 
-test "one that overhangs by five pixels is trimmed, and is then too small" with scenarios {
+test "a cap that overhangs its pad by five pixels is trimmed, and is then too small"
+    with scenarios {
   with_tool(() => {
     cap = "raised cap depth 1 on pad slope 10 polygon 29,19.5 35,20.5 29,21.5"
     job = SquareJob {
@@ -813,14 +814,16 @@ test "the files of any design are those of the plain version" (seed: u64) with s
   with_tool(() => expect_plain_files(Design(seed)))
 }
 
-test "so are those of a design with one letter whole, and the next off the image" with scenarios {
+test "a text with one letter whole and the next off the image is spoiled, as in the plain version"
+    with scenarios {
   with_tool(() => {
     expect_plain_files(Design { ..Design(12102520599967573531), thickness: 100 })
     expect section(report_of("9"), "lettering spoiled").has("s4[2] (right)")
   })
 }
 
-test "the files of 100 fixed designs are too, and those have every kind of finding" with scenarios {
+test "100 fixed designs have the files of the plain version, and every kind of finding"
+    with scenarios {
   with_tool(() => {
     reports = List.filled_by(100, seed => {
       expect_plain_files(Design(u64(seed)))
@@ -838,7 +841,7 @@ test "the files of 100 fixed designs are too, and those have every kind of findi
   })
 }
 
-test "so are those of 60 designs whose lugs are sliced, so that many lose just a part"
+test "60 designs with sliced lugs have the files of the plain version, and many lose just a part"
     with scenarios {
   with_tool(() => {
     slice = DesignStencil {

@@ -51,7 +51,7 @@ test "a groove whose floor is narrower than a pixel still gets its full depth an
   }
 }
 
-test "a round pit that's smaller than a pixel does too" {
+test "a round pit that's smaller than a pixel still gets its full depth" {
   pair = pair_for("{coarse} size 4 length 4 sunken pit depth 3 slope 1 circle 0.1 at 2.2,2.2")
   expect pair.right.shown() == "555555 552555 555555 555555"
 }
@@ -409,11 +409,11 @@ test "both soles of 200 fixed designs are those of the plain version" {
   expect_plain_soles(Design(u64(each(0..200))))
 }
 
-test "both soles of any layered design are too" (seed: u64) {
+test "both soles of any layered design are those of the plain version" (seed: u64) {
   expect_plain_soles(Design.layered(seed))
 }
 
-test "and so are those of 100 fixed layered designs" {
+test "both soles of 100 fixed layered designs are those of the plain version" {
   expect_plain_soles(Design.layered(u64(each(0..100))))
 }
 
@@ -473,7 +473,9 @@ test "no lug stands where a groove had cut away the face that it's on" (seed: u6
   expect_no_pins(Design.layered(seed))
 }
 
-test "none does in 200 fixed designs" { expect_no_pins(Design.layered(u64(each(0..200)))) }
+test "no lug in 200 fixed designs stands where a groove had cut away the face that it's on" {
+  expect_no_pins(Design.layered(u64(each(0..200))))
+}
 
 // Returns how far a wall with this slope may climb between two pixels, in micrometers.
 fn climb(slope: Int, a: Pixel, b: Pixel, design: Design) -> F64 {

@@ -20,7 +20,7 @@ test "the base and the depths are scaled, and nothing else is" {
   expect job == design("3.5", ["raised lug depth 2.8", "sunken groove depth 0.7"])
 }
 
-test "each is rounded by itself, with halves going up, and is at least a micrometer" {
+test "the base and each depth are rounded separately, halves going up, to at least a micrometer" {
   shapes: List<Str> = [
     "raised film depth 0.001",
     "raised half depth 0.006 on film",

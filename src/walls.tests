@@ -16,7 +16,7 @@ fn gaps_around(face: Region, grid: Grid, steps: Steps, height: u16) -> List<List
   rows
 }
 
-test "the gaps around one pixel" {
+test "the gaps around one pixel are those of its straight, diagonal and knight's steps" {
   steps = Steps { straight: 5 * 16384, diagonal: 7 * 16384, knight: 11 * 16384 }
   gaps = gaps_around(sketch("..... .#... ....."), Grid { width: 5, height: 4 }, steps, 15)
   expect gaps.map(row => row.map(gap => gap / 16384))

@@ -10,7 +10,7 @@ test "inflating undoes compressing" (parts: List<List<(u8, u8, u8)>>, stride: St
     == datas.flat_map(data => copy data)
 }
 
-test "a run of every length" {
+test "a run of any length inflates to what was compressed" {
   for run in 0..=max_run + 10 {
     data = concat([List.filled(run, u8(200)), "and then some"])
     expect inflate(join([compress(data, 1)])) == data
