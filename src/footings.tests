@@ -97,7 +97,8 @@ test "a groove that's only beside the face takes nothing from a lug that's flush
 test "a groove that cuts the face leaves no speck of a flush lug's edge standing in it" {
   groove = "sunken across depth 1 slope 1 line 2 20,0 20,40"
   plan = plan_of(100.0, 100.0, fringed.replace("GROOVE", groove))
-  expect plan.removed.map(lug => lug.remains.area()) == [24, 24]
+  expect plan.removed.size == 2
+  expect plan.removed.all(lug => lug.removal is :too_small(piece) and piece.area() == 24)
 }
 
 test "a lug is judged on a design that's drawn as wide as a number can be" {

@@ -2,7 +2,7 @@
 import ./jobs { Foot, Job, ShoeSize }
 import ./plans { Plan }
 import ./region { Region }
-import ./soles { Pair, Sole }
+import ./soles { Pair, Sole, ThinSpot }
 import ./trimming { RemovedLug }
 
 pub data Report {
@@ -25,10 +25,7 @@ pub fn Report.new(job: Job, size: ShoeSize, plan: Plan, pair: Pair) -> Report {
     """
 
   thin_counts = Foot.all.map(foot => {
-    spots = pair.sole(foot).thin_spots(job.thin).map(spot => {
-      "{region_text(spot.region, job)}, down to {millimeters(spot.thinnest)} mm"
-    })
-
+    spots = pair.sole(foot).thin_spots(job.thin).map(spot => thin_spot_text(spot, job))
     add_section(edit details, "{foot.name} thin spots", spots)
     spots.size
   })
@@ -47,21 +44,34 @@ pub fn Report.new(job: Job, size: ShoeSize, plan: Plan, pair: Pair) -> Report {
   Report { summary, details }
 }
 
-// A piece that has the area can only have been removed for its width. A speck's area would round
-// down to nothing.
-fn removal_text(lug: RemovedLug, job: Job) -> Text {
-  has_area = not lug.remains.spans.is_empty() and lug.remains.area() >= job.lug_limits().area
-  var text = "{lug.name}: {region_text(lug.remains, job, least_thousandths: 1)}"
-  if has_area { text.add(", too narrow") }
-  if lug.is_partly_kept { text.add(", part of it stays") }
-  text
+fn thin_spot_text(spot: ThinSpot, job: Job) -> Text {
+  area = thousandths(area_of(spot.region, job))
+  "{area} mm2 at {place_text(spot.region)}, down to {millimeters(spot.thinnest)} mm"
 }
 
-// The area is rounded down, so that a lug that's too small never looks large enough.
-fn region_text(region: Region, job: Job, least_thousandths: Int = 0) -> Text {
-  some((x, y)) = region.landmark() else return "nothing left"
-  area = max(region.area() * job.pixel * job.pixel / 1000, least_thousandths)
-  "{thousandths(area)} mm2 at pixel {x},{y}"
+fn removal_text(lug: RemovedLug, job: Job) -> Text {
+  what = match lug.removal {
+    :nothing_left => "nothing left"
+    :too_small(piece) => piece_text(piece, job)
+    :too_narrow(piece) => "{piece_text(piece, job)}, too narrow"
+  }
+
+  rest = if lug.is_partly_kept { ", part of it stays" } else { "" }
+  "{lug.name}: {what}{rest}"
+}
+
+// A speck shows as 0.001, since its area would round down to nothing.
+fn piece_text(piece: Region, job: Job) -> Text {
+  "{thousandths(max(area_of(piece, job), 1))} mm2 at {place_text(piece)}"
+}
+
+// Returns thousandths of a square millimeter. They're rounded down, so that a lug that's too small
+// never looks large enough.
+fn area_of(region: Region, job: Job) -> Int { region.area() * job.pixel * job.pixel / 1000 }
+
+fn place_text(piece: Region) -> Text {
+  (x, y) = piece.landmark() else panic("a connected piece has a pixel")
+  "pixel {x},{y}"
 }
 
 fn add_section(edit details: Text, title: Str, lines: [Text]) {

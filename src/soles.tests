@@ -365,7 +365,10 @@ test "any one lug leaves no small top unless it's whole, and is listed if it lea
   }
 
   for lug in plan.removed {
-    expect lug.remains.area() < 6 and lug.remains.intersection(tops).area() == 0
+    if lug.removal is :nothing_left { continue }
+    expect lug.removal is :too_small(piece)
+      and piece.area() < 6
+      and piece.intersection(tops).area() == 0
   }
 }
 

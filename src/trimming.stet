@@ -6,7 +6,7 @@ import ./grading { Grading, Undrawable }
 import ./grounds { Ground }
 import ./jobs { Foot, Job, Shape, ShoeSize }
 import ./layers { Layer }
-import ./lugs { Limits }
+import ./lugs { Limits, Removal }
 import ./region { Grid, Region }
 import ./stacks { Stack }
 import ./tracings { Inscription, Tracing, faces_of, is_inked }
@@ -15,10 +15,10 @@ import ./walls { Steps }
 // What the shapes so far have left for the report.
 pub data Findings { removed: List<RemovedLug> = [], inscriptions: List<Inscription> = [] }
 
-// `remains` is the piece of the lug's top that was too small or too narrow, or nothing at all.
+// One line of the report's list: a copy of a lug, or one piece of it.
 pub data RemovedLug {
   name: Text,
-  remains: Region,
+  removal: Removal,
   is_partly_kept: Bool,  // Another piece of the same copy stays.
 }
 
@@ -110,10 +110,10 @@ fn trim_lugs(
 
     kept.extend(trimmed.kept)
     if trimmed.removed.is_empty() or not ground.is_in_pattern(tops[i]) { continue }
-    for remains in trimmed.removed {
+    for removal in trimmed.removed {
       removed.push(RemovedLug {
         name: shape.name_at(shape.places[i]),
-        remains,
+        removal,
         is_partly_kept: not trimmed.kept.is_empty(),
       })
     }
@@ -211,9 +211,9 @@ spec fn are_trimmed(
   tops.size == shape.places.size
     and (every i, top in tops {
       lugs.trim(top, room, limits) returns _
-        and every remains in lugs.trim(top, room, limits).removed {
+        and every removal in lugs.trim(top, room, limits).removed {
           not ground.is_in_pattern(top) or any lug in removed {
-            lug.remains == remains
+            lug.removal == removal
               and lug.name == shape.name_at(shape.places[i])
               and lug.is_partly_kept == (lugs.trim(top, room, limits).kept.size > 0)
           }
