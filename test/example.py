@@ -1,16 +1,18 @@
 #!/usr/bin/env python3
 """Runs the examples, and checks the rules on the files that they write, decoded by Python's zlib."""
-import array, collections, itertools, math, os, pathlib, re, struct, subprocess, sys, zlib
+import array, collections, itertools, math, pathlib, re, struct, sys, zlib
+
+import program
 
 EXAMPLES = pathlib.Path(__file__).resolve().parent.parent / "examples"
-EXAMPLE = (EXAMPLES / "trail.tread").read_text()
+TRAIL = (EXAMPLES / "trail.tread").read_text()
 BLOCKS = (EXAMPLES / "blocks.tread").read_text()
 
 
-def run(job, out, size):
-    pathlib.Path("job.tread").write_text(job)
-    subprocess.run([os.environ["PROGRAM"], "job.tread", out, "--size", size], check=True)
-    return pathlib.Path(f"{out}/size-{size}-report.txt").read_text()
+def draw(job, size, pixel=0.1):
+    """Draws one size of an example, and returns its report."""
+    program.run(job.replace("pixel 0.1", f"pixel {pixel}"), "--size", size, check=True)
+    return pathlib.Path(f"out/size-{size}-report.txt").read_text()
 
 
 def read_png(path):
@@ -36,89 +38,102 @@ def read_png(path):
     return rows
 
 
-def check_walls(rows, most):
+def check_minimum(rows):
+    assert min(p for row in rows for p in row if p) == 2000
+
+
+def check_walls(rows):
+    """The examples' steepest slope is 6 degrees, and their pixel is 100 micrometers."""
+    most = math.ceil(100 / math.tan(math.radians(6)))
     for above, row in zip(rows, rows[1:]):
         for here, beside, over in zip(row, row[1:], above):
             assert not (here and beside) or abs(here - beside) <= most
             assert not (here and over) or abs(here - over) <= most
 
 
-report = run(EXAMPLE, "out", "42")
-soles = {foot: read_png(f"out/size-42-{foot}-height.png") for foot in ("right", "left")}
-for foot, rows in soles.items():
-    assert min(p for row in rows for p in row if p) == 2000
-    check_walls(rows, math.ceil(100 / math.tan(math.radians(6))))
+def check_trail_foot(foot, rows, report):
+    check_minimum(rows)
+    check_walls(rows)
     volume = sum(map(sum, rows)) * 100 * 100 / 1e12
     assert f"{foot} volume: {volume:.3f} cm3" in report
 
-    for row, zones in zip(rows, read_png(f"out/size-42-{foot}-thin.png"), strict=True):
-        assert [0 < p < 3000 for p in row] == [zone in (1, 2) for zone in zones]
+    for row, shades in zip(rows, read_png(f"out/size-42-{foot}-thin.png"), strict=True):
+        assert [0 < p < 3000 for p in row] == [shade in (1, 2) for shade in shades]
     thin_area = sum(0 < p < 3000 for row in rows for p in row) / 100
     assert f"{foot} thin spots: 1\n  {thin_area:.3f} mm2" in report
 
     for row, grays in zip(rows, read_png(f"out/size-42-{foot}-relief.png"), strict=True):
         assert [p == 0 for p in row] == [gray == 255 for gray in grays]
 
-# The soles differ only in the two lines of lettering, from 90 to 121 mm ahead of the heel.
-pairs = zip(soles["right"], soles["left"], strict=True)
-differing = [280.1 - y / 10 for y, (right, left) in enumerate(pairs) if right[::-1] != left]
-assert differing and all(90 < ahead < 121.5 for ahead in differing)
 
-# There's only plain sole where a removed lug would have been.
-removed = re.findall(r"climber\S+ [\d.]+ mm2 at pixel (\d+),(\d+)", report)
-assert removed and all(soles["right"][int(y)][int(x)] == 5000 for x, y in removed)
+def check_trail():
+    report = draw(TRAIL, "42")
+    soles = {foot: read_png(f"out/size-42-{foot}-height.png") for foot in ("right", "left")}
+    for foot, rows in soles.items():
+        check_trail_foot(foot, rows, report)
 
-# At a fine pixel, a speck comes off the bumper, which stays.
-report = run(EXAMPLE.replace("pixel 0.1", "pixel 0.02"), "speck", "46")
-assert "\n  bumper: 0.001 mm2 at pixel 2014,611, part of it stays\n" in report
+    # The soles differ only in the two lines of lettering, from 90 to 121 mm ahead of the heel.
+    pairs = zip(soles["right"], soles["left"], strict=True)
+    differing = [280.1 - y / 10 for y, (right, left) in enumerate(pairs) if right[::-1] != left]
+    assert differing and all(90 < ahead < 121.5 for ahead in differing)
 
-# The tallest image that's allowed, at 60 megapixels, comes out with nearly the volume of a coarser one.
-finest = EXAMPLE.replace("pixel 0.1", "pixel 0.01").replace("length 280", "length 399.98 width 15")
-fine_report = run(finest, "finest", "42")
-assert "1502 x 40000 pixels" in fine_report
-coarse_report = run(finest.replace("pixel 0.01", "pixel 0.02"), "coarser", "42")
-fine, coarse = (float(re.search(r"right volume: (\S+)", r)[1]) for r in (fine_report, coarse_report))
-assert abs(fine / coarse - 1) < 0.005, (fine, coarse)
-
-# So does that image at twice the thickness.
-thickest = finest.replace("width 15", "width 15 thickness 200")
-reports = [run(thickest.replace("pixel 0.01", f"pixel {pixel}"), "thick", "42") for pixel in (0.01, 0.02)]
-fine, coarse = (float(re.search(r"right volume: (\S+)", r)[1]) for r in reports)
-assert abs(fine / coarse - 1) < 0.005, (fine, coarse)
-
-# A child's size has a lower plain sole and lower lugs, and keeps the minimum and the slopes.
-report = run(EXAMPLE.replace("size 36", "size 28 length 180 width 72 thickness 70 size 36"), "child", "28")
-assert report.startswith("size 28: 180.0 x 72.0 mm, thickness 70%\n")
-rows = read_png("child/size-28-right-height.png")
-assert min(p for row in rows for p in row if p) == 2000
-commonest = collections.Counter(p for row in rows for p in row).most_common(3)
-assert {level for level, _ in commonest} == {0, 3500, 6300}
-check_walls(rows, math.ceil(100 / math.tan(math.radians(6))))
-
-# The sole with blocks lists only the pieces that have the area as too narrow, and leaves none behind.
-report = run(BLOCKS, "blocks", "42")
-rows = read_png("blocks/size-42-right-height.png")
-check_walls(rows, math.ceil(100 / math.tan(math.radians(6))))
-removed = re.findall(r"([\d.]+) mm2 at pixel (\d+),(\d+)(, too narrow)?(?:, part of it stays)?\n", report)
-assert {bool(narrow) for *_, narrow in removed} == {False, True}
-for area, x, y, narrow in removed:
-    assert (float(area) >= 25) == bool(narrow) and rows[int(y)][int(x)] == 5000
+    # There's only plain sole where a removed lug would have been.
+    removed = re.findall(r"climber\S+ [\d.]+ mm2 at pixel (\d+),(\d+)", report)
+    assert removed and all(soles["right"][int(y)][int(x)] == 5000 for x, y in removed)
 
 
-def row_at(ahead):
-    return rows[round((280.1 - ahead) * 10)]
+def check_speck():
+    """At a fine pixel, a speck comes off the bumper, which stays."""
+    assert "\n  bumper: 0.001 mm2 at pixel 2014,611, part of it stays\n" in draw(TRAIL, "46", pixel=0.02)
 
 
-# Across the heel, each channel's floor is the 3 mm that was drawn. The wall beside it may end a pixel early.
-floors = [len(list(same)) for thickness, same in itertools.groupby(row_at(31)) if thickness == 5000]
-assert len(floors) == 2 and all(30 <= floor <= 32 for floor in floors), floors
+def check_child_size():
+    """A child's size has a lower plain sole and lower lugs, and keeps the minimum and the slopes."""
+    report = draw(TRAIL.replace("size 36", "size 28 length 180 width 72 thickness 70 size 36"), "28")
+    assert report.startswith("size 28: 180.0 x 72.0 mm, thickness 70%\n")
+    rows = read_png("out/size-28-right-height.png")
+    commonest = collections.Counter(p for row in rows for p in row).most_common(3)
+    assert {level for level, _ in commonest} == {0, 3500, 6300}
+    check_minimum(rows)
+    check_walls(rows)
 
-# The studs' grid covers the sole, but they stand only in the arch.
-assert 7500 in row_at(113)
-assert all(max(row_at(ahead)) == 5000 for ahead in (20, 42, 69, 80, 146))
 
-# In the tallest image, it too comes out with nearly the volume of a coarser one.
-finest = BLOCKS.replace("pixel 0.1", "pixel 0.01").replace("length 280", "length 399.98 width 40")
-reports = [run(finest.replace("pixel 0.01", f"pixel {pixel}"), "tall", "42") for pixel in (0.01, 0.02)]
-fine, coarse = (float(re.search(r"right volume: (\S+)", r)[1]) for r in reports)
-assert abs(fine / coarse - 1) < 0.005, (fine, coarse)
+def check_blocks():
+    report = draw(BLOCKS, "42")
+    rows = read_png("out/size-42-right-height.png")
+    check_walls(rows)
+
+    # Only the pieces that have the area are listed as too narrow, and none is left behind.
+    removed = re.findall(r"([\d.]+) mm2 at pixel (\d+),(\d+)(, too narrow)?(?:, part of it stays)?\n", report)
+    assert {bool(narrow) for *_, narrow in removed} == {False, True}
+    for area, x, y, narrow in removed:
+        assert (float(area) >= 25) == bool(narrow) and rows[int(y)][int(x)] == 5000
+
+    def row_at(ahead):
+        return rows[round((280.1 - ahead) * 10)]
+
+    # Across the heel, each channel's floor is the 3 mm that was drawn. The wall beside it may end a pixel early.
+    floors = [len(list(same)) for thickness, same in itertools.groupby(row_at(31)) if thickness == 5000]
+    assert len(floors) == 2 and all(30 <= floor <= 32 for floor in floors), floors
+
+    # The studs' grid covers the sole, but they stand only in the arch.
+    assert 7500 in row_at(113)
+    assert all(max(row_at(ahead)) == 5000 for ahead in (20, 42, 69, 80, 146))
+
+
+def check_tallest_image(example, rest_of_size, columns):
+    """The tallest image that's allowed comes out with nearly the volume of a coarser one."""
+    job = example.replace("length 280", f"length 399.98 {rest_of_size}")
+    reports = [draw(job, "42", pixel) for pixel in (0.01, 0.02)]
+    assert f"{columns} x 40000 pixels" in reports[0]
+    fine, coarse = (float(re.search(r"right volume: (\S+)", report)[1]) for report in reports)
+    assert abs(fine / coarse - 1) < 0.005, (fine, coarse)
+
+
+check_trail()
+check_speck()
+check_child_size()
+check_blocks()
+check_tallest_image(TRAIL, "width 15", columns=1502)
+check_tallest_image(TRAIL, "width 15 thickness 200", columns=1502)
+check_tallest_image(BLOCKS, "width 40", columns=4002)

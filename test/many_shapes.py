@@ -1,17 +1,12 @@
 #!/usr/bin/env python3
 """Checks that a job's time grows about as its number of shapes does, whatever they're on."""
-import os, pathlib, resource, subprocess
-
-HEAD = """pixel {pixel} base 5 minimum 2 thin 3 smallest-lug 0
-outline slope 6 0,0 100,0 100,280 0,280 size 42 length 280
-"""
+import program
 
 
-def processor_seconds(pixel, lines):
-    pathlib.Path("job.tread").write_text(HEAD.format(pixel=pixel) + "\n".join(lines))
-    before = resource.getrusage(resource.RUSAGE_CHILDREN).ru_utime
-    subprocess.run([os.environ["PROGRAM"], "job.tread", "out"], check=True, timeout=40)
-    return resource.getrusage(resource.RUSAGE_CHILDREN).ru_utime - before
+def check_growth(shapes, ten_times_as_many, pixel):
+    """Ten times the shapes would take 100 times as long if each were compared with all the others."""
+    few, many = program.timed(shapes, pixel), program.timed(ten_times_as_many, pixel)
+    assert many.seconds < 30 * few.seconds, (shapes[:2], shapes[-1], few.seconds, many.seconds)
 
 
 def cupped_studs(studs):
@@ -20,7 +15,7 @@ def cupped_studs(studs):
         at = f"{2 + i % 97},{2 + i % 277}"
         lines.append(f"raised stud{i} depth 2 slope 10 circle 1 at {at}")
         lines.append(f"sunken cup{i} depth 1 on stud{i} slope 10 circle 0.8 at {at}")
-    return processor_seconds(0.5, lines)
+    return lines
 
 
 def texture(rows, repeated, separate):
@@ -28,7 +23,7 @@ def texture(rows, repeated, separate):
     lines = [f"{shape} at 2,2 repeat 96 by 1,0 repeat {rows} by 0,1" for shape in repeated]
     for shape in separate:
         lines += [shape.format(n=n, at=f"{2 + n % 96},{2 + n // 96}") for n in range(96 * rows)]
-    return processor_seconds(0.1, lines)
+    return lines
 
 
 STUD = "raised stud depth 1 slope 5 circle 0.7"
@@ -58,9 +53,6 @@ TEXTURES = [
     ),
 ]
 
-# Ten times the shapes would take 100 times as long if each were compared with all the others.
-few, many = cupped_studs(5_000), cupped_studs(50_000)
-assert many < 30 * few, (few, many)
-for shapes in TEXTURES:
-    few, many = texture(27, *shapes), texture(270, *shapes)
-    assert many < 30 * few, (shapes, few, many)
+check_growth(cupped_studs(5_000), cupped_studs(50_000), pixel=0.5)
+for repeated, separate in TEXTURES:
+    check_growth(texture(27, repeated, separate), texture(270, repeated, separate), pixel=0.1)
