@@ -12,27 +12,29 @@ spec fn is_in_disc(width: Int, column: Int, row: Int) -> Bool {
   0 <= column < width and 0 <= row < width and across * across + down * down <= width * width
 }
 
-// The region has all of the disc whose square has its first pixel at `left`, `top`.
-spec fn is_disc_at(region: Region, width: Int, left: Int, top: Int) -> Bool {
+// The region has all of the disc whose square has its first pixel at `left`, `first_row`.
+spec fn is_disc_at(region: Region, width: Int, left: Int, first_row: Int) -> Bool {
   every row in 0..width {
     every column in 0..width {
-      region.has(left + column, top + row) or not is_in_disc(width, column, row)
+      region.has(left + column, first_row + row) or not is_in_disc(width, column, row)
     }
   }
 }
 
 pub spec fn has_disc(region: Region, width: Int) -> Bool {
-  any left: Int, top: Int { is_disc_at(region, width, left, top) }
+  any left: Int, first_row: Int { is_disc_at(region, width, left, first_row) }
 }
 
 pub fn fits(region: Region, width: Width) -> Bool {
   claim result == has_disc(region, width)
 
-  prove every left: Int, top: Int {
-    is_disc_at(region, width, left, top) == are_rows_at(region, width, left, top, width)
-      and if is_disc_at(region, width, left, top) { region.has_run(left, top + width / 2, width) }
+  prove every left: Int, first_row: Int {
+    is_disc_at(region, width, left, first_row) == are_rows_at(region, width, left, first_row, width)
+      and if is_disc_at(region, width, left, first_row) {
+        region.has_run(left, first_row + width / 2, width)
+      }
   } by {
-    disc_is_its_rows(region, width, left, top)
+    disc_is_its_rows(region, width, left, first_row)
   }
 
   region.spans.any(span => fits_along(region, width, span))
@@ -45,14 +47,14 @@ fn fits_along(region: Region, width: Width, span: Span) -> Bool {
     are_rows_at(region, width, left, span.y - width / 2, width)
   }
 
-  top = span.y - width / 2
+  first_row = span.y - width / 2
   var left: Int = span.start
   while left + width <= span.end {
     invariant left >= span.start
 
     // The disc fits at no place that has been passed, so skipping ahead misses none.
     invariant every passed in span.start..left {
-      not are_rows_at(region, width, passed, top, width)
+      not are_rows_at(region, width, passed, first_row, width)
     }
 
     tried = left
@@ -61,13 +63,13 @@ fn fits_along(region: Region, width: Width, span: Span) -> Bool {
 
       // A row only pushes the disc past places where that row doesn't fit.
       invariant every passed in span.start..left {
-        not are_rows_at(region, width, passed, top, width)
+        not are_rows_at(region, width, passed, first_row, width)
       }
 
-      invariant left > tried or are_rows_at(region, width, left, top, row)
+      invariant left > tried or are_rows_at(region, width, left, first_row, row)
 
       inset = inset_of(width, row)
-      start = region.find_run(left + inset, top + row, width - 2 * inset) else return false
+      start = region.find_run(left + inset, first_row + row, width - 2 * inset) else return false
       left = start - inset
       if left + width > span.end { return false }
     }

@@ -52,6 +52,8 @@ pub type Percent = Int where 25 <= it <= 200
 // The length and width are the outline's, in millimeters.
 pub data ShoeSize { name: Text, length: F64, width: F64, thickness: Percent = 100, grid: Grid }
 
+pub fn ShoeSize.has_own_thickness(self) -> Bool { @thickness != 100 }
+
 pub type Foot = right | left
 
 pub type Direction = raised | sunken

@@ -31,17 +31,30 @@ data Output { files: List<OutputFile>, summary: Text }
 
 fn report_name(size: ShoeSize) -> Text { "size-{size.name}-report.txt" }
 
-// Returns the job at the size's own thickness, or none if that's just the design.
-fn rescaled(design: Job, size: ShoeSize) -> Job? {
-  if size.thickness == 100 { return none }
+// Returns the design with its base and its depths at the size's percent.
+fn at_thickness_of(size: ShoeSize, design: Job) -> Job {
   thickness.applied(design, size.thickness) catch e {
     fail Failure.bad_job("size {size.name}: {e}")
   }
 }
 
+// Fails if any size is too thick or too thin, which has to be found before another is written.
+fn check_thicknesses(design: Job) {
+  for size in design.sizes {
+    if size.has_own_thickness() { _ = at_thickness_of(size, design) }
+  }
+}
+
 fn output_for(design: Job, size: ShoeSize) -> Output {
-  own = rescaled(design, size)
-  job = own else design
+  if size.has_own_thickness() {
+    draw(at_thickness_of(size, design), size)
+  } else {
+    draw(design, size)
+  }
+}
+
+// The job has to be at the size's thickness already.
+fn draw(job: Job, size: ShoeSize) -> Output {
   plan = Plan(job, size) catch e { fail Failure.bad_job("size {size.name}: {e}") }
   pair = soles.draw_pair(job, plan)
   var files = List<OutputFile>()
@@ -77,9 +90,7 @@ fn save(output: Output, size: ShoeSize, folder: Path, job_file: Path) {
 fn run(options: Options) {
   source = io.read_text(options.job.path()) catch e { fail Failure.cannot_start("{e}") }
   job = parser.parse(source) catch e { fail Failure.bad_job("line {e.line}: {e.message}") }
-
-  // A size that's too thick or too thin has to be found before any other is written.
-  for size in job.sizes { _ = rescaled(job, size) }
+  check_thicknesses(job)
   for name in options.sizes {
     if not job.sizes.any(size => size.name == name) {
       fail Failure.cannot_start("the job has no size {name}")

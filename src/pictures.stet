@@ -63,16 +63,16 @@ simd fn paint_relief(above: [u16], level: [u16], below: [u16], scale: Shading, e
 }
 
 // The colors of the map of thin spots. The grays are there to show where in the pattern a spot is.
-table Zone   | color: Color {
-  outside    | Color { red: 255, green: 255, blue: 255 }
-  at_minimum | Color { red: 200, green: 30, blue: 30 }
-  thin       | Color { red: 255, green: 176, blue: 0 }
-  sunken     | Color { red: 176, green: 180, blue: 186 }
-  plain      | Color { red: 204, green: 207, blue: 212 }
-  raised     | Color { red: 228, green: 230, blue: 233 }
+table MapColor | color: Color {
+  outside      | Color { red: 255, green: 255, blue: 255 }
+  at_minimum   | Color { red: 200, green: 30, blue: 30 }
+  thin         | Color { red: 255, green: 176, blue: 0 }
+  sunken       | Color { red: 176, green: 180, blue: 186 }
+  plain        | Color { red: 204, green: 207, blue: 212 }
+  raised       | Color { red: 228, green: 230, blue: 233 }
 }
 
-fn zone_of(thickness: u16, minimum: u16, thin: u16, base: u16) -> Zone {
+fn map_color_of(thickness: u16, minimum: u16, thin: u16, base: u16) -> MapColor {
   claim (result is :thin | :at_minimum) == (0 < thickness < thin)
 
   if thickness == 0 {
@@ -89,12 +89,12 @@ fn zone_of(thickness: u16, minimum: u16, thin: u16, base: u16) -> Zone {
 }
 
 fn thin_map(sole: Sole, job: Job) -> List<u8> {
-  zones = List.filled_by(Int(job.thickest()) + 1, thickness => {
-    u8(Int(zone_of(u16(thickness), job.minimum, job.thin, job.base)))
+  color_indexes = List.filled_by(Int(job.thickest()) + 1, thickness => {
+    u8(Int(map_color_of(u16(thickness), job.minimum, job.thin, job.base)))
   })
 
-  palette = Zone.all.map(zone => zone.color)
+  palette = MapColor.all.map(entry => entry.color)
   png.encode(sole.grid, job.pixel, :indexed(palette), (y, edit row) => {
-    for x, thickness in sole.rows[y] { row[x] = zones[thickness] }
+    for x, thickness in sole.rows[y] { row[x] = color_indexes[thickness] }
   })
 }

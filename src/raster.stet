@@ -16,9 +16,9 @@ pub fn Vertex.centers_within(self, reach: Int) -> Rect {
   (x, y) = (@x - subpixels / 2, @y - subpixels / 2)
   Rect {
     left: (x - reach).ceil_div(subpixels),
-    top: (y - reach).ceil_div(subpixels),
+    first_row: (y - reach).ceil_div(subpixels),
     right: (x + reach).floor_div(subpixels),
-    bottom: (y + reach).floor_div(subpixels),
+    last_row: (y + reach).floor_div(subpixels),
   }
 }
 
@@ -135,12 +135,12 @@ fn Fraction.any_near(self, test: fn(Int) -> Bool) -> Bool {
 
 // Gives each of the first `rows` rows whose center line the edge crosses, and where it does.
 fn for_each_row(from: Vertex, to: Vertex, rows: Int, visit: fn(Int, Fraction)) {
-  (top, bottom) = if from.y < to.y { (from, to) } else { (to, from) }
-  rise = bottom.y - top.y
-  run = bottom.x - top.x
-  for y in max(first_row_from(top.y), 0)..min(first_row_from(bottom.y), rows) {
+  (upper, lower) = if from.y < to.y { (from, to) } else { (to, from) }
+  rise = lower.y - upper.y
+  run = lower.x - upper.x
+  for y in max(first_row_from(upper.y), 0)..min(first_row_from(lower.y), rows) {
     center = y * subpixels + subpixels / 2
-    numerator = (top.x - subpixels / 2) * rise + (center - top.y) * run
+    numerator = (upper.x - subpixels / 2) * rise + (center - upper.y) * run
     visit(y, Fraction { numerator, denominator: rise * subpixels })
   }
 }

@@ -21,21 +21,23 @@ pub spec fn Grid.has_neighbors(self, x: Int, y: Int, next_x: Int, next_y: Int) -
 }
 
 // The pixels from one column and row to another, including both. They may be off the grid.
-pub data Rect { left: Int, top: Int, right: Int, bottom: Int }
+pub data Rect { left: Int, first_row: Int, right: Int, last_row: Int }
 
-pub spec fn Rect.has(self, x: Int, y: Int) -> Bool { @left <= x <= @right and @top <= y <= @bottom }
+pub spec fn Rect.has(self, x: Int, y: Int) -> Bool {
+  @left <= x <= @right and @first_row <= y <= @last_row
+}
 
 pub fn Rect.overlaps(self, other: Rect) -> Bool {
   max(@left, other.left) <= min(@right, other.right)
-    and max(@top, other.top) <= min(@bottom, other.bottom)
+    and max(@first_row, other.first_row) <= min(@last_row, other.last_row)
 }
 
 pub fn Rect.grown(self, margin: Int) -> Rect {
   Rect {
     left: @left - margin,
-    top: @top - margin,
+    first_row: @first_row - margin,
     right: @right + margin,
-    bottom: @bottom + margin,
+    last_row: @last_row + margin,
   }
 }
 
@@ -191,7 +193,7 @@ pub spec fn Region.has_near(self, x: Int, y: Int, reach: Int) -> Bool {
 pub fn Region.is_near(self, x: Int, y: Int, reach: Position) -> Bool {
   claim if result { @has_near(x, y, reach) }
 
-  @meets(Rect { left: x, top: y, right: x, bottom: y }.grown(reach))
+  @meets(Rect { left: x, first_row: y, right: x, last_row: y }.grown(reach))
 }
 
 // Returns whether each of its pixels is within `reach` rows and columns of one of the other's.
@@ -218,12 +220,14 @@ pub fn Region.meets(self, rect: Rect) -> Bool {
   claim result or every x: Int, y: Int { not (@has(x, y) and rect.has(x, y)) }
   claim if result and rect.left <= rect.right {
     any span in @spans {
-      rect.top <= span.y <= rect.bottom and span.start <= rect.right and rect.left < span.end
+      rect.first_row <= span.y <= rect.last_row
+        and span.start <= rect.right
+        and rect.left < span.end
     }
   }
 
   (some(first), some(last)) = (@spans.first(), @spans.last()) else return false
-  any y in max(rect.top, first.y)..=min(rect.bottom, last.y) {
+  any y in max(rect.first_row, first.y)..=min(rect.last_row, last.y) {
     @find_run(rect.left, y, 1) is some(x) and x <= rect.right
   }
 }
@@ -232,13 +236,13 @@ pub fn Region.meets(self, rect: Rect) -> Bool {
 pub fn Region.frame(self) -> Rect {
   claim @is_framed_by(result)
 
-  var frame = Rect { left: max_side, top: max_side, right: -1, bottom: -1 }
+  var frame = Rect { left: max_side, first_row: max_side, right: -1, last_row: -1 }
   for span in @spans {
     frame = Rect {
       left: min(frame.left, span.start),
-      top: min(frame.top, span.y),
+      first_row: min(frame.first_row, span.y),
       right: max(frame.right, span.end - 1),
-      bottom: max(frame.bottom, span.y),
+      last_row: max(frame.last_row, span.y),
     }
   }
 

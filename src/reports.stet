@@ -15,7 +15,7 @@ pub fn Report.new(job: Job, size: ShoeSize, plan: Plan, pair: Pair) -> Report {
 
   right = volume_text(pair.right, job)
   left = volume_text(pair.left, job)
-  percent = if size.thickness == 100 { "" } else { ", thickness {size.thickness}%" }
+  percent = if size.has_own_thickness() { ", thickness {size.thickness}%" } else { "" }
   var details = """
     size {size.name}: {size.length.to_fixed(1)} x {size.width.to_fixed(1)} mm{percent}
     images: {size.grid.width} x {size.grid.height} pixels of {millimeters(job.pixel)} mm

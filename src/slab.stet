@@ -12,13 +12,13 @@ pub type Slab {
   pub readonly grid: Grid,
   pub readonly minimum: u16,
   pub readonly rows: List<List<u16>>,
-  top: u16,  // No pixel is thicker, so a groove's walls can stop here.
+  highest_level: u16,  // No pixel is thicker, so a groove's walls can stop here.
   tiles: Tiles,
 }
   // Whatever is drawn, in whatever order, no pixel is thinner than the minimum.
   claim every row in @rows { is_at_least(row, @minimum) }
   claim fills(@rows, @grid) and every row in @rows {
-    every pixel in row { pixel <= @top }
+    every pixel in row { pixel <= @highest_level }
   }
   claim @tiles.describe(@rows)
 
@@ -38,7 +38,7 @@ pub fn Slab.new(grid: Grid, thickness: u16, minimum: u16) -> Slab {
   }
 
   rows = List.filled(grid.height, List.filled(grid.width, thickness))
-  Slab { grid, minimum, rows, top: thickness, tiles: Tiles(grid) }
+  Slab { grid, minimum, rows, highest_level: thickness, tiles: Tiles(grid) }
 }
 
 // Adds rubber, so that the face is at least `level` thick.
@@ -51,7 +51,7 @@ pub fn Slab.raise(edit self, face: Region, level: u16, steps: Steps) {
   }
 
   if level <= @minimum { return }
-  @top = max(@top, level)
+  @highest_level = max(@highest_level, level)
   height = @wall_height(face, :raised, level, steps)
   raise_swept(edit @rows, edit @tiles, Sweep(face, @grid, steps, :down, height), level)
   raise_swept(edit @rows, edit @tiles, Sweep(face, @grid, steps, :up, height), level)
@@ -67,7 +67,7 @@ pub fn Slab.sink(edit self, face: Region, level: u16, steps: Steps) {
     }
   }
 
-  if level >= @top { return }
+  if level >= @highest_level { return }
   height = @wall_height(face, :sunken, level, steps)
   sink_swept(edit @rows, edit @tiles, Sweep(face, @grid, steps, :down, height), level)
   sink_swept(edit @rows, edit @tiles, Sweep(face, @grid, steps, :up, height), level)
@@ -82,7 +82,7 @@ fn Slab.wall_height(
   level: u16,
   steps: Steps,
 ) -> u16 {
-  proved require if direction is :raised { @minimum <= level } else { level <= @top }
+  proved require if direction is :raised { @minimum <= level } else { level <= @highest_level }
   claim identical(self, Slab { ..old self, tiles: @tiles })
   claim every y, row in @rows {
     every x, pixel in row {
@@ -90,7 +90,7 @@ fn Slab.wall_height(
     }
   }
 
-  most = short_of(level, direction, if direction is :raised { @minimum } else { @top })
+  most = short_of(level, direction, if direction is :raised { @minimum } else { @highest_level })
   frame = face.frame()
   reach = walls.reach(frame, steps, most)
   proof walls.ends_in_rect(face, frame, @grid, steps, most)
@@ -100,7 +100,7 @@ fn Slab.wall_height(
 
   near = tiles.covering(reach, @grid)
   var height: u16 = 0
-  for down in near.top..near.bottom + 1 {
+  for down in near.first_row..near.last_row + 1 {
     for across in near.left..near.right + 1 {
       invariant every y, row in @rows {
         every x, pixel in row {

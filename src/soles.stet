@@ -166,10 +166,21 @@ spec fn is_gentle(sole: Sole, foot: Foot, climb: Int) -> Bool {
 
 // Each foot's lettering is so far from the pixel that its walls would end first, even if they ran
 // all the way down to the minimum or up to the highest level.
-spec fn is_clear_of_lettering(layers: [Layer], minimum: u16, top: Int, x: Int, y: Int) -> Bool {
+spec fn is_clear_of_lettering(
+  layers: [Layer],
+  minimum: u16,
+  highest_level: Int,
+  x: Int,
+  y: Int,
+) -> Bool {
   every layer in layers {
     if layer.is_lettering() {
-      height = if layer.direction is :raised { layer.level - minimum } else { top - layer.level }
+      height = if layer.direction is :raised {
+        layer.level - minimum
+      } else {
+        highest_level - layer.level
+      }
+
       walls.is_out_of_reach(layer.face_on(:right), layer.steps, height, x, y)
         and walls.is_out_of_reach(layer.face_on(:left), layer.steps, height, x, y)
     }

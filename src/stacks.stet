@@ -43,7 +43,7 @@ fn height_past(layer: Layer, level: u16) -> Int {
 pub type Stack {
   pub readonly grid: Grid,
   pub readonly layers: List<Layer> = [],
-  top: u16,                 // No level is higher.
+  highest_level: u16,       // No level is higher.
   frames: List<Rect> = [],  // around each layer's face
 
   // For each band of rows, the layers whose walls may reach it. So a lug looks only at what's near.
@@ -53,14 +53,14 @@ pub type Stack {
   footprints: Map<(Size, u16), Region> = Map(),
 }
   claim @frames.size == @layers.size and every at, layer in @layers {
-    0 < layer.level <= @top and layer.face.is_framed_by(@frames[at])
+    0 < layer.level <= @highest_level and layer.face.is_framed_by(@frames[at])
   }
   claim every key: (Direction, Int), at: Size {
     if is_in(@bands, key, at) { at < @layers.size and @layers[at].direction == key.0 }
   }
   claim every at, layer in @layers {
     every x: Int, y: Int {
-      if @grid.has(x, y) and wall_gap(layer.face, @grid, layer.steps, x, y) < @top {
+      if @grid.has(x, y) and wall_gap(layer.face, @grid, layer.steps, x, y) < @highest_level {
         is_in(@bands, (layer.direction, band_of(y, @grid)), at)
       }
     }
@@ -88,26 +88,26 @@ fn band_of(y: Int, grid: Grid) -> Int {
 proof fn bands_are_in_order(rect: Rect, grid: Grid) {
   claim every x: Int, y: Int {
     if rect.has(x, y) {
-      band_of(rect.top, grid) <= band_of(y, grid) <= band_of(rect.bottom, grid)
+      band_of(rect.first_row, grid) <= band_of(y, grid) <= band_of(rect.last_row, grid)
     }
   }
 }
 
-pub fn Stack.new(grid: Grid, top: u16) -> Stack {
+pub fn Stack.new(grid: Grid, highest_level: u16) -> Stack {
   claim result.grid == grid and result.layers.is_empty()
 
-  Stack { grid, top }
+  Stack { grid, highest_level }
 }
 
 // The levels that will be asked about aren't known yet, so the layer goes into every band that the
 // tallest possible wall would reach.
 pub fn Stack.push(edit self, take layer: Layer) {
-  require 0 < layer.level <= @top
+  require 0 < layer.level <= @highest_level
   claim @grid == old @grid and identical(@layers, old @layers + [old layer])
 
   frame = layer.face.frame()
-  reach = walls.reach(frame, layer.steps, @top)
-  proof walls.ends_in_rect(layer.face, frame, @grid, layer.steps, @top)
+  reach = walls.reach(frame, layer.steps, @highest_level)
+  proof walls.ends_in_rect(layer.face, frame, @grid, layer.steps, @highest_level)
   add_to_bands(edit @bands, layer.direction, @layers.size, reach, @grid)
   @frames.push(frame)
   @layers.push(layer)
@@ -119,14 +119,14 @@ fn add_to_bands(edit bands: Bands, direction: Direction, at: Size, reach: Rect, 
       == (is_in(old bands, key, each)
         or (each == at
           and key.0 == direction
-          and band_of(reach.top, grid) <= key.1 <= band_of(reach.bottom, grid)))
+          and band_of(reach.first_row, grid) <= key.1 <= band_of(reach.last_row, grid)))
   }
 
-  for band in band_of(reach.top, grid)..band_of(reach.bottom, grid) + 1 {
+  for band in band_of(reach.first_row, grid)..band_of(reach.last_row, grid) + 1 {
     invariant every key: (Direction, Int), each: Size {
       is_in(bands, key, each)
         == (is_in(old bands, key, each)
-          or (each == at and key.0 == direction and band_of(reach.top, grid) <= key.1 < band))
+          or (each == at and key.0 == direction and band_of(reach.first_row, grid) <= key.1 < band))
     }
 
     bands.get_or_insert((direction, band), []).push(at)
@@ -194,7 +194,7 @@ fn Stack.cut_by(edit self, groove: Size, pixels: Region, parent: Size) -> Region
 
 // Returns the raised or the sunken layers that may pass the level at any of the pixels.
 fn Stack.near(self, pixels: Region, direction: Direction, level: u16) -> List<Size> {
-  proved require 0 < level <= @top
+  proved require 0 < level <= @highest_level
   claim every at in result { at < @layers.size and @layers[at].direction == direction }
   claim every at, layer in @layers {
     every x: Int, y: Int {
@@ -207,7 +207,7 @@ fn Stack.near(self, pixels: Region, direction: Direction, level: u16) -> List<Si
   frame = pixels.frame()
   proof bands_are_in_order(frame, @grid)
   var found = Set<Size>()
-  for index in band_of(frame.top, @grid)..band_of(frame.bottom, @grid) + 1 {
+  for index in band_of(frame.first_row, @grid)..band_of(frame.last_row, @grid) + 1 {
     invariant every at in found { at < @layers.size and @layers[at].direction == direction }
     invariant every at, layer in @layers {
       every x: Int, y: Int {

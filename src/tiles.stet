@@ -44,8 +44,8 @@ pub fn Tiles.forget(edit self, y: Position, start: Position, end: Position) {
 
 // Returns the pixels of the tile that's so many across and down.
 pub fn rect_of(across: Size, down: Size) -> Rect {
-  (left, top) = (across * side, down * side)
-  Rect { left, top, right: left + side - 1, bottom: top + side - 1 }
+  (left, first_row) = (across * side, down * side)
+  Rect { left, first_row, right: left + side - 1, last_row: first_row + side - 1 }
 }
 
 // Returns how many across and down the tiles are that have the rectangle's pixels on the grid.
@@ -56,9 +56,9 @@ pub fn covering(rect: Rect, grid: Grid) -> Rect {
 
   Rect {
     left: max(rect.left, 0) / side,
-    top: max(rect.top, 0) / side,
+    first_row: max(rect.first_row, 0) / side,
     right: min(rect.right, grid.width - 1).floor_div(side),
-    bottom: min(rect.bottom, grid.height - 1).floor_div(side),
+    last_row: min(rect.last_row, grid.height - 1).floor_div(side),
   }
 }
 
@@ -75,8 +75,8 @@ pub fn Tiles.range_of(edit self, across: Size, down: Size, rows: [List<u16>]) ->
   if @ranges[down][across] is some(known) { return known }
   tile = rect_of(across, down)
   var range = Range { low: 65_535, high: 0 }
-  for y in tile.top..min(tile.bottom + 1, rows.size) {
-    invariant every j in tile.top..y {
+  for y in tile.first_row..min(tile.last_row + 1, rows.size) {
+    invariant every j in tile.first_row..y {
       every x, pixel in rows[j] {
         if x / side == across { range.low <= pixel <= range.high }
       }

@@ -17,25 +17,32 @@ spec fn exact_inset(width: Width, row: Int) -> Int {
 }
 
 // The region has the first `rows` rows of the disc.
-spec fn are_rows_at(region: Region, width: Width, left: Int, top: Int, rows: Int) -> Bool {
+spec fn are_rows_at(region: Region, width: Width, left: Int, first_row: Int, rows: Int) -> Bool {
   every row in 0..rows {
-    region.has_run(left + exact_inset(width, row), top + row, width - 2 * exact_inset(width, row))
+    region.has_run(
+      left + exact_inset(width, row),
+      first_row + row,
+      width - 2 * exact_inset(width, row),
+    )
   }
 }
 
-proof fn disc_is_its_rows(top_face: Region, width: Width, left: Int, top: Int) {
-  claim is_disc_at(top_face, width, left, top) == are_rows_at(top_face, width, left, top, width)
-  claim if is_disc_at(top_face, width, left, top) { top_face.has_run(left, top + width / 2, width) }
+proof fn disc_is_its_rows(piece: Region, width: Width, left: Int, first_row: Int) {
+  claim is_disc_at(piece, width, left, first_row)
+    == are_rows_at(piece, width, left, first_row, width)
+  claim if is_disc_at(piece, width, left, first_row) {
+    piece.has_run(left, first_row + width / 2, width)
+  }
 
   prove every row in 0..width {
     inset = exact_inset(width, row)
-    top_face.has_run(left + inset, top + row, width - 2 * inset)
-      == every x in left + inset..left + width - inset { top_face.has(x, top + row) }
+    piece.has_run(left + inset, first_row + row, width - 2 * inset)
+      == every x in left + inset..left + width - inset { piece.has(x, first_row + row) }
   } by {
     region.in_one_span(
-      top_face,
+      piece,
       left + exact_inset(width, row),
-      top + row,
+      first_row + row,
       width - 2 * exact_inset(width, row),
     )
   }

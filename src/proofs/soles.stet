@@ -6,20 +6,26 @@ proof fn same_when_clear(
   grid: Grid,
   base: u16,
   minimum: u16,
-  top: Int,
+  highest_level: Int,
   x: Int,
   y: Int,
 ) {
-  require minimum <= base <= top <= 65_535, every layer in layers { minimum <= layer.level <= top }
-  claim minimum <= drawn(layers, grid, base, :right, x, y) <= top
-  claim if is_clear_of_lettering(layers, minimum, top, x, y) {
+  require minimum <= base <= highest_level <= 65_535,
+    every layer in layers { minimum <= layer.level <= highest_level }
+  claim minimum <= drawn(layers, grid, base, :right, x, y) <= highest_level
+  claim if is_clear_of_lettering(layers, minimum, highest_level, x, y) {
     drawn(layers, grid, base, :left, x, y) == drawn(layers, grid, base, :right, x, y)
   }
 
   if layers.last() is some(last) {
-    same_when_clear(layers[..layers.size - 1], grid, base, minimum, top, x, y)
-    if last.is_lettering() and is_clear_of_lettering(layers, minimum, top, x, y) {
-      height = if last.direction is :raised { last.level - minimum } else { top - last.level }
+    same_when_clear(layers[..layers.size - 1], grid, base, minimum, highest_level, x, y)
+    if last.is_lettering() and is_clear_of_lettering(layers, minimum, highest_level, x, y) {
+      height = if last.direction is :raised {
+        last.level - minimum
+      } else {
+        highest_level - last.level
+      }
+
       walls.ends_within_reach(last.face_on(:right), grid, last.steps, height, x, y)
       walls.ends_within_reach(last.face_on(:left), grid, last.steps, height, x, y)
     }
