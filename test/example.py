@@ -1,18 +1,23 @@
 #!/usr/bin/env python3
 """Runs the examples, and checks the rules on the files that they write, decoded by Python's zlib."""
-import array, collections, itertools, math, pathlib, re, struct, sys, zlib
+import array, collections, itertools, math, pathlib, re, struct, sys, textwrap, zlib
 
 import program
 
-EXAMPLES = pathlib.Path(__file__).resolve().parent.parent / "examples"
-TRAIL = (EXAMPLES / "trail.tread").read_text()
-BLOCKS = (EXAMPLES / "blocks.tread").read_text()
+PROJECT = pathlib.Path(__file__).resolve().parent.parent
+FIRST = (PROJECT / "examples/first.tread").read_text()
+TRAIL = (PROJECT / "examples/trail.tread").read_text()
+BLOCKS = (PROJECT / "examples/blocks.tread").read_text()
+
+
+def report_of(size):
+    return pathlib.Path(f"out/size-{size}-report.txt").read_text()
 
 
 def draw(job, size, pixel=0.1):
     """Draws one size of an example, and returns its report."""
     program.run(job.replace("pixel 0.1", f"pixel {pixel}"), "--size", size, check=True)
-    return pathlib.Path(f"out/size-{size}-report.txt").read_text()
+    return report_of(size)
 
 
 def read_png(path):
@@ -49,6 +54,14 @@ def check_walls(rows):
         for here, beside, over in zip(row, row[1:], above):
             assert not (here and beside) or abs(here - beside) <= most
             assert not (here and over) or abs(here - over) <= most
+
+
+def check_first_job():
+    """README.md shows this job, what it prints and its report."""
+    printed = program.run(FIRST, check=True, capture_output=True).stdout
+    readme = (PROJECT / "README.md").read_text(encoding="utf-8")
+    for shown in (FIRST, printed, report_of("42")):
+        assert textwrap.indent(shown, "    ") in readme, shown
 
 
 def check_trail_foot(foot, rows, report):
@@ -130,6 +143,7 @@ def check_tallest_image(example, rest_of_size, columns):
     assert abs(fine / coarse - 1) < 0.005, (fine, coarse)
 
 
+check_first_job()
 check_trail()
 check_speck()
 check_child_size()
