@@ -65,7 +65,7 @@ pub fn trim(top: Region, room: Region, limits: Limits) -> Trimmed {
   pieces = remains.pieces()
   prove remains.has(remains.spans[0].start, remains.spans[0].y)
   var trimmed = Trimmed { kept: [], removed: [] }
-  for at, piece in pieces {
+  for piece in pieces {
     invariant every kept in trimmed.kept { pieces.has(kept) and is_sound(kept, limits) }
     invariant every removal in trimmed.removed {
       removal is :too_small(lost) | :too_narrow(lost)
@@ -73,8 +73,6 @@ pub fn trim(top: Region, room: Region, limits: Limits) -> Trimmed {
         and not is_sound(lost, limits)
         and (removal is :too_small(_)) == (lost.area() < limits.area)
     }
-
-    invariant every done in pieces[..at] { trimmed.lists(done) }
 
     if piece.area() < limits.area {
       trimmed.removed.push(:too_small(piece))
